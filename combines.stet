@@ -1,0 +1,1 @@
+// Plans a grain harvest for a planner that's written in C.
