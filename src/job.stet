@@ -1,0 +1,99 @@
+// What the planner supplies. The upper limits are far beyond any farm, and only keep the
+// arithmetic from overflowing.
+
+import ./grid { Cell, Side }
+
+pub type Kg = Int where 0 <= it <= 1_000_000_000
+pub type CapacityKg = Int where 1 <= it <= 1_000_000_000
+pub type KgPerSecond = Int where 1 <= it <= 1_000_000_000
+pub type MetersPerHour = Int where 1 <= it <= 1_000_000_000
+pub type Seconds = Int where 0 <= it <= 1_000_000_000
+pub type WidthCm = Int where 1 <= it <= 10_000
+pub type CellCount = Int where 1 <= it <= 1_000_000
+
+pub type Ground =
+  // A headland, a lane or stubble, which any machine may drive on.
+  | open
+  // A pond, a wood or someone else's land.
+  | blocked
+  // Standing crop, with what the cell will yield.
+  | crop(Kg)
+
+pub data Field {
+  // A position in the job's growers.
+  grower: Size,
+  rows: CellCount,
+  columns: CellCount,
+  // The map, a row at a time from the north. Strips are cut along the rows.
+  ground: List<Ground>,
+  // The open cell where machines come in, and where trucks are loaded.
+  gate: Cell,
+  // The road time between the gate and the store, one way.
+  to_store_s: Seconds,
+  // The road time from the field before this one in the job. The first field's isn't used.
+  from_previous_s: Seconds,
+} where ground.size == rows * columns, "a field's ground must have rows * columns cells"
+
+pub data Grower {
+  // The growers whose grain may share a load with this one's, if they say the same.
+  shares_with: List<Size>,
+}
+
+pub data Harvester {
+  tank_kg: CapacityKg,
+  spout: Side,
+  unload_kg_per_s: KgPerSecond,
+  cutting_m_per_h: MetersPerHour,
+  // Its speed over open ground.
+  driving_m_per_h: MetersPerHour,
+  // The time for each change of heading.
+  turn_s: Seconds,
+}
+
+pub data Cart {
+  capacity_kg: CapacityKg,
+  unload_kg_per_s: KgPerSecond,
+  driving_m_per_h: MetersPerHour,
+}
+
+pub data Truck {
+  capacity_kg: CapacityKg,
+  // The time to weigh and empty it at the store.
+  tip_s: Seconds,
+}
+
+// A harvest to plan. Every machine starts empty, at the first field's gate.
+pub data Job {
+  // The width of a strip, which is also the side of a cell.
+  strip_cm: WidthCm,
+  // The working time that's left before the rain.
+  rain_in_s: Seconds,
+  growers: List<Grower>,
+  // The fields, in the order to harvest them.
+  fields: List<Field>,
+  harvesters: List<Harvester>,
+  carts: List<Cart>,
+  trucks: List<Truck>,
+}
+
+pub fn Field.has(self, cell: Cell) -> Bool { 0 <= cell.row < @rows and 0 <= cell.column < @columns }
+
+pub fn Field.index_of(self, cell: Cell) -> Int {
+  require @has(cell)
+
+  cell.row * @columns + cell.column
+}
+
+// Everything beyond the map's edge is blocked.
+pub fn Field.at(self, cell: Cell) -> Ground {
+  if @has(cell) { @ground[@index_of(cell)] } else { :blocked }
+}
+
+pub fn Field.is_open(self, cell: Cell) -> Bool { @at(cell) is :open }
+
+pub fn Field.crop_cells(self) -> Int { @ground.count(ground => ground is :crop(_)) }
+
+// Returns what cutting this ground would put in a tank.
+pub fn Ground.yield_kg(self) -> Kg {
+  if self is :crop(kg) { kg } else { 0 }
+}

@@ -1,0 +1,58 @@
+// Small jobs for the tests, with round numbers. A cell is 10 m, which a harvester cuts in 5 s and
+// drives in 2 s, and a cart drives in 1 s.
+
+import ./grid { Cell }
+import ./job { Cart, Field, Ground, Grower, Harvester, Job, Truck }
+
+// Reads a map, where G is the gate, `.` is open, # is blocked, and a digit is crop that yields that
+// many hundred kilograms.
+pub fn field(map: [Str], grower: Size = 0) -> Field {
+  var ground = List<Ground>(), gate = Cell { row: -1, column: -1 }
+  for row, line in map {
+    for column, mark in line.bytes {
+      if mark == 'G' { gate = Cell { row, column } }
+      ground.push(match mark {
+        'G' | '.' => :open
+        '#' => :blocked
+        else => :crop(100 * Int(mark - '0'))
+      })
+    }
+  }
+
+  Field {
+    grower,
+    rows: map.size,
+    columns: map[0].size,
+    ground,
+    gate,
+    to_store_s: 60,
+    from_previous_s: 30,
+  }
+}
+
+pub const harvester = Harvester {
+  tank_kg: 1000,
+  spout: :left,
+  unload_kg_per_s: 100,
+  cutting_m_per_h: 7200,
+  driving_m_per_h: 18_000,
+  turn_s: 3,
+}
+
+pub const cart = Cart { capacity_kg: 3000, unload_kg_per_s: 200, driving_m_per_h: 36_000 }
+pub const truck = Truck { capacity_kg: 6000, tip_s: 20 }
+
+// Has one machine of each kind, three growers who don't share, and a dry day.
+pub fn job_of(fields: [Field]) -> Job {
+  Job {
+    strip_cm: 1000,
+    rain_in_s: 86_400,
+    growers: List.filled(3, Grower { shares_with: [] }),
+    fields,
+    harvesters: [harvester],
+    carts: [cart],
+    trucks: [truck],
+  }
+}
+
+pub fn cell(row: Int, column: Int) -> Cell { Cell { row, column } }
