@@ -1,0 +1,131 @@
+// Keeps track of whose grain is where. Nothing outside this module can add to a load or take from
+// one.
+
+import ./job { CapacityKg, Grower, Job, Kg }
+
+// Why grain can't be moved. A refusal changes nothing.
+pub type Refusal = not_held | no_room | not_shared
+
+// What one tank, cart or truck holds.
+pub type Load {
+  pub readonly capacity_kg: CapacityKg,
+  pub readonly kg: Kg = 0,
+  pub readonly kg_by_grower: List<Kg>,
+}
+  claim @kg == @kg_by_grower.sum()
+  // **No overflow.**
+  claim @kg <= @capacity_kg
+
+fn Load.empty(capacity_kg: CapacityKg, grower_count: Size) -> Load {
+  Load { capacity_kg, kg_by_grower: List.filled(grower_count, Kg(0)) }
+}
+
+pub fn Load.room_kg(self) -> Int { @capacity_kg - @kg }
+
+fn Load.add(edit self, grower: Size, kg: Kg) {
+  proved require kg <= @room_kg()
+
+  @kg_by_grower[grower] += kg
+  @kg += kg
+}
+
+fn Load.remove(edit self, grower: Size, kg: Kg) {
+  @kg_by_grower[grower] -= kg
+  @kg -= kg
+}
+
+// Says whether every grower with grain in this load and `grower` have agreed to share.
+pub fn Load.accepts(self, growers: [Grower], grower: Size) -> Bool {
+  // Grain that's already there has been accepted, which saves a search for each cell that's cut.
+  if @kg_by_grower[grower] > 0 { return true }
+  every other in 0..growers.size {
+    @kg_by_grower[other] == 0
+      or (growers[other].shares_with.has(grower) and growers[grower].shares_with.has(other))
+  }
+}
+
+fn Load.check_can_take(self, growers: [Grower], grower: Size, kg: Kg) fails Refusal {
+  if kg > @room_kg() { fail :no_room }
+  if not @accepts(growers, grower) { fail :not_shared }
+}
+
+// Says that nobody's grain is in this load beside that of a grower whom they haven't listed.
+spec fn is_agreed(load: Load, growers: [Grower]) -> Bool {
+  load.kg_by_grower.size == growers.size and every a in 0..growers.size {
+    every b in 0..growers.size {
+      if a != b and load.kg_by_grower[a] > 0 and load.kg_by_grower[b] > 0 {
+        growers[a].shares_with.has(b)
+      }
+    }
+  }
+}
+
+pub spec fn held_kg(loads: [Load], grower: Int) -> Int {
+  loads.sum(load => load.kg_by_grower.get(grower) else 0)
+}
+
+pub type Ledger {
+  pub readonly growers: List<Grower>,
+  pub readonly cut_kg: List<Int>,
+  pub readonly tanks: List<Load>,
+  pub readonly carts: List<Load>,
+  pub readonly trucks: List<Load>,
+  pub readonly stored_kg: List<Int>,
+}
+  claim @cut_kg.size == @growers.size and @stored_kg.size == @growers.size
+  // **No mixing.**
+  claim every load in @tanks { is_agreed(load, @growers) }
+  claim every load in @carts { is_agreed(load, @growers) }
+  claim every load in @trucks { is_agreed(load, @growers) }
+  claim every method { @growers == old @growers }
+  // **Every kilogram.**
+  claim every grower in 0..@growers.size {
+    @cut_kg[grower]
+      == held_kg(@tanks, grower)
+        + held_kg(@carts, grower)
+        + held_kg(@trucks, grower)
+        + @stored_kg[grower]
+  }
+
+pub fn Ledger.new(job: Job) -> Ledger {
+  claim result.growers == job.growers
+
+  count = job.growers.size
+  Ledger {
+    growers: job.growers,
+    cut_kg: List.filled(count, 0),
+    tanks: job.harvesters.map(harvester => Load.empty(harvester.tank_kg, count)),
+    carts: job.carts.map(cart => Load.empty(cart.capacity_kg, count)),
+    trucks: job.trucks.map(truck => Load.empty(truck.capacity_kg, count)),
+    stored_kg: List.filled(count, 0),
+  }
+}
+
+// Puts newly cut grain in a harvester's tank.
+pub fn Ledger.reap(edit self, tank: Size, grower: Size, kg: Kg) {
+  @tanks[tank].check_can_take(@growers, grower, kg)
+  @tanks[tank].add(grower, kg)
+  @cut_kg[grower] += kg
+}
+
+pub fn Ledger.tank_to_cart(edit self, tank: Size, cart: Size, grower: Size, kg: Kg) {
+  if kg > @tanks[tank].kg_by_grower[grower] { fail Refusal.not_held }
+  @carts[cart].check_can_take(@growers, grower, kg)
+  @tanks[tank].remove(grower, kg)
+  @carts[cart].add(grower, kg)
+}
+
+pub fn Ledger.cart_to_truck(edit self, cart: Size, truck: Size, grower: Size, kg: Kg) {
+  if kg > @carts[cart].kg_by_grower[grower] { fail Refusal.not_held }
+  @trucks[truck].check_can_take(@growers, grower, kg)
+  @carts[cart].remove(grower, kg)
+  @trucks[truck].add(grower, kg)
+}
+
+// Empties a truck, and credits each grower with their part of its load.
+pub fn Ledger.truck_to_store(edit self, truck: Size) {
+  load = @trucks[truck]
+  @stored_kg =
+    List.filled_by(@growers.size, grower => @stored_kg[grower] + load.kg_by_grower[grower])
+  @trucks[truck] = Load.empty(load.capacity_kg, @growers.size)
+}
