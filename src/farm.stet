@@ -1,0 +1,129 @@
+// The crop, the machines and the grain at one moment. The only way to change them is `apply`, which
+// refuses a move that breaks a rule, so the code that chooses the moves needn't be trusted.
+
+import ./grain { Ledger }
+import ./grid { Cell, Heading, Side }
+import ./job { Field, Job, Kg }
+import ./moves { Move, MovingUnload, RoadTrip, StandingUnload, TruckLoading }
+
+pub data Place { field: Size, cell: Cell }
+pub data Pose { field: Size, cell: Cell, heading: Heading }
+pub type TruckPlace = gate(Size) | store
+
+pub type Breach = not_next_cell | no_way | not_alongside | not_at_gate | not_at_store
+
+pub type Farm {
+  pub readonly job: Job,
+  // The job's fields as they are now, with open ground where the crop has been cut.
+  pub readonly fields: List<Field>,
+  pub readonly harvesters: List<Pose>,
+  pub readonly carts: List<Place>,
+  pub readonly trucks: List<TruckPlace>,
+  pub readonly grain: Ledger,
+}
+
+// The job has to have passed `problems.check`.
+pub fn Farm.new(job: Job) -> Farm {
+  gate = job.fields[0].gate
+  Farm {
+    job,
+    fields: job.fields,
+    harvesters: List.filled(job.harvesters.size, Pose { field: 0, cell: gate, heading: :east }),
+    carts: List.filled(job.carts.size, Place { field: 0, cell: gate }),
+    trucks: List.filled(job.trucks.size, TruckPlace.gate(0)),
+    grain: Ledger.new(job),
+  }
+}
+
+// Returns the place that a harvester's spout is over.
+pub fn Farm.under_spout(self, harvester: Size) -> Place {
+  pose = @harvesters[harvester]
+  Place {
+    field: pose.field,
+    cell: pose.cell.beside(pose.heading, @job.harvesters[harvester].spout),
+  }
+}
+
+pub fn Farm.apply(edit self, move: Move) {
+  match move {
+    :turn(turn) => @harvesters[turn.harvester].heading = turn.heading
+    :advance(advance) => @advance(advance.harvester, advance.to)
+    :drive(drive) => @drive(drive.cart, drive.to)
+    :unload_moving(unload) => @unload_moving(unload)
+    :unload_standing(unload) => @unload(unload.harvester, unload.cart, unload.kg)
+    :load_truck(loading) => @load_truck(loading)
+    :go_to_field(trip) => @go_to_field(trip)
+    :go_to_store(truck) => @trucks[truck] = :store
+    :tip(truck) => @tip(truck)
+  }
+}
+
+fn Farm.advance(edit self, harvester: Size, to: Cell) {
+  pose = @harvesters[harvester]
+  if to != pose.cell.next(pose.heading) { fail Breach.not_next_cell }
+
+  match @fields[pose.field].at(to) {
+    :blocked => fail Breach.no_way
+    :open => {}
+    :crop(kg) => {
+      @grain.reap(harvester, @fields[pose.field].grower, kg)
+      index = @fields[pose.field].index_of(to)
+      @fields[pose.field].ground[index] = :open
+    }
+  }
+
+  @harvesters[harvester].cell = to
+}
+
+fn Farm.drive(edit self, cart: Size, to: Cell) {
+  place = @carts[cart]
+  if place.cell.distance(to) != 1 { fail Breach.not_next_cell }
+  if not @fields[place.field].is_open(to) { fail Breach.no_way }
+  @carts[cart].cell = to
+}
+
+fn Farm.unload(edit self, harvester: Size, cart: Size, kg: Kg) {
+  if @carts[cart] != @under_spout(harvester) { fail Breach.not_alongside }
+  @grain.tank_to_cart(harvester, cart, @fields[@carts[cart].field].grower, kg)
+}
+
+// The cart has to be alongside at both ends of the step.
+fn Farm.unload_moving(edit self, unload: MovingUnload) {
+  if @carts[unload.cart] != @under_spout(unload.harvester) { fail Breach.not_alongside }
+  @drive(unload.cart, unload.cart_to)
+  @advance(unload.harvester, unload.to)
+  @unload(unload.harvester, unload.cart, unload.kg)
+}
+
+fn Farm.load_truck(edit self, loading: TruckLoading) {
+  place = @carts[loading.cart]
+  if place.cell != @fields[place.field].gate or @trucks[loading.truck] != :gate(place.field) {
+    fail Breach.not_at_gate
+  }
+
+  @grain.cart_to_truck(loading.cart, loading.truck, @fields[place.field].grower, loading.kg)
+}
+
+fn Farm.go_to_field(edit self, trip: RoadTrip) {
+  gate = @fields[trip.field].gate
+  if not @fields[trip.field].is_open(gate) { fail Breach.no_way }
+
+  match trip.machine {
+    :harvester(harvester) => {
+      pose = @harvesters[harvester]
+      if pose.cell != @fields[pose.field].gate { fail Breach.not_at_gate }
+      @harvesters[harvester] = Pose { field: trip.field, cell: gate, heading: :east }
+    }
+    :cart(cart) => {
+      place = @carts[cart]
+      if place.cell != @fields[place.field].gate { fail Breach.not_at_gate }
+      @carts[cart] = Place { field: trip.field, cell: gate }
+    }
+    :truck(truck) => @trucks[truck] = :gate(trip.field)
+  }
+}
+
+fn Farm.tip(edit self, truck: Size) {
+  if @trucks[truck] != :store { fail Breach.not_at_store }
+  @grain.truck_to_store(truck)
+}

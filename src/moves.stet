@@ -1,0 +1,33 @@
+// The things that machines do. Machines and fields are named by their positions in the job.
+
+import ./grid { Cell, Heading }
+import ./job { Kg }
+
+pub type Machine = harvester(Size) | cart(Size) | truck(Size)
+
+pub data Turn { harvester: Size, heading: Heading }
+pub data Advance { harvester: Size, to: Cell }
+pub data Drive { cart: Size, to: Cell }
+pub data MovingUnload { harvester: Size, to: Cell, cart: Size, cart_to: Cell, kg: Kg }
+pub data StandingUnload { harvester: Size, cart: Size, kg: Kg }
+pub data TruckLoading { cart: Size, truck: Size, kg: Kg }
+pub data RoadTrip { machine: Machine, field: Size }
+
+pub type Move =
+  // A harvester turns where it stands.
+  | turn(Turn)
+  // A harvester goes one cell ahead, and cuts any crop that's there.
+  | advance(Advance)
+  // A cart goes to a neighboring cell.
+  | drive(Drive)
+  // A harvester advances with a cart alongside, and unloads into it on the way.
+  | unload_moving(MovingUnload)
+  | unload_standing(StandingUnload)
+  // A cart loads a truck at the gate.
+  | load_truck(TruckLoading)
+  // A machine goes by road to a field's gate, and a harvester arrives heading east.
+  | go_to_field(RoadTrip)
+  // This truck goes by road to the store.
+  | go_to_store(Size)
+  // This truck is emptied at the store.
+  | tip(Size)
