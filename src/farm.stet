@@ -3,7 +3,7 @@
 
 import ./grain { Ledger }
 import ./grid { Cell, Heading, Side }
-import ./job { Field, Job, Kg }
+import ./job { Field, Ground, Job, Kg }
 import ./moves { Move, MovingUnload, RoadTrip, StandingUnload, TruckLoading }
 
 pub data Place { field: Size, cell: Cell }
@@ -21,10 +21,60 @@ pub type Farm {
   pub readonly trucks: List<TruckPlace>,
   pub readonly grain: Ledger,
 }
+  claim every method { @job == old @job }
+  claim @grain.growers == @job.growers
+  // **No trampling.** Every cart is on open ground.
+  claim every cart in @carts {
+    cart.field < @fields.size and @fields[cart.field].is_open(cart.cell)
+  }
+  // **Every kilogram** that has gone from a grower's fields is in the ledger under their name.
+  claim every grower in 0..@grain.cut_kg.size {
+    crop_kg(@job.fields, grower) == crop_kg(@fields, grower) + @grain.cut_kg[grower]
+  }
+
+pub spec fn crop_kg(fields: [Field], grower: Int) -> Int {
+  fields.sum(field => if field.grower == grower { field.ground.sum(kg_on) } else { 0 })
+}
+
+spec fn kg_on(ground: Ground) -> Int {
+  if ground is :crop(kg) { kg } else { 0 }
+}
+
+// Says that a cart is in the cell next to a harvester, on the side that its spout is.
+spec fn is_alongside(farm: Farm, harvester: Int, cart: Int) -> Bool {
+  pose = farm.harvesters.get(harvester) else return false
+  place = farm.carts.get(cart) else return false
+  machine = farm.job.harvesters.get(harvester) else return false
+  south = place.cell.row - pose.cell.row
+  east = place.cell.column - pose.cell.column
+  (ahead, to_the_right) = match pose.heading {
+    :north => (-south, east)
+    :east => (east, south)
+    :south => (south, -east)
+    :west => (-east, -south)
+  }
+
+  place.field == pose.field
+    and ahead == 0
+    and to_the_right == if machine.spout is :right { 1 } else { -1 }
+}
+
+// Says that a cart stayed put, took one step onto ground that was already open, or went by road
+// from one gate to another.
+spec fn is_fair_drive(fields: [Field], from: Place, to: Place) -> Bool {
+  left = fields.get(from.field) else return false
+  entered = fields.get(to.field) else return false
+  steps = (to.cell.row - from.cell.row).abs() + (to.cell.column - from.cell.column).abs()
+  (from.field == to.field and steps <= 1 and entered.is_open(to.cell))
+    or (from.cell == left.gate and to.cell == entered.gate)
+}
 
 // The job has to have passed `problems.check`.
 pub fn Farm.new(job: Job) -> Farm {
+  claim result.job == job
+
   gate = job.fields[0].gate
+  if not job.fields[0].is_open(gate) { panic("a checked job's gates are open") }
   Farm {
     job,
     fields: job.fields,
@@ -45,6 +95,31 @@ pub fn Farm.under_spout(self, harvester: Size) -> Place {
 }
 
 pub fn Farm.apply(edit self, move: Move) {
+  // **No trampling.** No cart gets past standing crop by skipping a cell.
+  claim @carts.size == old @carts.size
+  claim every cart in 0..@carts.size {
+    is_fair_drive(old @fields, (old @carts)[cart], @carts[cart])
+  }
+
+  // **Alongside.** A cart only gains grain, and a tank only loses it, with the cart under the spout
+  // both before and after the move.
+  claim @grain.carts.size == old @grain.carts.size and @grain.tanks.size == old @grain.tanks.size
+  claim every cart in 0..@grain.carts.size {
+    if @grain.carts[cart].kg > (old @grain.carts)[cart].kg {
+      any harvester in 0..@harvesters.size {
+        is_alongside(old self, harvester, cart) and is_alongside(self, harvester, cart)
+      }
+    }
+  }
+
+  claim every harvester in 0..@grain.tanks.size {
+    if @grain.tanks[harvester].kg < (old @grain.tanks)[harvester].kg {
+      any cart in 0..@carts.size {
+        is_alongside(old self, harvester, cart) and is_alongside(self, harvester, cart)
+      }
+    }
+  }
+
   match move {
     :turn(turn) => @harvesters[turn.harvester].heading = turn.heading
     :advance(advance) => @advance(advance.harvester, advance.to)
