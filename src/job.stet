@@ -24,7 +24,7 @@ pub data Field {
   grower: Size,
   rows: CellCount,
   columns: CellCount,
-  // The map, a row at a time from the north. Strips are cut along the rows.
+  // The map, a row at a time from the north.
   ground: List<Ground>,
   // The open cell where machines come in, and where trucks are loaded.
   gate: Cell,
@@ -97,3 +97,6 @@ pub fn Field.crop_cells(self) -> Int { @ground.count(ground => ground is :crop(_
 pub fn Ground.yield_kg(self) -> Kg {
   if self is :crop(kg) { kg } else { 0 }
 }
+
+// Returns the time to cross one cell, rounded up so that it's never 0.
+pub fn Job.step_ms(self, speed: MetersPerHour) -> Int { (@strip_cm * 36_000).ceil_div(speed) }

@@ -1,0 +1,61 @@
+import ./samples { cell, field }
+
+fn seeker_at_gate(map: Field, harvester: Size = 0, spout: Side = :left) -> Seeker {
+  gait = Gait { spout, cut_ms: 5000, drive_ms: 2000, turn_ms: 3000 }
+  Seeker { harvester, gait, cell: map.gate, heading: :east }
+}
+
+// Lets one harvester take every strip, and returns its whole route.
+fn route(map: Field, spout: Side = :left) -> List<Step> {
+  var shares = Shares.new(map), seeker = seeker_at_gate(map, spout: spout), steps = List<Step>()
+  while shares.take_strip(map, seeker) is some(strip) {
+    steps.extend(strip)
+    last = strip[strip.size - 1]
+    seeker = Seeker { ..seeker, cell: last.cell, heading: last.heading }
+  }
+
+  steps
+}
+
+// Spells a route by its headings, in capitals where it cuts.
+fn spell(steps: [Step]) -> Text {
+  steps
+    .map(step => {
+      letter = step.heading.name[..1]
+      if step.crop_kg is none { "{letter}" } else { letter.upper_ascii() }
+    })
+    .join("")
+}
+
+const with_headland = field(["......", "G1111.", ".1111.", ".1111.", ".1111.", "......"])
+
+test "a left spout goes clockwise, and faces the cut ground all the way in" {
+  expect spell(route(with_headland)) == "EEEESSSWWWNNEESW"
+}
+
+test "a right spout goes the other way" {
+  expect spell(route(with_headland, :right)).ends_with("NNNWWWSSEENW")
+}
+
+test "a harvester can't count on crossing another's strip" {
+  map = field(["G11", "#1#"])
+  var shares = Shares.new(map)
+  expect spell(try shares.take_strip(map, seeker_at_gate(map))) == "EE"
+  expect shares.take_strip(map, seeker_at_gate(map, harvester: 1)) is none
+  expect spell(try shares.take_strip(map, seeker_at_gate(map))) == "eS"
+  expect shares.free_cells == 0
+}
+
+test "each cell is cut once, on a route with no gaps" {
+  map = field(["11#11.1", "1.1#111", "11G11#1", "#1101.1", "1#11111"])
+  steps = route(map, each(Side.all))
+  cut = steps.filter(step => step.crop_kg is not none).map(step => step.cell)
+  expect cut.size == Set.of(cut).size
+  expect cut.size == map.crop_cells() - 1 and not cut.has(cell(4, 0))  // That one is walled in.
+
+  var at = map.gate
+  for step in steps {
+    expect step.cell == at.next(step.heading) and map.at(step.cell) is not :blocked
+    at = step.cell
+  }
+}
