@@ -23,6 +23,8 @@ pub fn Gait.of(job: Job, harvester: Size) -> Gait {
 // A harvester's move into one cell. `crop_kg` is none if that will be open ground by then.
 pub data Step { cell: Cell, heading: Heading, crop_kg: Kg? }
 
+pub fn Step.kg(self) -> Kg { @crop_kg else 0 }
+
 pub fn Gait.step_ms(self, step: Step) -> Int {
   if step.crop_kg is none { @drive_ms } else { @cut_ms }
 }
