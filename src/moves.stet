@@ -31,3 +31,20 @@ pub type Move =
   | go_to_store(Size)
   // This truck is emptied at the store.
   | tip(Size)
+
+// A move, with its times from the start of the job.
+pub data Event { start_ms: Int, end_ms: Int, move: Move }
+
+// Returns the machines that can do nothing else during a move.
+pub fn Move.machines(self) -> (Machine, Machine?) {
+  match self {
+    :turn(turn) => (:harvester(turn.harvester), none)
+    :advance(advance) => (:harvester(advance.harvester), none)
+    :drive(drive) => (:cart(drive.cart), none)
+    :unload_moving(unload) => (:harvester(unload.harvester), Machine.cart(unload.cart))
+    :unload_standing(unload) => (:harvester(unload.harvester), Machine.cart(unload.cart))
+    :load_truck(loading) => (:cart(loading.cart), Machine.truck(loading.truck))
+    :go_to_field(trip) => (trip.machine, none)
+    :go_to_store(truck) | :tip(truck) => (:truck(truck), none)
+  }
+}
