@@ -1,0 +1,40 @@
+import ./outcome { Account }
+import ./roster { Cause, TimeSheet }
+import ./samples { field, job_of }
+
+fn outcome_of(job: Job) -> Outcome {
+  run(job, _ => {})
+}
+
+fn TimeSheet.idle(self, cause: Cause) -> Int { @idle_ms[Int(cause)] }
+
+test "with no cart, a harvester cuts until its tank is full, and then waits for the rain" {
+  outcome = outcome_of(Job { ..job_of([field(["G33333"])]), carts: [], rain_in_s: 100 })
+  expect outcome.growers[0]
+    == Account { standing_kg: 600, in_tanks_kg: 900, in_carts_kg: 0, in_trucks_kg: 0, stored_kg: 0 }
+  expect outcome.all_harvesters.working_ms == 15_000
+    and outcome.all_harvesters.idle(:no_cart) == 85_000
+  expect outcome.cut_by_ms is none and outcome.ended_ms == 100_000
+
+  // Three cells are 300 square meters.
+  expect outcome.acres_cut.to_fixed(5) == "0.07413"
+    and outcome.acres_standing.to_fixed(5) == "0.04942"
+}
+
+test "a cell only counts if it's finished by the rain" {
+  job = job_of([field(["G11111"])])
+  expect outcome_of(Job { ..job, rain_in_s: 0 }).growers[0].standing_kg == 500
+  expect outcome_of(Job { ..job, rain_in_s: 9 }).growers[0].standing_kg == 400
+  expect outcome_of(Job { ..job, rain_in_s: 10 }).growers[0].standing_kg == 300
+}
+
+test "a second harvester waits for the first to cut a way in" {
+  job = job_of([field(["G000", "#0##", "#0##"])])
+  outcome = outcome_of(Job { ..job, harvesters: List.filled(2, samples.harvester) })
+  expect outcome.acres_standing == 0.0 and outcome.harvesters[1].idle(:no_way_in) == 5000
+}
+
+test "a job with no crop is over at once" {
+  outcome = outcome_of(job_of([field(["G."])]))
+  expect outcome.cut_by_ms == 0 and outcome.ended_ms == 0
+}

@@ -1,0 +1,74 @@
+// Steers the harvesters.
+
+part of crew
+
+type HarvesterWork {
+  gait: Gait,
+  // The steps that it has yet to finish, and what they'll yield.
+  route: Deque<Step> = Deque(),
+  route_kg: Int = 0,
+}
+
+fn Crew.steer_harvester(edit self, farm: Farm, harvester: Size) {
+  @plan_ahead(farm, harvester)
+
+  if @must_be_emptied(farm, harvester) {
+    @roster.wait(:harvester(harvester), :no_cart)
+  } else if @harvesters[harvester].route.first() is some(step) {
+    @take_step(farm, harvester, step)
+  } else if @has_free_crop(farm.harvesters[harvester].field) {
+    @roster.wait(:harvester(harvester), :no_way_in)
+  } else {
+    @roster.wait(:harvester(harvester), :no_work)
+  }
+}
+
+fn Crew.has_free_crop(self, field: Size) -> Bool { @fields[field].shares.free_cells > 0 }
+
+// Says whether a harvester can't go on, as its tank is full or it has finished its part of a field.
+fn Crew.must_be_emptied(self, farm: Farm, harvester: Size) -> Bool {
+  tank = farm.grain.tanks[harvester]
+  if @harvesters[harvester].route.first() is some(step) { return step.kg() > tank.room_kg() }
+  tank.kg > 0 and not @has_free_crop(farm.harvesters[harvester].field)
+}
+
+// Adds a strip to a route that's getting short. A full tank has to be foreseen early enough for a
+// cart to cross the field, but a longer route would keep crop from the other harvesters.
+fn Crew.plan_ahead(edit self, farm: Farm, harvester: Size) {
+  pose = farm.harvesters[harvester]
+  field = farm.fields[pose.field]
+  if not @has_free_crop(pose.field) { return }
+
+  edit work = @harvesters[harvester]
+  if work.route.size >= (field.rows + field.columns) / 2 { return }
+
+  (cell, heading) =
+    work.route.last().map(step => (step.cell, step.heading)) else (pose.cell, pose.heading)
+  seeker = Seeker { harvester, gait: work.gait, cell, heading }
+  for step in @fields[pose.field].shares.take_strip(field, seeker) else [] {
+    work.route.push_back(step)
+    work.route_kg += step.kg()
+  }
+}
+
+fn Crew.take_step(edit self, farm: Farm, harvester: Size, step: Step) {
+  gait = @harvesters[harvester].gait
+  if step.heading != farm.harvesters[harvester].heading {
+    @roster.begin(:turn(Turn { harvester, heading: step.heading }), gait.turn_ms, :driving)
+    return
+  }
+
+  move: Move = :advance(Advance { harvester, to: step.cell })
+  @roster.begin(move, gait.step_ms(step), if step.crop_kg is none { :driving } else { :working })
+}
+
+fn Crew.note_step(edit self, farm: Farm, harvester: Size) {
+  edit work = @harvesters[harvester]
+  step = work.route.pop_front() else panic("a harvester only advances along its route")
+  work.route_kg -= step.kg()
+  if step.crop_kg is none { return }
+
+  edit field = @fields[farm.harvesters[harvester].field]
+  field.standing_cells -= 1
+  if field.standing_cells == 0 { field.cut_by_ms = @roster.now_ms }
+}

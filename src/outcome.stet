@@ -1,0 +1,95 @@
+// What a harvest has come to, at the rain or when the last grain is stored.
+
+import ./crew { Crew }
+import ./farm { Farm }
+import ./job { Job }
+import ./roster { Cause, TimeSheet }
+
+pub data FieldOutcome {
+  acres_cut: F64,
+  acres_standing: F64,
+  // When its last crop was cut, or none if the rain came first.
+  cut_by_ms: Int?,
+}
+
+// Where one grower's grain is.
+pub data Account {
+  standing_kg: Int,
+  in_tanks_kg: Int,
+  in_carts_kg: Int,
+  in_trucks_kg: Int,
+  stored_kg: Int,
+}
+
+// Each list is in the job's order.
+pub data Outcome {
+  acres_cut: F64,
+  acres_standing: F64,
+  // When the last crop was cut, or none if the rain came first.
+  cut_by_ms: Int?,
+  // When the last grain was stored, or else when the rain came. Each time sheet adds up to this.
+  ended_ms: Int,
+  fields: List<FieldOutcome>,
+  growers: List<Account>,
+  harvesters: List<TimeSheet>,
+  carts: List<TimeSheet>,
+  trucks: List<TimeSheet>,
+  // The harvesters' sheets added together.
+  all_harvesters: TimeSheet,
+}
+
+pub fn Outcome.of(farm: Farm, crew: Crew) -> Outcome {
+  job = farm.job
+  fields = List.filled_by(job.fields.size, index => {
+    work = crew.fields[index]
+    FieldOutcome {
+      acres_cut: acres(job, job.fields[index].crop_cells() - work.standing_cells),
+      acres_standing: acres(job, work.standing_cells),
+      cut_by_ms: work.cut_by_ms,
+    }
+  })
+
+  cut_times = fields.filter_map(field => field.cut_by_ms)
+  harvesters = List.filled_by(job.harvesters.size, index => crew.roster.sheet(:harvester(index)))
+  Outcome {
+    acres_cut: fields.sum(field => field.acres_cut),
+    acres_standing: fields.sum(field => field.acres_standing),
+    cut_by_ms: if cut_times.size == fields.size { cut_times.max() } else { none },
+    ended_ms: crew.roster.now_ms,
+    fields,
+    growers: List.filled_by(job.growers.size, grower => account(farm, grower)),
+    harvesters,
+    carts: List.filled_by(job.carts.size, index => crew.roster.sheet(:cart(index))),
+    trucks: List.filled_by(job.trucks.size, index => crew.roster.sheet(:truck(index))),
+    all_harvesters: total(harvesters),
+  }
+}
+
+const square_cm_per_acre = 40_468_564.224
+
+fn acres(job: Job, cells: Int) -> F64 {
+  F64(cells) * F64(job.strip_cm * job.strip_cm) / square_cm_per_acre
+}
+
+fn account(farm: Farm, grower: Size) -> Account {
+  Account {
+    standing_kg: farm.fields.sum(field => {
+      if field.grower == grower { field.ground.sum(ground => Int(ground.yield_kg())) } else { 0 }
+    }),
+    in_tanks_kg: farm.grain.tanks.sum(load => Int(load.kg_by_grower[grower])),
+    in_carts_kg: farm.grain.carts.sum(load => Int(load.kg_by_grower[grower])),
+    in_trucks_kg: farm.grain.trucks.sum(load => Int(load.kg_by_grower[grower])),
+    stored_kg: farm.grain.stored_kg[grower],
+  }
+}
+
+fn total(sheets: [TimeSheet]) -> TimeSheet {
+  var sum = TimeSheet {}
+  for sheet in sheets {
+    sum.add(:working, sheet.working_ms)
+    sum.add(:driving, sheet.driving_ms)
+    for cause in Cause.all { sum.add(:idle(cause), sheet.idle_ms[Int(cause)]) }
+  }
+
+  sum
+}
