@@ -1,11 +1,15 @@
 // Decides what each machine does next. It only reads the farm, which judges each move as it ends.
 
-part harvesting
+part harvesting, unloading, carting
 
 import ./farm { Farm }
+import ./forecast { Forecast, Stage }
+import ./grid { Cell, Heading }
 import ./job { Field, Job }
-import ./moves { Advance, Move, Turn }
-import ./roster { Roster }
+import ./meetings { Offer, Request, worth_a_trip_kg }
+import ./moves { Advance, Drive, Event, Move, MovingUnload, StandingUnload, Turn }
+import ./paths { Openings }
+import ./roster { Cause, Roster }
 import ./strips { Gait, Seeker, Shares, Step }
 
 // What's left to do in one field.
@@ -28,7 +32,9 @@ fn FieldWork.new(field: Field) -> FieldWork {
 pub type Crew {
   pub readonly roster: Roster,
   pub readonly fields: List<FieldWork>,
+  pub readonly calls: List<Call> = [],
   harvesters: List<HarvesterWork>,
+  carts: List<CartWork>,
 }
 
 pub fn Crew.new(job: Job) -> Crew {
@@ -38,18 +44,30 @@ pub fn Crew.new(job: Job) -> Crew {
     harvesters: List.filled_by(job.harvesters.size, index => HarvesterWork {
       gait: Gait.of(job, index),
     }),
+    carts: job.carts.map(cart => CartWork { step_ms: job.step_ms(cart.driving_m_per_h) }),
   }
 }
 
 // Gives each free machine a move, or else a reason to wait.
 pub fn Crew.dispatch(edit self, farm: Farm) {
-  for harvester in 0..@harvesters.size {
-    if not @roster.is_busy(:harvester(harvester)) { @steer_harvester(farm, harvester) }
+  // One machine's choice can free or call another, so this goes round until nothing more changes.
+  loop {
+    before = (@roster.moves_under_way(), @calls.size)
+    for harvester in 0..@harvesters.size {
+      if not @roster.is_busy(:harvester(harvester)) { @steer_harvester(farm, harvester) }
+    }
+
+    @send_carts(farm)
+    for cart in 0..@carts.size {
+      if not @roster.is_busy(:cart(cart)) { @steer_cart(farm, cart) }
+    }
+
+    if (@roster.moves_under_way(), @calls.size) == before { return }
   }
 }
 
 // Runs the clock until the next moves end, or else to the rain, and returns those that ended.
-pub fn Crew.run_clock(edit self, farm: Farm) -> List<moves.Event> {
+pub fn Crew.run_clock(edit self, farm: Farm) -> List<Event> {
   ended = @roster.run_clock(farm.job.rain_in_s * 1000)
   for event in ended { @note(farm, event.move) }
   ended
@@ -57,5 +75,17 @@ pub fn Crew.run_clock(edit self, farm: Farm) -> List<moves.Event> {
 
 // Takes a move that has ended off the lists of what's left to do.
 fn Crew.note(edit self, farm: Farm, move: Move) {
-  if move is :advance(advance) { @note_step(farm, advance.harvester) }
+  match move {
+    :advance(advance) => @note_step(farm, advance.harvester)
+    :unload_moving(unload) => @note_step(farm, unload.harvester)
+    :turn(_)
+      | :drive(_)
+      | :unload_standing(_)
+      | :load_truck(_)
+      | :go_to_field(_)
+      | :go_to_store(_)
+      | :tip(_) => {}
+  }
 }
+
+fn transfer_ms(kg: Int, kg_per_s: Int) -> Int { (kg * 1000).ceil_div(kg_per_s) }

@@ -1,3 +1,4 @@
+import ./job { Cart }
 import ./outcome { Account }
 import ./roster { Cause, TimeSheet }
 import ./samples { field, job_of }
@@ -37,4 +38,38 @@ test "a second harvester waits for the first to cut a way in" {
 test "a job with no crop is over at once" {
   outcome = outcome_of(job_of([field(["G."])]))
   expect outcome.cut_by_ms == 0 and outcome.ended_ms == 0
+}
+
+fn with_big_cart(map: [Str]) -> Job {
+  Job {
+    ..job_of([field(map)]),
+    carts: [Cart { ..samples.cart, capacity_kg: 100_000 }],
+    trucks: [],
+    rain_in_s: 1000,
+  }
+}
+
+test "a cart on the spout side keeps a harvester from ever stopping for a full tank" {
+  outcome = outcome_of(with_big_cart([".".repeat(31), "G" + "1".repeat(30)]))
+  expect outcome.cut_by_ms == 30 * 5000 and outcome.growers[0].in_carts_kg == 3000
+
+  first = outcome.calls[0]
+  expect first.is_moving and first.stop_ms == 50_000 and first.stop_kg == 1000
+}
+
+test "a cart on the other side can't, so the harvester turns to unload behind it" {
+  outcome = outcome_of(with_big_cart(["G" + "1".repeat(15), ".".repeat(16)]))
+
+  // It loses 3 s to turn, 10 s to unload and 3 s to turn back.
+  expect outcome.cut_by_ms == 15 * 5000 + 16_000 and outcome.growers[0].in_carts_kg == 1500
+  expect outcome.all_harvesters.idle(:spout_blocked) >= 13_000
+}
+
+test "a cart that's smaller than the tank takes what it can" {
+  job = Job {
+    ..with_big_cart(["....", "G555"]),
+    carts: [Cart { ..samples.cart, capacity_kg: 300 }],
+  }
+
+  expect outcome_of(job).growers[0].in_carts_kg == 300
 }

@@ -7,10 +7,19 @@ type HarvesterWork {
   // The steps that it has yet to finish, and what they'll yield.
   route: Deque<Step> = Deque(),
   route_kg: Int = 0,
+  // While it's making a move, the time that its route runs from.
+  route_from_ms: Int = 0,
+  // The stop that has been foreseen, until a cart is sent.
+  stop: Stage? = none,
+  appointment: Appointment? = none,
 }
 
 fn Crew.steer_harvester(edit self, farm: Farm, harvester: Size) {
   @plan_ahead(farm, harvester)
+  @harvesters[harvester].route_from_ms = @roster.now_ms
+  if @harvesters[harvester].appointment is some(appointment) {
+    if @keep_appointment(farm, harvester, appointment) { return }
+  }
 
   if @must_be_emptied(farm, harvester) {
     @roster.wait(:harvester(harvester), :no_cart)
@@ -66,6 +75,7 @@ fn Crew.note_step(edit self, farm: Farm, harvester: Size) {
   edit work = @harvesters[harvester]
   step = work.route.pop_front() else panic("a harvester only advances along its route")
   work.route_kg -= step.kg()
+  if edit work.appointment is some(appointment) { appointment.steps_before -= 1 }
   if step.crop_kg is none { return }
 
   edit field = @fields[farm.harvesters[harvester].field]

@@ -1,6 +1,6 @@
 // What a harvest has come to, at the rain or when the last grain is stored.
 
-import ./crew { Crew }
+import ./crew { Call, Crew }
 import ./farm { Farm }
 import ./job { Job }
 import ./roster { Cause, TimeSheet }
@@ -36,6 +36,8 @@ pub data Outcome {
   trucks: List<TimeSheet>,
   // The harvesters' sheets added together.
   all_harvesters: TimeSheet,
+  // Each time that a cart was sent to a harvester, in order.
+  calls: List<Call>,
 }
 
 pub fn Outcome.of(farm: Farm, crew: Crew) -> Outcome {
@@ -62,6 +64,7 @@ pub fn Outcome.of(farm: Farm, crew: Crew) -> Outcome {
     carts: List.filled_by(job.carts.size, index => crew.roster.sheet(:cart(index))),
     trucks: List.filled_by(job.trucks.size, index => crew.roster.sheet(:truck(index))),
     all_harvesters: total(harvesters),
+    calls: crew.calls,
   }
 }
 
