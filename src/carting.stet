@@ -126,11 +126,31 @@ fn Crew.send(edit self, farm: Farm, cart: Size, harvester: Size) {
 }
 
 fn Crew.steer_cart(edit self, farm: Farm, cart: Size) {
-  field = farm.fields[farm.carts[cart].field]
-  if @carts[cart].way.first() is some(to) and field.is_open(to) {
-    _ = @carts[cart].way.pop_front()
-    @roster.begin(:drive(Drive { cart, to }), @carts[cart].step_ms, :driving)
-  } else {
-    @roster.wait(:cart(cart), :no_grain)
+  place = farm.carts[cart]
+  field = farm.fields[place.field]
+  is_loaded = farm.grain.carts[cart].kg > 0
+  edit work = @carts[cart]
+  if is_loaded and not work.is_sent and work.way.is_empty() {
+    work.way = Deque.of(paths.to_gate(field, place.cell))
   }
+
+  if work.way.first() is some(to) and field.is_open(to) {
+    _ = work.way.pop_front()
+    @roster.begin(:drive(Drive { cart, to }), work.step_ms, :driving)
+  } else if is_loaded and not work.is_sent {
+    @roster.wait(:cart(cart), :no_truck)
+  } else if @fields[place.field].to_collect_kg > 0 {
+    @roster.wait(:cart(cart), :no_grain)
+  } else {
+    @roster.wait(:cart(cart), :no_work)
+  }
+}
+
+// Says why no cart has been sent to a harvester in this field.
+fn Crew.why_no_cart(self, farm: Farm, field: Size) -> Cause {
+  for cart, place in farm.carts {
+    if place.field == field and @is_waiting_to_load(farm, cart) { return :no_truck }
+  }
+
+  :no_cart
 }

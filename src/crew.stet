@@ -1,13 +1,15 @@
 // Decides what each machine does next. It only reads the farm, which judges each move as it ends.
 
-part harvesting, unloading, carting
+part harvesting, unloading, carting, trucking
 
 import ./farm { Farm }
 import ./forecast { Forecast, Stage }
 import ./grid { Cell, Heading }
 import ./job { Field, Job }
 import ./meetings { Offer, Request, worth_a_trip_kg }
-import ./moves { Advance, Drive, Event, Move, MovingUnload, StandingUnload, Turn }
+import ./moves {
+  Advance, Drive, Event, Move, MovingUnload, RoadTrip, StandingUnload, TruckLoading, Turn,
+}
 import ./paths { Openings }
 import ./roster { Cause, Roster }
 import ./strips { Gait, Seeker, Shares, Step }
@@ -18,14 +20,20 @@ pub type FieldWork {
   pub readonly standing_cells: Int,
   // When its last crop was cut.
   pub readonly cut_by_ms: Int?,
+  // The grain that hasn't reached a cart yet, and that hasn't reached a truck, including the crop.
+  to_collect_kg: Int,
+  to_haul_kg: Int,
 }
 
 fn FieldWork.new(field: Field) -> FieldWork {
   standing_cells = field.crop_cells()
+  kg = field.crop_kg()
   FieldWork {
     shares: Shares.new(field),
     standing_cells,
     cut_by_ms: if standing_cells == 0 { 0 } else { none },
+    to_collect_kg: kg,
+    to_haul_kg: kg,
   }
 }
 
@@ -57,9 +65,14 @@ pub fn Crew.dispatch(edit self, farm: Farm) {
       if not @roster.is_busy(:harvester(harvester)) { @steer_harvester(farm, harvester) }
     }
 
+    for cart in 0..@carts.size { @load_truck(farm, cart) }
     @send_carts(farm)
     for cart in 0..@carts.size {
       if not @roster.is_busy(:cart(cart)) { @steer_cart(farm, cart) }
+    }
+
+    for truck in 0..farm.trucks.size {
+      if not @roster.is_busy(:truck(truck)) { @steer_truck(farm, truck) }
     }
 
     if (@roster.moves_under_way(), @calls.size) == before { return }
@@ -77,14 +90,13 @@ pub fn Crew.run_clock(edit self, farm: Farm) -> List<Event> {
 fn Crew.note(edit self, farm: Farm, move: Move) {
   match move {
     :advance(advance) => @note_step(farm, advance.harvester)
-    :unload_moving(unload) => @note_step(farm, unload.harvester)
-    :turn(_)
-      | :drive(_)
-      | :unload_standing(_)
-      | :load_truck(_)
-      | :go_to_field(_)
-      | :go_to_store(_)
-      | :tip(_) => {}
+    :unload_moving(unload) => {
+      @note_step(farm, unload.harvester)
+      @fields[farm.carts[unload.cart].field].to_collect_kg -= unload.kg
+    }
+    :unload_standing(unload) => @fields[farm.carts[unload.cart].field].to_collect_kg -= unload.kg
+    :load_truck(loading) => @fields[farm.carts[loading.cart].field].to_haul_kg -= loading.kg
+    :turn(_) | :drive(_) | :go_to_field(_) | :go_to_store(_) | :tip(_) => {}
   }
 }
 

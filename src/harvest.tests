@@ -73,3 +73,23 @@ test "a cart that's smaller than the tank takes what it can" {
 
   expect outcome_of(job).growers[0].in_carts_kg == 300
 }
+
+test "a harvest that can be followed by hand" {
+  outcome = outcome_of(job_of([field(["...", "G44"])]))
+
+  // The cart meets the harvester after one cell, and they cut the other side by side, by 10 s. The
+  // last 300 kg take 3 s, the gate 3 s, the truck 4 s, the road 60 s and the tipping 20 s.
+  expect outcome.cut_by_ms == 10_000 and outcome.ended_ms == 100_000
+  expect outcome.growers[0].stored_kg == 800
+  expect outcome.trucks[0].driving_ms == 60_000 and outcome.trucks[0].idle(:no_grain) == 16_000
+  expect outcome.all_harvesters.idle(:unloading) == 3000
+}
+
+test "when the store is far away, the idle time is put down to the truck" {
+  var job = job_of([field([".".repeat(41), "G" + "5".repeat(40)])])
+  job.fields[0].to_store_s = 3600
+  outcome = outcome_of(job)
+  expect outcome.growers[0].stored_kg == 20_000
+  expect outcome.all_harvesters.idle(:no_truck) > 2 * 7000 * 1000
+  expect outcome.all_harvesters.idle(:no_cart) < 600 * 1000
+}

@@ -93,6 +93,8 @@ pub fn Field.is_open(self, cell: Cell) -> Bool { @at(cell) is :open }
 
 pub fn Field.crop_cells(self) -> Int { @ground.count(ground => ground is :crop(_)) }
 
+pub fn Field.crop_kg(self) -> Int { @ground.sum(ground => Int(ground.yield_kg())) }
+
 // Returns what cutting this ground would put in a tank.
 pub fn Ground.yield_kg(self) -> Kg {
   if self is :crop(kg) { kg } else { 0 }

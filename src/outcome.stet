@@ -76,9 +76,7 @@ fn acres(job: Job, cells: Int) -> F64 {
 
 fn account(farm: Farm, grower: Size) -> Account {
   Account {
-    standing_kg: farm.fields.sum(field => {
-      if field.grower == grower { field.ground.sum(ground => Int(ground.yield_kg())) } else { 0 }
-    }),
+    standing_kg: farm.fields.sum(field => if field.grower == grower { field.crop_kg() } else { 0 }),
     in_tanks_kg: farm.grain.tanks.sum(load => Int(load.kg_by_grower[grower])),
     in_carts_kg: farm.grain.carts.sum(load => Int(load.kg_by_grower[grower])),
     in_trucks_kg: farm.grain.trucks.sum(load => Int(load.kg_by_grower[grower])),
