@@ -4,6 +4,8 @@ part of crew
 
 type CartWork {
   step_ms: Int,
+  // The field that it's in or bound for.
+  field: Size = 0,
   // The cells that it has yet to set off for.
   way: Deque<Cell> = Deque(),
   is_sent: Bool = false,
@@ -129,11 +131,20 @@ fn Crew.steer_cart(edit self, farm: Farm, cart: Size) {
   place = farm.carts[cart]
   field = farm.fields[place.field]
   is_loaded = farm.grain.carts[cart].kg > 0
-  edit work = @carts[cart]
-  if is_loaded and not work.is_sent and work.way.is_empty() {
-    work.way = Deque.of(paths.to_gate(field, place.cell))
+  if not @carts[cart].is_sent and @carts[cart].way.is_empty() {
+    next = if is_loaded { none } else { @next_field_for_cart(place.field) }
+    if next is some(to) and place.cell == field.gate {
+      @carts[cart].field = to
+      @take_road(farm, :cart(cart), place.field, to)
+      return
+    }
+
+    if is_loaded or next is not none {
+      @carts[cart].way = Deque.of(paths.to_gate(field, place.cell))
+    }
   }
 
+  edit work = @carts[cart]
   if work.way.first() is some(to) and field.is_open(to) {
     _ = work.way.pop_front()
     @roster.begin(:drive(Drive { cart, to }), work.step_ms, :driving)

@@ -1,6 +1,6 @@
 // Decides what each machine does next. It only reads the farm, which judges each move as it ends.
 
-part harvesting, unloading, carting, trucking
+part harvesting, unloading, carting, trucking, roads
 
 import ./farm { Farm }
 import ./forecast { Forecast, Stage }
@@ -8,7 +8,7 @@ import ./grid { Cell, Heading }
 import ./job { Field, Job }
 import ./meetings { Offer, Request, worth_a_trip_kg }
 import ./moves {
-  Advance, Drive, Event, Move, MovingUnload, RoadTrip, StandingUnload, TruckLoading, Turn,
+  Advance, Drive, Event, Machine, Move, MovingUnload, RoadTrip, StandingUnload, TruckLoading, Turn,
 }
 import ./paths { Openings }
 import ./roster { Cause, Roster }
@@ -43,6 +43,10 @@ pub type Crew {
   pub readonly calls: List<Call> = [],
   harvesters: List<HarvesterWork>,
   carts: List<CartWork>,
+  // The field that each truck is at or bound for, or none for the store.
+  truck_fields: List<Size?>,
+  // The furthest field that a harvester has set out for.
+  lead_field: Size = 0,
 }
 
 pub fn Crew.new(job: Job) -> Crew {
@@ -53,6 +57,7 @@ pub fn Crew.new(job: Job) -> Crew {
       gait: Gait.of(job, index),
     }),
     carts: job.carts.map(cart => CartWork { step_ms: job.step_ms(cart.driving_m_per_h) }),
+    truck_fields: List<Size?>.filled(job.trucks.size, 0),
   }
 }
 

@@ -93,3 +93,39 @@ test "when the store is far away, the idle time is put down to the truck" {
   expect outcome.all_harvesters.idle(:no_truck) > 2 * 7000 * 1000
   expect outcome.all_harvesters.idle(:no_cart) < 600 * 1000
 }
+
+fn two_neighbors() -> Job {
+  job_of([field(["...", "G44"]), field(["...", "G33"], grower: 1)])
+}
+
+fn trips_to_store(job: Job) -> Int {
+  var trips = 0
+  _ = run(job, event => if event.move is :tip(_) { trips += 1 })
+  trips
+}
+
+test "a truck takes a part load to the store before it takes another grower's grain" {
+  var job = two_neighbors()
+  job.growers[each(0, 1)].shares_with = [0, 1]
+  expect trips_to_store(job) == 2
+  expect outcome_of(job).growers.map(account => account.stored_kg) == [800, 600, 0]
+}
+
+test "growers who both allow it share a truck, and each gets their own grain" {
+  var job = two_neighbors()
+  (job.growers[0].shares_with, job.growers[1].shares_with) = ([1], [0])
+  expect trips_to_store(job) == 1
+  expect outcome_of(job).growers.map(account => account.stored_kg) == [800, 600, 0]
+}
+
+test "the crew drives past a field that has no crop" {
+  outcome = outcome_of(job_of([field(["G."]), field(["G."]), field(["..", "G1"])]))
+  expect outcome.fields.map(field => field.cut_by_ms) == [0, 0, 2 * 30_000 + 5000]
+}
+
+test "a harvester with no strip left moves on while another finishes" {
+  job = job_of([field([".".repeat(21), "G" + "1".repeat(20)]), field(["..", "G1"], grower: 1)])
+  outcome = outcome_of(Job { ..job, harvesters: List.filled(2, samples.harvester) })
+  expect outcome.fields.map(field => field.cut_by_ms) == [100_000, 35_000]
+  expect outcome.growers.map(account => account.stored_kg) == [2000, 100, 0]
+}

@@ -27,7 +27,7 @@ fn Crew.steer_harvester(edit self, farm: Farm, harvester: Size) {
     @take_step(farm, harvester, step)
   } else if @has_free_crop(farm.harvesters[harvester].field) {
     @roster.wait(:harvester(harvester), :no_way_in)
-  } else {
+  } else if not @move_harvester_on(farm, harvester) {
     @roster.wait(:harvester(harvester), :no_work)
   }
 }

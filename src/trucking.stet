@@ -28,22 +28,41 @@ fn Crew.is_waiting_to_load(self, farm: Farm, cart: Size) -> Bool {
 }
 
 fn Crew.steer_truck(edit self, farm: Farm, truck: Size) {
-  load = farm.grain.trucks[truck]
   match farm.trucks[truck] {
-    :store if load.kg > 0 =>
-      @roster.begin(:tip(truck), farm.job.trucks[truck].tip_s * 1000, :working)
-    :store => {
-      trip = RoadTrip { machine: :truck(truck), field: 0 }
-      @roster.begin(:go_to_field(trip), farm.fields[0].to_store_s * 1000, :driving)
-    }
-    :gate(field) => {
-      if load.room_kg() > 0 and @fields[field].to_haul_kg > 0 {
-        @roster.wait(:truck(truck), :no_grain)
-      } else if load.kg > 0 {
-        @roster.begin(:go_to_store(truck), farm.fields[field].to_store_s * 1000, :driving)
-      } else {
-        @roster.wait(:truck(truck), :no_work)
-      }
-    }
+    :store => @steer_truck_at_store(farm, truck)
+    :gate(field) => @steer_truck_at_gate(farm, truck, field)
+  }
+}
+
+fn Crew.steer_truck_at_store(edit self, farm: Farm, truck: Size) {
+  if farm.grain.trucks[truck].kg > 0 {
+    @roster.begin(:tip(truck), farm.job.trucks[truck].tip_s * 1000, :working)
+  } else if @next_field_for_truck(none) is some(field) {
+    @truck_fields[truck] = field
+    trip = RoadTrip { machine: :truck(truck), field }
+    @roster.begin(:go_to_field(trip), farm.fields[field].to_store_s * 1000, :driving)
+  } else {
+    @roster.wait(:truck(truck), :no_work)
+  }
+}
+
+fn Crew.steer_truck_at_gate(edit self, farm: Farm, truck: Size, field: Size) {
+  load = farm.grain.trucks[truck]
+  is_needed = @fields[field].to_haul_kg > 0
+  may_move_on = load.kg == 0 or (load.room_kg() > 0 and not is_needed)
+
+  // A part load only goes on to a field whose grain may join it.
+  if may_move_on
+      and @next_field_for_truck(field) is some(next)
+      and load.accepts(farm.grain.growers, farm.fields[next].grower) {
+    @truck_fields[truck] = next
+    @take_road(farm, :truck(truck), field, next)
+  } else if is_needed and load.room_kg() > 0 {
+    @roster.wait(:truck(truck), :no_grain)
+  } else if load.kg > 0 {
+    @truck_fields[truck] = none
+    @roster.begin(:go_to_store(truck), farm.fields[field].to_store_s * 1000, :driving)
+  } else {
+    @roster.wait(:truck(truck), :no_work)
   }
 }

@@ -1,0 +1,71 @@
+// Moves the crew from field to field.
+//
+// Carts and trucks spread evenly over the fields that need them, and a tie goes to the earliest. So
+// the earliest of those always gets both. Otherwise one field's carts could wait forever for a
+// truck that's waiting for a cart in another.
+
+part of crew
+
+// Sends a harvester that has finished here, and is empty, toward the next field with free crop.
+// Returns false if there's none.
+fn Crew.move_harvester_on(edit self, farm: Farm, harvester: Size) -> Bool {
+  pose = farm.harvesters[harvester]
+  next = @fields.find_where(work => work.shares.free_cells > 0) else return false
+  if pose.cell == farm.fields[pose.field].gate {
+    @lead_field = max(@lead_field, next)
+    @take_road(farm, :harvester(harvester), pose.field, next)
+    return true
+  }
+
+  var from = pose.cell
+  for cell in paths.to_gate(farm.fields[pose.field], from) {
+    heading = from.heading_to(cell) else panic("a way goes from neighbor to neighbor")
+    @harvesters[harvester].route.push_back(Step { cell, heading, crop_kg: none })
+    from = cell
+  }
+
+  @take_step(farm, harvester, @harvesters[harvester].route[0])
+  true
+}
+
+// Returns the field that an empty cart should leave this one for, if any.
+fn Crew.next_field_for_cart(self, here: Size) -> Size? {
+  @next_field(
+    here,
+    work => work.to_collect_kg > 0,
+    field => @carts.count(cart => cart.field == field),
+  )
+}
+
+// The same for a truck, where `here` is none at the store.
+fn Crew.next_field_for_truck(self, here: Size?) -> Size? {
+  @next_field(
+    here,
+    work => work.to_haul_kg > 0,
+    field => @truck_fields.count(other => other == field),
+  )
+}
+
+fn Crew.next_field(
+  self,
+  here: Size?,
+  has_need: fn(FieldWork) -> Bool,
+  count_at: fn(Size) -> Int,
+) -> Size? {
+  staying_at = if here is some(field) and has_need(@fields[field]) { here } else { none }
+  if staying_at is some(field) and field >= @lead_field { return none }
+
+  var best = try @fields.find_where(has_need)
+  for field in best + 1..@lead_field + 1 {
+    if has_need(@fields[field]) and count_at(field) < count_at(best) { best = field }
+  }
+
+  // A machine that's needed where it is only goes if that leaves the two fields more even.
+  if staying_at is some(field) and count_at(field) <= count_at(best) + 1 { none } else { best }
+}
+
+fn Crew.take_road(edit self, farm: Farm, machine: Machine, from: Size, to: Size) {
+  between = farm.fields[min(from, to) + 1..max(from, to) + 1]
+  ms = between.sum(field => field.from_previous_s * 1000)
+  @roster.begin(:go_to_field(RoadTrip { machine, field: to }), ms, :driving)
+}
