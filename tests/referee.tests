@@ -1,0 +1,262 @@
+// Replays a plan's moves against the rules in NOTES.md. It calls none of the library's logic, and
+// unlike the farm, it also judges the times.
+
+import /src/grid { Cell, Heading }
+import /src/job { Job }
+import /src/moves { Event, Machine }
+import /src/outcome { Account, Outcome }
+
+const the_store = -1
+
+type Body {
+  field: Int = 0,
+  cell: Cell,
+  heading: Heading = :east,
+  capacity_kg: Int,
+  kg_by_grower: List<Int>,
+  free_ms: Int = 0,
+  busy_ms: Int = 0,
+}
+
+pub type Referee {
+  job: Job,
+  bodies: Map<Machine, Body>,
+  cut_at_ms: Map<(Int, Cell), Int> = Map(),
+  stored_kg: List<Int>,
+}
+
+pub fn Referee.new(job: Job) -> Referee {
+  nothing = List.filled(job.growers.size, 0)
+  body = Body { cell: job.fields[0].gate, capacity_kg: 0, kg_by_grower: nothing }
+  var bodies = Map<Machine, Body>()
+  for i, one in job.harvesters {
+    bodies[:harvester(i)] = Body { ..body, capacity_kg: one.tank_kg }
+  }
+
+  for i, one in job.carts {
+    bodies[:cart(i)] = Body { ..body, capacity_kg: one.capacity_kg }
+  }
+
+  for i, one in job.trucks {
+    bodies[:truck(i)] = Body { ..body, capacity_kg: one.capacity_kg }
+  }
+
+  Referee { job, bodies, stored_kg: nothing }
+}
+
+fn Referee.body(self, machine: Machine) -> edit Body {
+  @bodies.get(machine) else panic("no such machine")
+}
+
+pub fn Referee.watch(edit self, event: Event) {
+  expect 0 <= event.start_ms <= event.end_ms <= @job.rain_in_s * 1000
+  ms = event.end_ms - event.start_ms
+
+  match event.move {
+    :turn(turn) => {
+      @occupy(:harvester(turn.harvester), event)
+      expect ms == @job.harvesters[turn.harvester].turn_s * 1000
+      @body(:harvester(turn.harvester)).heading = turn.heading
+    }
+    :advance(advance) => @advance(advance.harvester, advance.to, event)
+    :drive(drive) => @drive(drive.cart, drive.to, event)
+    :unload_moving(unload) => {
+      @expect_alongside(unload.harvester, unload.cart)
+      @advance(unload.harvester, unload.to, event)
+      @drive(unload.cart, unload.cart_to, event)
+      @unload(unload.harvester, unload.cart, unload.kg, ms)
+    }
+    :unload_standing(unload) => {
+      @occupy(:harvester(unload.harvester), event)
+      @occupy(:cart(unload.cart), event)
+      @unload(unload.harvester, unload.cart, unload.kg, ms)
+    }
+    :load_truck(loading) => {
+      @occupy(:cart(loading.cart), event)
+      @occupy(:truck(loading.truck), event)
+      cart = @body(:cart(loading.cart))
+      expect cart.cell == @job.fields[cart.field].gate
+        and @body(:truck(loading.truck)).field == cart.field
+      expect loading.kg * 1000 <= @job.carts[loading.cart].unload_kg_per_s * ms
+      @pour(:cart(loading.cart), :truck(loading.truck), loading.kg)
+    }
+    :go_to_field(trip) => @travel(trip.machine, trip.field, event)
+    :go_to_store(truck) => @travel(:truck(truck), the_store, event)
+    :tip(truck) => {
+      @occupy(:truck(truck), event)
+      expect @body(:truck(truck)).field == the_store and ms == @job.trucks[truck].tip_s * 1000
+      for grower in 0..@job.growers.size {
+        kg = replace(edit @body(:truck(truck)).kg_by_grower[grower], 0)
+        @stored_kg[grower] += kg
+      }
+    }
+  }
+}
+
+fn Referee.occupy(edit self, machine: Machine, event: Event) {
+  edit body = @body(machine)
+  expect body.free_ms <= event.start_ms
+  body.free_ms = event.end_ms
+  body.busy_ms += event.end_ms - event.start_ms
+}
+
+// Returns the crop that stands in a cell at a time, or none if it's open. It can't be blocked.
+fn Referee.crop_at(self, index: Int, cell: Cell, at_ms: Int) -> Int? {
+  field = @job.fields[index]
+  expect 0 <= cell.row < field.rows and 0 <= cell.column < field.columns
+  ground = field.ground[cell.row * field.columns + cell.column]
+  expect ground is not :blocked
+  if @cut_at_ms.get((index, cell)) is some(cut_ms) and cut_ms <= at_ms { return none }
+  if ground is :crop(kg) { kg } else { none }
+}
+
+// Returns the rows and columns that a heading goes by.
+table vector(heading: Heading) -> (Int, Int) {
+  :north => (-1, 0)
+  :east  => (0, 1)
+  :south => (1, 0)
+  :west  => (0, -1)
+}
+
+fn offset(from: Cell, to: Cell) -> (Int, Int) { (to.row - from.row, to.column - from.column) }
+
+fn Referee.expect_speed(self, m_per_h: Int, event: Event) {
+  expect @job.strip_cm * 3_600_000 <= m_per_h * 100 * (event.end_ms - event.start_ms)
+}
+
+fn Referee.advance(edit self, harvester: Size, to: Cell, event: Event) {
+  @occupy(:harvester(harvester), event)
+  body = @body(:harvester(harvester))
+  machine = @job.harvesters[harvester]
+  expect offset(body.cell, to) == vector(body.heading)
+
+  if @crop_at(body.field, to, event.start_ms) is some(kg) {
+    expect not @cut_at_ms.has((body.field, to))
+    @expect_speed(machine.cutting_m_per_h, event)
+    @cut_at_ms[(body.field, to)] = event.end_ms
+    @fill(:harvester(harvester), @job.fields[body.field].grower, kg)
+  } else {
+    @expect_speed(machine.driving_m_per_h, event)
+  }
+
+  @body(:harvester(harvester)).cell = to
+}
+
+fn Referee.drive(edit self, cart: Size, to: Cell, event: Event) {
+  @occupy(:cart(cart), event)
+  body = @body(:cart(cart))
+  (rows, columns) = offset(body.cell, to)
+  expect rows.abs() + columns.abs() == 1
+  expect @crop_at(body.field, to, event.start_ms) is none
+  @expect_speed(@job.carts[cart].driving_m_per_h, event)
+  @body(:cart(cart)).cell = to
+}
+
+fn Referee.expect_alongside(self, harvester: Size, cart: Size) {
+  (driver, follower) = (@body(:harvester(harvester)), @body(:cart(cart)))
+  (rows, columns) = vector(driver.heading)
+  spout = if @job.harvesters[harvester].spout is :left {
+    (-columns, rows)
+  } else {
+    (columns, -rows)
+  }
+
+  expect driver.field == follower.field and offset(driver.cell, follower.cell) == spout
+}
+
+fn Referee.unload(edit self, harvester: Size, cart: Size, kg: Int, ms: Int) {
+  @expect_alongside(harvester, cart)
+  expect kg * 1000 <= @job.harvesters[harvester].unload_kg_per_s * ms
+  @pour(:harvester(harvester), :cart(cart), kg)
+}
+
+fn Referee.pour(edit self, from: Machine, to: Machine, kg: Int) {
+  grower = @job.fields[@body(from).field].grower
+  expect 0 <= kg <= @body(from).kg_by_grower[grower]
+  @body(from).kg_by_grower[grower] -= kg
+  @fill(to, grower, kg)
+}
+
+fn Referee.fill(edit self, machine: Machine, grower: Size, kg: Int) {
+  @body(machine).kg_by_grower[grower] += kg
+  load = @body(machine).kg_by_grower
+  expect load.sum() <= @body(machine).capacity_kg
+  for a, a_kg in load {
+    for b, b_kg in load {
+      if a != b and a_kg > 0 and b_kg > 0 { expect @job.growers[a].shares_with.has(b) }
+    }
+  }
+}
+
+fn Referee.travel(edit self, machine: Machine, to: Int, event: Event) {
+  @occupy(machine, event)
+  body = @body(machine)
+  (low, high) = (min(body.field, to), max(body.field, to))
+  var road_s = 0
+  if low == the_store {
+    road_s = @job.fields[high].to_store_s
+  } else {
+    for index in low + 1..high + 1 { road_s += @job.fields[index].from_previous_s }
+  }
+
+  expect event.end_ms - event.start_ms == road_s * 1000
+  if machine is not :truck(_) {
+    expect body.cell == @job.fields[body.field].gate and body.kg_by_grower.sum() == 0
+  }
+
+  cell = if to == the_store { body.cell } else { @job.fields[to].gate }
+  @bodies[machine] = Body { ..body, field: to, cell, heading: :east }
+}
+
+// Checks that an outcome says what the moves came to.
+pub fn Referee.expect_outcome(self, outcome: Outcome) {
+  for grower in 0..@job.growers.size { expect outcome.growers[grower] == @account(grower) }
+
+  acres = F64(@cut_at_ms.size) * (F64(@job.strip_cm) / 100.0).powi(2) / 4046.8564224
+  expect (outcome.acres_cut - acres).abs() < 1e-9
+  if outcome.cut_by_ms is some(ms) { expect ms == (@cut_at_ms.values().max() else 0) }
+  expect (outcome.cut_by_ms is none) == (outcome.acres_standing > 0.0)
+
+  expect outcome.ended_ms <= @job.rain_in_s * 1000
+  for machine, body in @bodies {
+    sheet = match machine {
+      :harvester(index) => outcome.harvesters[index]
+      :cart(index) => outcome.carts[index]
+      :truck(index) => outcome.trucks[index]
+    }
+
+    expect sheet.working_ms + sheet.driving_ms + sheet.idle_ms.sum() == outcome.ended_ms
+
+    // Only a finished move, or the one that the end cut short, can count as anything but idle.
+    expect sheet.working_ms + sheet.driving_ms <= body.busy_ms + outcome.ended_ms - body.free_ms
+  }
+}
+
+fn Referee.account(self, grower: Size) -> Account {
+  var account = Account {
+    standing_kg: 0,
+    in_tanks_kg: 0,
+    in_carts_kg: 0,
+    in_trucks_kg: 0,
+    stored_kg: @stored_kg[grower],
+  }
+
+  for index, field in @job.fields {
+    for position, ground in field.ground {
+      cell = Cell { row: position / field.columns, column: position % field.columns }
+      if field.grower == grower and ground is :crop(kg) and not @cut_at_ms.has((index, cell)) {
+        account.standing_kg += kg
+      }
+    }
+  }
+
+  for machine, body in @bodies {
+    match machine {
+      :harvester(_) => account.in_tanks_kg += body.kg_by_grower[grower]
+      :cart(_) => account.in_carts_kg += body.kg_by_grower[grower]
+      :truck(_) => account.in_trucks_kg += body.kg_by_grower[grower]
+    }
+  }
+
+  account
+}

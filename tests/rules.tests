@@ -1,0 +1,119 @@
+// Holds the plans for random jobs to the rules.
+
+import random { Rng }
+import /combines
+import /src/grid { Cell }
+import /src/job { Cart, Field, Ground, Grower, Harvester, Job, Truck }
+import /src/outcome { Outcome }
+import ./referee { Referee }
+
+fn pick(edit rng: Rng, choices: [Int]) -> Int { choices[rng.below(choices.size)] }
+
+fn random_field(edit rng: Rng) -> Field {
+  (rows, columns) = (1 + rng.below(8), 1 + rng.below(12))
+  (open_percent, blocked_percent) = (pick(edit rng, [0, 0, 20, 90]), pick(edit rng, [0, 0, 10, 30]))
+  top_kg = pick(edit rng, [0, 3, 40, 100])
+  var ground = List<Ground>()
+  for _ in 0..rows * columns {
+    if rng.below(100) < blocked_percent {
+      ground.push(:blocked)
+    } else {
+      ground.push(if rng.below(100) < open_percent { :open } else { :crop(rng.below(top_kg + 1)) })
+    }
+  }
+
+  gate = Cell { row: rng.below(rows), column: rng.below(columns) }
+  ground[gate.row * columns + gate.column] = :open
+  Field {
+    grower: rng.below(3),
+    rows,
+    columns,
+    ground,
+    gate,
+    to_store_s: pick(edit rng, [0, 10, 900]),
+    from_previous_s: pick(edit rng, [0, 5, 300]),
+  }
+}
+
+// The machines are badly matched on purpose, with carts that are slower than the harvesters, spouts
+// that can't keep up, and trucks that are smaller than the carts.
+fn random_job(seed: u64) -> Job {
+  var rng = random.new(seed)
+  var job = Job {
+    strip_cm: pick(edit rng, [1, 914, 1000]),
+    rain_in_s: 1_000_000_000,
+    growers: List.filled_by(3, _ => Grower {
+      shares_with: List.filled_by(rng.below(5), _ => rng.below(3)),
+    }),
+    fields: List.filled_by(1 + rng.below(4), _ => random_field(edit rng)),
+    harvesters: List.filled_by(1 + rng.below(4), _ => Harvester {
+      tank_kg: pick(edit rng, [100, 250, 900]),
+      spout: if rng.below(3) == 0 { :right } else { :left },
+      unload_kg_per_s: pick(edit rng, [1, 30, 1000]),
+      cutting_m_per_h: pick(edit rng, [3000, 7200]),
+      driving_m_per_h: pick(edit rng, [2000, 18_000]),
+      turn_s: pick(edit rng, [0, 5, 30]),
+    }),
+    carts: List.filled_by(1 + rng.below(4), _ => Cart {
+      capacity_kg: pick(edit rng, [35, 400, 3000]),
+      unload_kg_per_s: pick(edit rng, [7, 200]),
+      driving_m_per_h: pick(edit rng, [2500, 18_000, 36_000]),
+    }),
+    trucks: List.filled_by(1 + rng.below(3), _ => Truck {
+      capacity_kg: pick(edit rng, [150, 1000, 20_000]),
+      tip_s: pick(edit rng, [0, 60]),
+    }),
+  }
+
+  // Crop that's walled in is refused, so it becomes part of the wall.
+  while combines.find_problem(job) is some(:unreachable_crop(at)) {
+    edit field = job.fields[at.field]
+    field.ground[at.cell.row * field.columns + at.cell.column] = :blocked
+  }
+
+  job
+}
+
+fn refereed(job: Job) -> Outcome {
+  var referee = Referee.new(job)
+  outcome = combines.plan_moves(job, event => referee.watch(event))
+  referee.expect_outcome(outcome)
+  outcome
+}
+
+fn expect_all_stored(job: Job) {
+  outcome = refereed(job)
+  expect outcome.acres_standing == 0.0 and outcome.ended_ms < job.rain_in_s * 1000
+  for account in outcome.growers {
+    expect account.standing_kg + account.in_tanks_kg + account.in_carts_kg + account.in_trucks_kg
+      == 0
+  }
+}
+
+test "in dry weather, all of the crop is stored without breaking a rule" (seed: u64) {
+  expect_all_stored(random_job(seed))
+}
+
+test "the same holds for a fixed run of jobs" {
+  set_time_limit(120s)
+  for seed in 0..400 { expect_all_stored(random_job(u64(seed))) }
+}
+
+test "the rules hold whenever the rain comes, and later rain never loses acres" (
+  seed: u64,
+  rain_in_s: u8,
+) {
+  job = Job { ..random_job(seed), rain_in_s: Int(rain_in_s) * 5 }
+  expect refereed(job).acres_cut <= refereed(Job { ..job, rain_in_s: job.rain_in_s + 60 }).acres_cut
+}
+
+test "the rules hold with none of one kind of machine" (seed: u64) {
+  job = random_job(seed)
+  for short in [
+    Job { ..job, harvesters: [] },
+    Job { ..job, carts: [] },
+    Job { ..job, trucks: [] },
+  ] {
+    expect refereed(short).growers.all(account => account.stored_kg == 0)
+  }
+}
