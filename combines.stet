@@ -1,10 +1,12 @@
 // Plans a grain harvest for a planner that's written in C.
 
+import ./src/extras { Comparison }
 import ./src/harvest
-import ./src/job { Job }
+import ./src/job { Cart, Job, Truck }
 import ./src/moves { Event }
 import ./src/outcome { Outcome }
 import ./src/problems { Problem }
+import ./src/roster { Cause }
 
 // Plans a job until its last grain is stored or the rain comes.
 export fn plan(job: Job) -> Outcome fails Problem {
@@ -17,6 +19,12 @@ export fn plan_moves(job: Job, visit: fn(Event)) -> Outcome fails Problem {
   harvest.run(job, visit)
 }
 
+// Plans a job as it is, then with `cart` added, and then with `truck` added instead.
+export fn compare(job: Job, cart: Cart, truck: Truck) -> Comparison fails Problem {
+  problems.check(job)
+  extras.compare(job, cart, truck)
+}
+
 // Returns what's wrong with a job, if anything, without planning it.
 export fn find_problem(job: Job) -> Problem? {
   problems.check(job) catch problem { return problem }
@@ -25,3 +33,6 @@ export fn find_problem(job: Job) -> Problem? {
 
 // Returns a problem in words.
 export fn describe_problem(problem: Problem) -> Text { "{problem}" }
+
+// Returns a label for a cause of idle time, as for a chart.
+export fn describe_cause(cause: Cause) -> Text { cause.name.replace("_", " ") }
