@@ -78,7 +78,9 @@ fn Crew.note_step(edit self, farm: Farm, harvester: Size) {
   if edit work.appointment is some(appointment) { appointment.steps_before -= 1 }
   if step.crop_kg is none { return }
 
-  edit field = @fields[farm.harvesters[harvester].field]
+  index = farm.harvesters[harvester].field
+  edit field = @fields[index]
+  field.shares.note_cut(farm.job.fields[index], step.cell)
   field.standing_cells -= 1
   if field.standing_cells == 0 { field.cut_by_ms = @roster.now_ms }
 }

@@ -34,7 +34,13 @@ pub fn Gait.turning_ms(self, from: Heading, to: Heading) -> Int {
 }
 
 // Says which harvester is to cut each cell of a field.
-pub type Shares { owners: List<Size?>, pub readonly free_cells: Int }
+pub type Shares {
+  owners: List<Size?>,
+  pub readonly free_cells: Int,
+  // The harvesters that found no way to any free crop. A search that fails covers the whole field,
+  // so theirs isn't repeated until it could succeed.
+  shut_out: Set<Size> = Set(),
+}
 
 pub fn Shares.new(field: Field) -> Shares {
   Shares { owners: List<Size?>.filled(field.ground.size, none), free_cells: field.crop_cells() }
@@ -55,8 +61,12 @@ const long_strip = 30
 // Gives a harvester its next strip, and returns the steps that take it there and cut it. Returns
 // none if no free crop can be reached yet.
 pub fn Shares.take_strip(edit self, field: Field, seeker: Seeker) -> List<Step>? {
+  if @shut_out.has(seeker.harvester) { return none }
   (reached, found) = @search(field, seeker)
-  strip = try found
+  strip = found else {
+    @shut_out.add(seeker.harvester)
+    return none
+  }
 
   var steps = approach(reached, strip.from), cell = reached[strip.from].cell
   for _ in 0..strip.length {
@@ -67,6 +77,16 @@ pub fn Shares.take_strip(edit self, field: Field, seeker: Seeker) -> List<Step>?
 
   @free_cells -= strip.length
   steps
+}
+
+// Notes that a cell has been cut, which may let a harvester through to free crop, either at once or
+// across a clearing. `uncut` is the field as it was at the start.
+pub fn Shares.note_cut(edit self, uncut: Field, cell: Cell) {
+  if @shut_out.is_empty() { return }
+  for heading in Heading.all {
+    next = cell.next(heading)
+    if @is_free(uncut, next) or uncut.is_open(next) { @shut_out.clear() }
+  }
 }
 
 // Looks outward from the seeker, until just driving further would lose more than the best strip.

@@ -46,6 +46,17 @@ test "a harvester can't count on crossing another's strip" {
   expect shares.free_cells == 0
 }
 
+test "a harvester that was shut out gets a strip once a way is cut" {
+  uncut = field(["G11", each("#1#", "#.#"), "#1#"])
+  var shares = Shares.new(uncut), map = copy uncut
+  _ = shares.take_strip(map, seeker_at_gate(map))
+  expect shares.take_strip(map, seeker_at_gate(map, harvester: 1)) is none
+
+  map.ground[1] = :open
+  shares.note_cut(uncut, cell(0, 1))
+  expect spell(try shares.take_strip(map, seeker_at_gate(map, harvester: 1))).ends_with("S")
+}
+
 test "each cell is cut once, on a route with no gaps" {
   map = field(["11#11.1", "1.1#111", "11G11#1", "#1101.1", "1#11111"])
   steps = route(map, each(Side.all))
