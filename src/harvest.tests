@@ -129,3 +129,14 @@ test "a harvester with no strip left moves on while another finishes" {
   expect outcome.fields.map(field => field.cut_by_ms) == [100_000, 35_000]
   expect outcome.growers.map(account => account.stored_kg) == [2000, 100, 0]
 }
+
+test "a harvester that gets to a small block first doesn't keep it all" {
+  var map: List<Text> = ["G" + ".".repeat(199)]
+  for _ in 0..24 { map.push("." + "0".repeat(24) + ".".repeat(175)) }
+  map.push(".".repeat(200))
+
+  // The first field holds one of the two back.
+  job = job_of([field(["G" + "0".repeat(22)]), field(map.map(line => line[..]))])
+  outcome = outcome_of(Job { ..job, harvesters: List.filled(2, samples.harvester) })
+  expect outcome.all_harvesters.idle(:no_way_in) == 0
+}

@@ -48,8 +48,10 @@ fn Crew.plan_ahead(edit self, farm: Farm, harvester: Size) {
   field = farm.fields[pose.field]
   if not @has_free_crop(pose.field) { return }
 
+  // A route that went right round the crop that's left would shut the others out of it.
+  half_a_lap = 2 * @fields[pose.field].shares.free_cells.isqrt()
   edit work = @harvesters[harvester]
-  if work.route.size >= (field.rows + field.columns) / 2 { return }
+  if work.route.size >= min((field.rows + field.columns) / 2, half_a_lap) { return }
 
   (cell, heading) =
     work.route.last().map(step => (step.cell, step.heading)) else (pose.cell, pose.heading)

@@ -56,7 +56,7 @@ data Reached { cell: Cell, heading: Heading, previous: Size, steps: Int, spent_m
 data Strip { from: Size, heading: Heading, length: Int, loss_ms_per_cell: Int }
 
 // Strips longer than this are all equally good, which limits how far the search has to look.
-const long_strip = 30
+const long_strip = 10
 
 // Gives a harvester its next strip, and returns the steps that take it there and cut it. Returns
 // none if no free crop can be reached yet.
