@@ -12,15 +12,15 @@ type Appointment {
 // Returns true if the harvester is unloading, or has stopped for its cart. Otherwise it's to carry
 // on with its route, and the cart is let go if they're done or have missed each other.
 fn Crew.keep_appointment(edit self, farm: Farm, harvester: Size, appointment: Appointment) -> Bool {
+  if appointment.steps_before > 0 { return false }
+
   cart = appointment.cart
   has_arrived = not @roster.is_busy(:cart(cart)) and @carts[cart].way.is_empty()
   if has_arrived and farm.carts[cart] == farm.under_spout(harvester) {
     if @begin_unloading(farm, harvester, cart) { return true }
   } else if @must_be_emptied(farm, harvester) {
-    if appointment.steps_before == 0 and @point_spout(farm, harvester, appointment.cell) {
-      return true
-    }
-  } else if appointment.steps_before > 0 or @is_about_to_turn(farm, harvester) {
+    if @point_spout(farm, harvester, appointment.cell) { return true }
+  } else if @is_about_to_turn(farm, harvester) {
     return false
   }
 

@@ -117,3 +117,33 @@ test "the rules hold with none of one kind of machine" (seed: u64) {
     expect refereed(short).growers.all(account => account.stored_kg == 0)
   }
 }
+
+// With several harvesters, a cart may count on another's cutting, which a later unloading can
+// delay.
+fn expect_meetings_as_predicted(seed: u64) {
+  var job = random_job(seed), unloads = Set<(Int, Size)>()
+  job.harvesters.truncate(1)
+  outcome = combines.plan_moves(job, event => {
+    if event.move is :unload_moving(unload) { unloads.add((event.start_ms, unload.cart)) }
+    if event.move is :unload_standing(unload) { unloads.add((event.start_ms, unload.cart)) }
+  })
+
+  // A harvester that has stopped may have to turn its spout to the cart first.
+  turn_ms = job.harvesters[0].turn_s * 1000
+  for call in outcome.calls {
+    if call.is_moving {
+      expect call.meet_ms < call.stop_ms and unloads.has((call.meet_ms, call.cart))
+    } else {
+      after_turning_ms = max(call.meet_ms, call.stop_ms + turn_ms)
+      expect unloads.has((call.meet_ms, call.cart)) or unloads.has((after_turning_ms, call.cart))
+    }
+  }
+}
+
+test "a lone harvester's cart starts unloading at the time that was predicted" (seed: u64) {
+  expect_meetings_as_predicted(seed)
+}
+
+test "a harvester that passes its cart on the way to their meeting doesn't send it off" {
+  expect_meetings_as_predicted(2760)
+}
