@@ -1,0 +1,152 @@
+// Tests the library as C sees it.
+#include <stdio.h>
+#include <stdlib.h>
+#include <string.h>
+#include "combines.h"
+
+#define EXPECT(condition) \
+  do { if (!(condition)) { printf("%s:%d: FAILED: %s\n", __FILE__, __LINE__, #condition); exit(1); } } while (0)
+#define OPEN {.kind = combines_Ground_open}
+#define CROP(kg) {.kind = combines_Ground_crop, .crop = (kg)}
+
+// Two cells of crop beside a lane, and one machine of each kind.
+typedef struct {
+  combines_Ground ground[6];
+  combines_Field field;
+  combines_Grower grower;
+  combines_Harvester harvester;
+  combines_Cart cart;
+  combines_Truck truck;
+  combines_Job job;
+} Sample;
+
+static void set_up(Sample *s) {
+  *s = (Sample){
+      .ground = {OPEN, OPEN, OPEN, OPEN, CROP(400), CROP(400)},
+      .field = {.rows = 2, .columns = 3, .ground = {.data = s->ground, .size = 6}, .gate = {.row = 1}, .to_store_s = 60},
+      .harvester = {.tank_kg = 1000, .spout = combines_Side_left, .unload_kg_per_s = 100,
+                    .cutting_m_per_h = 7200, .driving_m_per_h = 18000, .turn_s = 3},
+      .cart = {.capacity_kg = 3000, .unload_kg_per_s = 200, .driving_m_per_h = 36000},
+      .truck = {.capacity_kg = 6000, .tip_s = 20},
+      .job = {.strip_cm = 1000, .rain_in_s = 3600,
+              .growers = {.data = &s->grower, .size = 1}, .fields = {.data = &s->field, .size = 1},
+              .harvesters = {.data = &s->harvester, .size = 1}, .carts = {.data = &s->cart, .size = 1},
+              .trucks = {.data = &s->truck, .size = 1}}};
+}
+
+static bool take_text_equal(combines_Text text, const char *expected) {
+  bool is_equal = text.size == strlen(expected) && memcmp(text.data, expected, text.size) == 0;
+  combines_drop_Text(&text);
+  return is_equal;
+}
+
+static void add_moving_kg(void *total, const combines_Event *event) {
+  if (event->move.kind == combines_Move_unload_moving) *(int64_t *)total += event->move.unload_moving.kg;
+}
+
+static void test_a_plan_and_its_moves(void) {
+  Sample s;
+  set_up(&s);
+  int64_t moving_kg = 0;
+  combines_OutcomeOrProblem result = combines_plan_moves(&s.job, add_moving_kg, &moving_kg);
+  EXPECT(result.kind == combines_OutcomeOrProblem_ok);
+  EXPECT(result.ok.cut_by_ms.is_some && result.ok.cut_by_ms.value == 10000 && result.ok.ended_ms == 100000);
+  EXPECT(result.ok.growers.data[0].stored_kg == 800 && moving_kg == 500);
+  EXPECT(result.ok.all_harvesters.idle_ms.data[combines_Cause_unloading] == 3000);
+  EXPECT(s.ground[4].kind == combines_Ground_crop);  // The planner's own map isn't cut.
+  combines_drop_Outcome(&result.ok);
+}
+
+static void test_a_first_truck(void) {
+  Sample s;
+  set_up(&s);
+  s.job.trucks.size = 0;
+  combines_ComparisonOrProblem result = combines_compare(&s.job, &s.cart, &s.truck);
+  EXPECT(result.kind == combines_ComparisonOrProblem_ok);
+  EXPECT(result.ok.as_it_is.growers.data[0].in_carts_kg == 800);
+  EXPECT(result.ok.extra_truck.stored_kg == 800 && result.ok.extra_cart.stored_kg == 0);
+  combines_drop_Comparison(&result.ok);
+}
+
+static void test_a_problem_is_named(void) {
+  Sample s;
+  set_up(&s);
+  EXPECT(!combines_find_problem(&s.job).is_some);
+
+  s.harvester.tank_kg = 399;
+  combines_OutcomeOrProblem result = combines_plan(&s.job);
+  EXPECT(result.kind == combines_OutcomeOrProblem_failed && result.failed.kind == combines_Problem_yield_over_tank);
+  EXPECT(take_text_equal(combines_describe_problem(&result.failed),
+                         "the crop at row 1, column 1 of field 0 yields more than a whole tank"));
+  EXPECT(take_text_equal(combines_describe_cause(combines_Cause_cart_on_its_way), "cart on its way"));
+}
+
+static bool is_rejected(const Sample *s) {
+  combines_Heap heap = {0};
+  combines_OutcomeOrProblem result;
+  bool has_returned = combines_try_plan(&heap, &s->job, &result) == combines_RETURNED;
+  combines_free_heap(&heap);
+  return !has_returned;
+}
+
+static void test_numbers_out_of_range(void) {
+  Sample s;
+  set_up(&s);
+  EXPECT(!is_rejected(&s));
+  s.cart.driving_m_per_h = 0;
+  EXPECT(is_rejected(&s));
+
+  set_up(&s);
+  s.ground[5].crop = -1;
+  EXPECT(is_rejected(&s));
+
+  set_up(&s);
+  s.field.rows = 3;
+  EXPECT(is_rejected(&s));
+}
+
+// A whole season for a large cooperative: 10,000 acres in 16 fields, each a mile square.
+static void test_a_season(void) {
+  enum { SIDE = 180, FIELDS = 16, GROWERS = 4, HARVESTERS = 8, CARTS = 8, TRUCKS = 24 };
+  static combines_Ground ground[SIDE * SIDE];
+  int64_t field_kg = 0;
+  for (int i = 1; i < SIDE * SIDE; i++) {
+    int south = i / SIDE - 60, east = i % SIDE - 70;
+    bool is_pond = south * south + east * east < 300;
+    ground[i] = is_pond ? (combines_Ground){.kind = combines_Ground_blocked} : (combines_Ground)CROP(80 + i % 31);
+    if (!is_pond) field_kg += ground[i].crop;
+  }
+
+  combines_Grower growers[GROWERS] = {0};
+  combines_Field fields[FIELDS];
+  combines_Harvester harvesters[HARVESTERS];
+  combines_Cart carts[CARTS];
+  combines_Truck trucks[TRUCKS];
+  for (int i = 0; i < FIELDS; i++)
+    fields[i] = (combines_Field){.grower = i % GROWERS, .rows = SIDE, .columns = SIDE, .to_store_s = 600 + 60 * i,
+                                 .ground = {.data = ground, .size = SIDE * SIDE}, .from_previous_s = 600};
+  for (int i = 0; i < HARVESTERS; i++)
+    harvesters[i] = (combines_Harvester){.tank_kg = 9000 + 500 * i, .spout = combines_Side_left, .unload_kg_per_s = 110,
+                                         .cutting_m_per_h = 6500, .driving_m_per_h = 14000, .turn_s = 10};
+  for (int i = 0; i < CARTS; i++)
+    carts[i] = (combines_Cart){.capacity_kg = 30000, .unload_kg_per_s = 250, .driving_m_per_h = 18000};
+  for (int i = 0; i < TRUCKS; i++) trucks[i] = (combines_Truck){.capacity_kg = 25000, .tip_s = 600};
+
+  combines_Job job = {.strip_cm = 900, .rain_in_s = 7 * 24 * 3600,
+                      .growers = {.data = growers, .size = GROWERS}, .fields = {.data = fields, .size = FIELDS},
+                      .harvesters = {.data = harvesters, .size = HARVESTERS},
+                      .carts = {.data = carts, .size = CARTS}, .trucks = {.data = trucks, .size = TRUCKS}};
+  combines_OutcomeOrProblem result = combines_plan(&job);
+  EXPECT(result.kind == combines_OutcomeOrProblem_ok && result.ok.acres_cut > 10000);
+  for (int i = 0; i < GROWERS; i++) EXPECT(result.ok.growers.data[i].stored_kg == field_kg * FIELDS / GROWERS);
+  combines_drop_Outcome(&result.ok);
+}
+
+int main(void) {
+  test_a_plan_and_its_moves();
+  test_a_first_truck();
+  test_a_problem_is_named();
+  test_numbers_out_of_range();
+  test_a_season();
+  puts("The C tests passed.");
+}
