@@ -4,23 +4,33 @@ import ./src/extras { Comparison }
 import ./src/harvest
 import ./src/job { Cart, Job, Truck }
 import ./src/moves { Event }
-import ./src/outcome { Outcome }
+import ./src/outcome { Outcome, accounts_for }
 import ./src/problems { Problem }
 import ./src/roster { Cause }
 
 // Plans a job until its last grain is stored or the rain comes.
 export fn plan(job: Job) -> Outcome fails Problem {
+  claim if succeeds { accounts_for(result, job) }
+
   plan_moves(job, _ => {})
 }
 
 // Makes the same plan, and also calls `visit` with each of its moves, in the order that they end.
 export fn plan_moves(job: Job, visit: fn(Event)) -> Outcome fails Problem {
+  claim if succeeds { accounts_for(result, job) }
+
   problems.check(job)
   harvest.run(job, visit)
 }
 
 // Plans a job as it is, then with `cart` added, and then with `truck` added instead.
 export fn compare(job: Job, cart: Cart, truck: Truck) -> Comparison fails Problem {
+  claim if succeeds {
+    accounts_for(result.as_it_is, job)
+      and accounts_for(result.extra_cart.outcome, job)
+      and accounts_for(result.extra_truck.outcome, job)
+  }
+
   problems.check(job)
   extras.compare(job, cart, truck)
 }

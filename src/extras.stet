@@ -2,7 +2,7 @@
 
 import ./harvest
 import ./job { Cart, Job, Truck }
-import ./outcome { Outcome }
+import ./outcome { Outcome, accounts_for }
 import ./roster { Cause }
 
 // Each number is the outcome with the extra machine, less the outcome without it.
@@ -21,6 +21,10 @@ pub data Comparison { as_it_is: Outcome, extra_cart: Change, extra_truck: Change
 
 // The job has to have passed `problems.check`.
 pub fn compare(job: Job, cart: Cart, truck: Truck) -> Comparison {
+  claim accounts_for(result.as_it_is, job)
+  claim accounts_for(result.extra_cart.outcome, job)
+    and accounts_for(result.extra_truck.outcome, job)
+
   as_it_is = harvest.run(job, _ => {})
   with_cart = harvest.run(Job { ..job, carts: job.carts + [cart] }, _ => {})
   with_truck = harvest.run(Job { ..job, trucks: job.trucks + [truck] }, _ => {})

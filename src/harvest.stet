@@ -4,10 +4,12 @@ import ./crew { Crew }
 import ./farm { Farm }
 import ./job { Job }
 import ./moves { Event }
-import ./outcome { Outcome }
+import ./outcome { Outcome, accounts_for }
 
 // Calls `visit` with each move as it ends. The job has to have passed `problems.check`.
 pub fn run(job: Job, visit: fn(Event)) -> Outcome {
+  claim accounts_for(result, job)
+
   var farm = Farm.new(job), crew = Crew.new(job)
   while not is_over(farm, crew) {
     crew.dispatch(farm)

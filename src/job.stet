@@ -89,7 +89,13 @@ pub fn Field.at(self, cell: Cell) -> Ground {
   if @has(cell) { @ground[@index_of(cell)] } else { :blocked }
 }
 
-pub fn Field.is_open(self, cell: Cell) -> Bool { @at(cell) is :open }
+pub fn Field.is_open(self, cell: Cell) -> Bool {
+  claim result
+    == (0 <= cell.column < @columns
+      and @ground.get(cell.row * @columns + cell.column) is some(:open))
+
+  @at(cell) is :open
+}
 
 pub fn Field.crop_cells(self) -> Int { @ground.count(ground => ground is :crop(_)) }
 

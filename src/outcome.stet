@@ -1,7 +1,7 @@
 // What a harvest has come to, at the rain or when the last grain is stored.
 
 import ./crew { Call, Crew }
-import ./farm { Farm }
+import ./farm { Farm, crop_kg }
 import ./job { Job }
 import ./roster { Cause, TimeSheet }
 
@@ -40,7 +40,24 @@ pub data Outcome {
   calls: List<Call>,
 }
 
+// Says that each grower's account adds up to what the job's maps give for their fields.
+pub spec fn accounts_for(outcome: Outcome, job: Job) -> Bool {
+  outcome.growers.size == job.growers.size and every grower, account in outcome.growers {
+    total_kg(account) == crop_kg(job.fields, grower)
+  }
+}
+
+spec fn total_kg(account: Account) -> Int {
+  account.standing_kg
+    + account.in_tanks_kg
+    + account.in_carts_kg
+    + account.in_trucks_kg
+    + account.stored_kg
+}
+
 pub fn Outcome.of(farm: Farm, crew: Crew) -> Outcome {
+  claim accounts_for(result, farm.job)
+
   job = farm.job
   fields = List.filled_by(job.fields.size, index => {
     work = crew.fields[index]
@@ -75,6 +92,9 @@ fn acres(job: Job, cells: Int) -> F64 {
 }
 
 fn account(farm: Farm, grower: Size) -> Account {
+  require grower < farm.job.growers.size
+  claim total_kg(result) == crop_kg(farm.job.fields, grower)
+
   Account {
     standing_kg: farm.fields.sum(field => if field.grower == grower { field.crop_kg() } else { 0 }),
     in_tanks_kg: farm.grain.tanks.sum(load => Int(load.kg_by_grower[grower])),

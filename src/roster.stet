@@ -57,6 +57,14 @@ pub type Roster {
   trucks: List<Worker>,
   under_way: List<Event> = [],
 }
+  // **Every moment** of every machine is on its sheet once.
+  claim every worker in @harvesters { total_ms(worker.sheet) == @now_ms }
+  claim every worker in @carts { total_ms(worker.sheet) == @now_ms }
+  claim every worker in @trucks { total_ms(worker.sheet) == @now_ms }
+
+spec fn total_ms(sheet: TimeSheet) -> Int {
+  sheet.working_ms + sheet.driving_ms + sheet.idle_ms.sum()
+}
 
 pub fn Roster.new(job: Job) -> Roster {
   Roster {
@@ -101,6 +109,8 @@ pub fn Roster.wait(edit self, machine: Machine, cause: Cause) {
 // Runs the clock until the next moves end, and returns them. If none ends by `limit_ms`, it runs
 // the clock to there and returns nothing.
 pub fn Roster.run_clock(edit self, limit_ms: Int) -> List<Event> {
+  claim @now_ms <= limit_ms and every event in result { event.end_ms == @now_ms }
+
   var until_ms = limit_ms
   for event in @under_way { until_ms = min(until_ms, event.end_ms) }
 
