@@ -15,3 +15,18 @@ SPEC.md is a short brief, so these were decided here. The owner may want them ot
 5. No tank, cart or truck holds more than it can.
 6. Nothing is counted after the rain, and every moment of every machine before it is counted once.
 7. With a harvester, a cart, a truck and enough dry weather, all of the crop reaches the store.
+
+## Other rules that a user would notice
+- A job has one kind of grain and one store, where trucks never queue.
+- Time is working time. Nights, breaks, refueling and breakdowns aren't modeled.
+- Every harvester cuts one cell wide. A strip runs in any of the four directions, whichever way the crop was sown.
+- Machines don't block each other, and several may be in one cell. A cart turns in no time.
+- A move only counts once it has ended. Grain that's being transferred when the rain comes is where it was before.
+- A tank is full when the next cell's yield wouldn't fit.
+- A cart aims to meet a harvester at 70% of a tank, and earlier if the spout side is about to be blocked. The harvester that would stop first gets the nearest free cart that's empty or has room for that much.
+- A harvester slows down for a cart that's slower than it.
+- Where no cart can run beside it, a full harvester turns on the spot until its spout is over open ground.
+- A harvester never unloads straight into a truck, so with no cart it cuts one tankful.
+- Harvesters and carts leave a field empty, so only a truck ever carries several growers' grain.
+- A truck leaves when it's full or its field is cleared. It takes a part load on to the next field if the growers allow it.
+- A waiting harvester's time goes to `no_truck` only while a loaded cart is held at its gate. That cart's drive back is `cart_on_its_way`.
