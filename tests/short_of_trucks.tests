@@ -1,0 +1,54 @@
+// A crew that changes fields with too few trucks, on jobs of a real size.
+
+import /combines
+import /src/grid { Cell }
+import /src/job { Cart, Field, Ground, Grower, Harvester, Job, Truck }
+
+const harvester = Harvester {
+  tank_kg: 10_500,
+  spout: :left,
+  unload_kg_per_s: 120,
+  cutting_m_per_h: 7000,
+  driving_m_per_h: 14_000,
+  turn_s: 12,
+}
+
+const cart = Cart { capacity_kg: 27_000, unload_kg_per_s: 250, driving_m_per_h: 18_000 }
+const truck = Truck { capacity_kg: 25_000, tip_s: 600 }
+
+// Has crop everywhere but at its gate.
+fn full_field(rows: Int, columns: Int, to_store_s: Int) -> Field {
+  var ground = List.filled(rows * columns, Ground.crop(100))
+  ground[0] = :open
+  gate = Cell { row: 0, column: 0 }
+  Field { grower: 0, rows, columns, ground, gate, to_store_s, from_previous_s: 600 }
+}
+
+// Has two carts and two trucks, and a small field far from the store before a large one near it.
+fn two_fields(first_columns: Int, harvesters: Size, rain_in_s: Int) -> Job {
+  Job {
+    strip_cm: 914,
+    rain_in_s,
+    growers: [Grower { shares_with: [] }],
+    fields: [full_field(30, first_columns, to_store_s: 1800), full_field(80, 80, to_store_s: 600)],
+    harvesters: List.filled(harvesters, harvester),
+    carts: [cart, cart],
+    trucks: [truck, truck],
+  }
+}
+
+test "a second cart gains acres for one harvester" {
+  job = two_fields(first_columns: 50, harvesters: 1, rain_in_s: 18_000)
+  expect combines.plan(job).acres_cut > 53.3
+  expect combines.compare(Job { ..job, carts: [cart] }, cart, truck).extra_cart.acres_cut > 0.0
+}
+
+test "a third cart gains acres for two harvesters" {
+  job = two_fields(first_columns: 40, harvesters: 2, rain_in_s: 14_400)
+  expect combines.compare(job, cart, truck).extra_cart.acres_cut > 0.0
+}
+
+test "three harvesters aren't halted for hours by a truck that's in the wrong field" {
+  job = two_fields(first_columns: 60, harvesters: 3, rain_in_s: 18_000)
+  expect combines.plan(job).acres_cut > 60.0
+}
