@@ -65,7 +65,7 @@ pub fn Crew.new(job: Job) -> Crew {
 pub fn Crew.dispatch(edit self, farm: Farm) {
   // One machine's choice can free or call another, so this goes round until nothing more changes.
   loop {
-    before = (@roster.moves_under_way(), @calls.size)
+    before = (@roster.under_way.size, @calls.size)
     for harvester in 0..@harvesters.size {
       if not @roster.is_busy(:harvester(harvester)) { @steer_harvester(farm, harvester) }
     }
@@ -80,7 +80,7 @@ pub fn Crew.dispatch(edit self, farm: Farm) {
       if not @roster.is_busy(:truck(truck)) { @steer_truck(farm, truck) }
     }
 
-    if (@roster.moves_under_way(), @calls.size) == before { return }
+    if (@roster.under_way.size, @calls.size) == before { return }
   }
 }
 

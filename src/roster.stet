@@ -55,7 +55,7 @@ pub type Roster {
   harvesters: List<Worker>,
   carts: List<Worker>,
   trucks: List<Worker>,
-  under_way: List<Event> = [],
+  pub readonly under_way: List<Event> = [],
 }
   // **Every moment** of every machine is on its sheet once.
   claim every worker in @harvesters { total_ms(worker.sheet) == @now_ms }
@@ -85,7 +85,6 @@ fn Roster.worker(self, machine: Machine) -> edit Worker {
 pub fn Roster.is_busy(self, machine: Machine) -> Bool { @worker(machine).is_busy }
 pub fn Roster.activity(self, machine: Machine) -> Activity { @worker(machine).activity }
 pub fn Roster.sheet(self, machine: Machine) -> TimeSheet { @worker(machine).sheet }
-pub fn Roster.moves_under_way(self) -> Size { @under_way.size }
 
 // Begins a move now. If it has a second machine, that one is taking on grain, which counts as work.
 pub fn Roster.begin(edit self, move: Move, ms: Int, activity: Activity) {

@@ -5,6 +5,7 @@ import /combines
 import /src/grid { Cell }
 import /src/job { Cart, Field, Ground, Grower, Harvester, Job, Truck }
 import /src/outcome { Outcome }
+import ./foreman
 import ./referee { Referee }
 
 fn pick(edit rng: Rng, choices: [Int]) -> Int { choices[rng.below(choices.size)] }
@@ -97,6 +98,15 @@ test "in dry weather, all of the crop is stored without breaking a rule" (seed: 
 test "the same holds for a fixed run of jobs" {
   set_time_limit(120s)
   for seed in 0..400 { expect_all_stored(random_job(u64(seed))) }
+}
+
+test "no truck stands where it's useless while carts elsewhere lack one" (seed: u64) {
+  foreman.watch(random_job(seed))
+}
+
+test "the foreman finds no fault with a fixed run of jobs" {
+  set_time_limit(120s)
+  for seed in 0..400 { foreman.watch(random_job(u64(seed))) }
 }
 
 test "the rules hold whenever the rain comes, and later rain never loses acres" (

@@ -3,6 +3,8 @@
 import /combines
 import /src/grid { Cell }
 import /src/job { Cart, Field, Ground, Grower, Harvester, Job, Truck }
+import ./foreman
+import ./referee { Referee }
 
 const harvester = Harvester {
   tank_kg: 10_500,
@@ -41,6 +43,7 @@ test "a second cart gains acres for one harvester" {
   job = two_fields(first_columns: 50, harvesters: 1, rain_in_s: 18_000)
   expect combines.plan(job).acres_cut > 53.3
   expect combines.compare(Job { ..job, carts: [cart] }, cart, truck).extra_cart.acres_cut > 0.0
+  foreman.watch(job)
 }
 
 test "a third cart gains acres for two harvesters" {
@@ -51,4 +54,19 @@ test "a third cart gains acres for two harvesters" {
 test "three harvesters aren't halted for hours by a truck that's in the wrong field" {
   job = two_fields(first_columns: 60, harvesters: 3, rain_in_s: 18_000)
   expect combines.plan(job).acres_cut > 60.0
+  foreman.watch(job)
+}
+
+test "the trucks go between growers who don't share, even with no road, and mix nothing" {
+  set_time_limit(120s)
+  var job = two_fields(first_columns: 60, harvesters: 3, rain_in_s: 1_000_000)
+  job.growers.push(Grower { shares_with: [] })
+  job.fields[1].grower = 1
+  job.fields[1].from_previous_s = each(600, 0)
+
+  var referee = Referee.new(job)
+  outcome = combines.plan_moves(job, event => referee.watch(event))
+  referee.expect_outcome(outcome)
+  expect outcome.growers.map(account => account.stored_kg) == [179_900, 639_900]
+  foreman.watch(job)
 }

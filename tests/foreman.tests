@@ -1,0 +1,73 @@
+// Watches the machines that stand idle, which the referee can't do, as waiting isn't a move. It
+// goes by the farm, the moves under way and the time sheets, and not by the dispatcher's own lists.
+
+import /src/crew { Crew }
+import /src/farm { Farm }
+import /src/job { Job }
+import /src/moves { Machine }
+import /src/roster { Roster }
+
+// What's at one field or on the road to it.
+data Tally {
+  has_cart: Bool = false,
+  has_empty_truck_standing: Bool = false,
+  // The grain in the carts that are held at its gate.
+  held_kg: Int = 0,
+  // The room in its trucks, apart from what's being filled.
+  room_kg: Int = 0,
+}
+
+// Plays a job out, and looks round each time that the clock is about to run.
+pub fn watch(job: Job) {
+  var farm = Farm.new(job), crew = Crew.new(job)
+  loop {
+    crew.dispatch(farm)
+    expect_no_truck_wasted(tally(farm, crew.roster))
+
+    ended = crew.run_clock(farm)
+    if ended.is_empty() { return }
+    for event in ended { farm.apply(event.move) }
+  }
+}
+
+fn expect_no_truck_wasted(fields: [Tally]) {
+  if fields.any(field => field.has_empty_truck_standing and not field.has_cart) {
+    for field in fields { expect field.held_kg <= field.room_kg }
+  }
+}
+
+fn tally(farm: Farm, roster: Roster) -> List<Tally> {
+  var fields = List.filled(farm.fields.size, Tally {})
+
+  // The field that each machine on the road is bound for, or none for the store.
+  var bound_for = Map<Machine, Size?>()
+  for event in roster.under_way {
+    match event.move {
+      :go_to_field(trip) => bound_for[trip.machine] = trip.field
+      :go_to_store(truck) => bound_for[:truck(truck)] = none
+      :load_truck(loading) => fields[farm.carts[loading.cart].field].room_kg -= loading.kg
+      else => {}
+    }
+  }
+
+  for cart, place in farm.carts {
+    edit field = fields[if bound_for.get(:cart(cart)) is some(some(to)) { to } else { place.field }]
+    field.has_cart = true
+    if roster.activity(:cart(cart)) == :idle(:no_truck) {
+      expect place.cell == farm.fields[place.field].gate and farm.grain.carts[cart].kg > 0
+      field.held_kg += farm.grain.carts[cart].kg
+    }
+  }
+
+  for truck, place in farm.trucks {
+    last_at: Size? = if place is :gate(index) { index } else { none }
+    index = (bound_for.get(:truck(truck)) else last_at) else continue
+    load = farm.grain.trucks[truck]
+    fields[index].room_kg += load.room_kg()
+    if load.kg == 0 and not roster.is_busy(:truck(truck)) {
+      fields[index].has_empty_truck_standing = true
+    }
+  }
+
+  fields
+}
