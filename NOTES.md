@@ -15,6 +15,7 @@ SPEC.md is a short brief, so these were decided here. The owner may want them ot
 5. No tank, cart or truck holds more than it can.
 6. Nothing is counted after the rain, and every moment of every machine before it is counted once.
 7. With a harvester, a cart, a truck and enough dry weather, all of the crop reaches the store.
+8. An empty truck never stands at the gate of a field without a cart while the carts held at another gate hold more grain than there's room for in the trucks at that gate or on the road to it. A cart is *held* when it stands loaded at a gate, waiting for a truck. A field is *without a cart* when no cart is in it or on the road to it.
 
 ## Other rules that a user would notice
 - A job has one kind of grain and one store, where trucks never queue.
@@ -29,4 +30,5 @@ SPEC.md is a short brief, so these were decided here. The owner may want them ot
 - A harvester never unloads straight into a truck, so with no cart it cuts one tankful.
 - Harvesters and carts leave a field empty, so only a truck ever carries several growers' grain.
 - A truck leaves when it's full or its field is cleared. It takes a part load on to the next field if the growers allow it.
+- Under rule 8, trucks go in the job's order, to the earliest field that's short of room, until it has enough. Room that a cart is filling at that moment doesn't count.
 - A waiting harvester's time goes to `no_truck` only while a loaded cart is held at its gate. That cart's drive back is `cart_on_its_way`.

@@ -52,4 +52,7 @@ The plan is a good one, but not the best possible. So a change of a few percent 
 - the times are possible, so no machine is too fast or does two things at once, no cart enters a cell before its cutting has ended, and nothing ends after the rain
 - the acres, and the places that the result gives for the grain, agree with the moves
 
+A foreman (tests/foreman.tests) watches the idle machines of random jobs, and tests at every moment that:
+- no empty truck stands in a field without a cart while carts that are held at another gate lack a truck for their grain
+
 Other tests cover the choice of strips and meetings, the predicted times, the comparison and the C interface.

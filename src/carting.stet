@@ -165,3 +165,6 @@ fn Crew.why_no_cart(self, farm: Farm, field: Size) -> Cause {
 
   :no_cart
 }
+
+// Says whether any cart is in a field or on the road to it.
+fn Crew.has_cart(self, field: Size) -> Bool { @carts.any(cart => cart.field == field) }

@@ -48,6 +48,14 @@ fn Crew.steer_truck_at_store(edit self, farm: Farm, truck: Size) {
 
 fn Crew.steer_truck_at_gate(edit self, farm: Farm, truck: Size, field: Size) {
   load = farm.grain.trucks[truck]
+
+  // No grain can reach a truck where there's no cart, so an empty one goes where it's waited for.
+  if load.kg == 0 and not @has_cart(field) and @gate_short_of_trucks(farm) is some(short) {
+    @truck_fields[truck] = short
+    @take_road(farm, :truck(truck), field, short)
+    return
+  }
+
   is_needed = @fields[field].to_haul_kg > 0
   may_move_on = load.kg == 0 or (load.room_kg() > 0 and not is_needed)
 
@@ -65,4 +73,43 @@ fn Crew.steer_truck_at_gate(edit self, farm: Farm, truck: Size, field: Size) {
   } else {
     @roster.wait(:truck(truck), :no_work)
   }
+}
+
+// Returns the earliest field whose held carts have more grain than its trucks have room for.
+fn Crew.gate_short_of_trucks(self, farm: Farm) -> Size? {
+  var short = List<Size>()
+  for cart, place in farm.carts {
+    if @is_waiting_to_load(farm, cart)
+        and @held_kg(farm, place.field) > @truck_room_kg(farm, place.field) {
+      short.push(place.field)
+    }
+  }
+
+  short.min()
+}
+
+// Returns the grain in the carts that are held at a field's gate.
+fn Crew.held_kg(self, farm: Farm, field: Size) -> Int {
+  var kg = 0
+  for cart, place in farm.carts {
+    if place.field == field and @is_waiting_to_load(farm, cart) { kg += farm.grain.carts[cart].kg }
+  }
+
+  kg
+}
+
+// Returns the room in the trucks that are at a field or bound for it, less what's being loaded.
+fn Crew.truck_room_kg(self, farm: Farm, field: Size) -> Int {
+  var kg = 0
+  for truck, load in farm.grain.trucks {
+    if @truck_fields[truck] == field { kg += load.room_kg() }
+  }
+
+  for event in @roster.under_way {
+    if event.move is :load_truck(loading) and @truck_fields[loading.truck] == field {
+      kg -= loading.kg
+    }
+  }
+
+  kg
 }
