@@ -140,3 +140,21 @@ test "a harvester that gets to a small block first doesn't keep it all" {
   outcome = outcome_of(Job { ..job, harvesters: List.filled(2, samples.harvester) })
   expect outcome.all_harvesters.idle(:no_way_in) == 0
 }
+
+// The harvester fills up in the second field, and there's no truck.
+fn without_trucks(first_map: [Str]) -> Job {
+  Job { ..job_of([field(first_map), field(["....", "G444"])]), trucks: [], rain_in_s: 300 }
+}
+
+test "waiting for a cart that's held at the last field's gate is put down to the truck" {
+  outcome = outcome_of(without_trucks(["...", "G44"]))
+  expect outcome.carts[0].idle(:no_truck) == 284_000
+  expect outcome.all_harvesters.idle(:no_truck) == 240_000
+  expect outcome.all_harvesters.idle(:no_cart) == 0
+}
+
+test "with no cart to be held, it's put down to the cart, though there's no truck either" {
+  outcome = outcome_of(Job { ..without_trucks(["...", "G.."]), carts: [] })
+  expect outcome.all_harvesters.idle(:no_cart) == 260_000
+  expect outcome.all_harvesters.idle(:no_truck) == 0
+}
