@@ -22,7 +22,9 @@ pub fn watch(job: Job) {
   var farm = Farm.new(job), crew = Crew.new(job)
   loop {
     crew.dispatch(farm)
-    expect_no_truck_wasted(tally(farm, crew.roster))
+    fields = tally(farm, crew.roster)
+    expect_no_truck_wasted(fields)
+    expect_fair_blame(farm, crew.roster, fields)
 
     ended = crew.run_clock(farm)
     if ended.is_empty() { return }
@@ -33,6 +35,19 @@ pub fn watch(job: Job) {
 fn expect_no_truck_wasted(fields: [Tally]) {
   if fields.any(field => field.has_empty_truck_standing and not field.has_cart) {
     for field in fields { expect field.held_kg <= field.room_kg }
+  }
+}
+
+// A harvester that no cart is coming to waits for a truck just when the carts that it depends on
+// do. Those are its own field's, or all of them if that has none.
+fn expect_fair_blame(farm: Farm, roster: Roster, fields: [Tally]) {
+  for harvester, pose in farm.harvesters {
+    activity = roster.activity(:harvester(harvester))
+    if activity is not (:idle(:no_cart) | :idle(:no_truck)) { continue }
+
+    own = fields[pose.field]
+    held_kg = if own.has_cart { own.held_kg } else { fields.sum(field => field.held_kg) }
+    expect activity == :idle(if held_kg > 0 { :no_truck } else { :no_cart })
   }
 }
 
