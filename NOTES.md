@@ -16,6 +16,7 @@ SPEC.md is a short brief, so these were decided here. The owner may want them ot
 6. Nothing is counted after the rain, and every moment of every machine before it is counted once.
 7. With a harvester, a cart, a truck and enough dry weather, all of the crop reaches the store.
 8. An empty truck never stands at the gate of a field without a cart while the carts held at another gate hold more grain than there's room for in the trucks at that gate or on the road to it. A cart is *held* when it stands loaded at a gate, waiting for a truck. A field is *without a cart* when no cart is in it or on the road to it.
+9. When a harvester has to be emptied and no cart has been sent to it, its time goes to `no_truck` while a cart is held at its own field's gate, or while its field is without a cart and a cart is held at any other gate. Otherwise it goes to `no_cart`.
 
 ## Other rules that a user would notice
 - A job has one kind of grain and one store, where trucks never queue.
@@ -31,4 +32,4 @@ SPEC.md is a short brief, so these were decided here. The owner may want them ot
 - Harvesters and carts leave a field empty, so only a truck ever carries several growers' grain.
 - A truck leaves when it's full or its field is cleared. It takes a part load on to the next field if the growers allow it.
 - Under rule 8, trucks go in the job's order, to the earliest field that's short of room, until it has enough. Room that a cart is filling at that moment doesn't count.
-- A waiting harvester's time goes to `no_truck` only while a loaded cart is held at its gate. That cart's drive back is `cart_on_its_way`.
+- Once a held cart has been emptied, a harvester's wait for it is `no_cart` until the cart is in its field and has been sent to it, and then `cart_on_its_way`.

@@ -54,5 +54,6 @@ The plan is a good one, but not the best possible. So a change of a few percent 
 
 A foreman (tests/foreman.tests) watches the idle machines of random jobs, and tests at every moment that:
 - no empty truck stands in a field without a cart while carts that are held at another gate lack a truck for their grain
+- a harvester that no cart has been sent to has its wait put down to the truck just when a cart is held at its own gate, or at any gate if its field is without a cart
 
 Other tests cover the choice of strips and meetings, the predicted times, the comparison and the C interface.

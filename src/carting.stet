@@ -159,8 +159,12 @@ fn Crew.steer_cart(edit self, farm: Farm, cart: Size) {
 
 // Says why no cart has been sent to a harvester in this field.
 fn Crew.why_no_cart(self, farm: Farm, field: Size) -> Cause {
+  // A field without a cart could be served by one from any other.
+  is_without_cart = not @has_cart(field)
   for cart, place in farm.carts {
-    if place.field == field and @is_waiting_to_load(farm, cart) { return :no_truck }
+    if (place.field == field or is_without_cart) and @is_waiting_to_load(farm, cart) {
+      return :no_truck
+    }
   }
 
   :no_cart

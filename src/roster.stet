@@ -5,11 +5,12 @@ import ./moves { Event, Machine, Move }
 
 // Why a machine is standing idle.
 pub type Cause =
-  // A harvester has to be emptied, and no cart is free to come.
+  // A harvester has to be emptied, no cart is free to come, and `no_truck` doesn't apply.
   | no_cart
   // A harvester has to be emptied, and its cart hasn't arrived.
   | cart_on_its_way
-  // A loaded cart is held at the gate, or a harvester is waiting for such a cart.
+  // A loaded cart is held at a gate, waiting for a truck. Or a harvester that has to be emptied has
+  // had no cart sent, and one is held at its own gate, or at any gate if its field has no cart.
   | no_truck
   // A harvester has stopped to unload, since no cart could run beside it here.
   | spout_blocked
