@@ -158,3 +158,18 @@ test "with no cart to be held, it's put down to the cart, though there's no truc
   expect outcome.all_harvesters.idle(:no_cart) == 260_000
   expect outcome.all_harvesters.idle(:no_truck) == 0
 }
+
+test "a cart that another harvester fills on the gate is held from that moment" {
+  outcome = outcome_of(Job {
+    ..job_of([field(["4G44"])]),
+    harvesters: List.filled(2, samples.harvester),
+    carts: [Cart { ..samples.cart, capacity_kg: 400 }],
+    trucks: [],
+    rain_in_s: 100,
+  })
+
+  // The first harvester stops at 10 s, and the second has filled the cart by 15 s.
+  expect outcome.carts[0].idle(:no_truck) == 85_000
+  expect outcome.harvesters[0].idle(:no_truck) == 85_000
+  expect outcome.harvesters[0].idle(:no_cart) == 5000
+}
