@@ -5,6 +5,7 @@ import /combines
 import /src/grid { Cell }
 import /src/job { Cart, Field, Ground, Grower, Harvester, Job, Truck }
 import /src/outcome { Outcome }
+import /src/samples
 import ./foreman
 import ./referee { Referee }
 
@@ -107,6 +108,17 @@ test "no truck stands in vain, and no harvester's wait is blamed on the wrong ma
 test "the foreman finds no fault with a fixed run of jobs" {
   set_time_limit(120s)
   for seed in 0..400 { foreman.watch(random_job(u64(seed))) }
+}
+
+// Random jobs seldom fill a cart on the gate itself, where it's held without making another move.
+test "the foreman finds no fault where all of the crop is next to the gate" {
+  row = "4".repeat(each(0..3)) + "G" + "4".repeat(each(0..3))
+  foreman.watch(Job {
+    ..samples.job_of(List.filled(each(1, 2), samples.field([row]))),
+    harvesters: List.filled(each(2, 3), samples.harvester),
+    carts: List.filled(each(1, 2), Cart { ..samples.cart, capacity_kg: each(400, 3000) }),
+    trucks: List.filled(each(0, 1), Truck { ..samples.truck, capacity_kg: 400 }),
+  })
 }
 
 test "the rules hold whenever the rain comes, and later rain never loses acres" (
