@@ -32,4 +32,4 @@ SPEC.md is a short brief, so these were decided here. The owner may want them ot
 - Harvesters and carts leave a field empty, so only a truck ever carries several growers' grain.
 - A truck leaves when it's full or its field is cleared. It takes a part load on to the next field if the growers allow it.
 - Under rule 8, trucks go in the job's order, to the earliest field that's short of room, until it has enough. Room that a cart is filling at that moment doesn't count.
-- Once a held cart has been emptied, a harvester's wait for it is `no_cart` until the cart is in its field and has been sent to it, and then `cart_on_its_way`.
+- A harvester's wait is `cart_on_its_way` once a cart has been sent to it, as on the drive back from the gate. A cart that's still on the road to the field hasn't been sent.

@@ -80,7 +80,14 @@ pub fn Crew.dispatch(edit self, farm: Farm) {
       if not @roster.is_busy(:truck(truck)) { @steer_truck(farm, truck) }
     }
 
-    if (@roster.under_way.size, @calls.size) == before { return }
+    if (@roster.under_way.size, @calls.size) == before { break }
+  }
+
+  // Which carts are held is only known once every machine has chosen.
+  for harvester, pose in farm.harvesters {
+    if @roster.activity(:harvester(harvester)) == :idle(:no_cart) {
+      @roster.wait(:harvester(harvester), @why_no_cart(farm, pose.field))
+    }
   }
 }
 

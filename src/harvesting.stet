@@ -22,7 +22,7 @@ fn Crew.steer_harvester(edit self, farm: Farm, harvester: Size) {
   }
 
   if @must_be_emptied(farm, harvester) {
-    @roster.wait(:harvester(harvester), @why_no_cart(farm, farm.harvesters[harvester].field))
+    @roster.wait(:harvester(harvester), :no_cart)  // `dispatch` may yet put it down to the truck.
   } else if @harvesters[harvester].route.first() is some(step) {
     @take_step(farm, harvester, step)
   } else if @has_free_crop(farm.harvesters[harvester].field) {
