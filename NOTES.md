@@ -1,11 +1,6 @@
 # Notes
 ## Open questions
-SPEC.md is a short brief, so these were decided here. The owner may want them otherwise.
-- **How do growers allow a shared load?** Each lists the others, and every two growers in a load must have listed each other. One grower's word isn't enough.
-- **Is the store a load?** No. It keeps an account for each grower.
-- **Who picks the order of the fields?** The planner. The machines work down its list as one crew, so two crews far apart are two jobs.
-- **How long is the road between two fields?** The brief only gives road times to storage, so each field also has a road time from the one before it. Further fields are reached by adding those up.
-- **Does the rain stop the trucks too?** The plan ends at the rain, and says where the grain is at that moment.
+None.
 
 ## Rules that must always hold
 1. A cart never drives through standing crop.
@@ -19,6 +14,11 @@ SPEC.md is a short brief, so these were decided here. The owner may want them ot
 9. When a harvester has to be emptied and no cart has been sent to it, its time goes to `no_truck` while a cart is held at its own field's gate, or while its field is without a cart and a cart is held at any other gate. Otherwise it goes to `no_cart`.
 
 ## Other rules that a user would notice
+- Growers allow a shared load by listing each other, and every two growers in a load must have done so. One grower's word isn't enough.
+- The store isn't a load. It keeps an account for each grower.
+- The machines work down the planner's list of fields as one crew, so two crews far apart are two jobs.
+- Each field has a road time from the one before it, and further fields are reached by adding those up.
+- The plan ends at the rain, for the trucks too, and says where the grain is at that moment.
 - A job has one kind of grain and one store, where trucks never queue.
 - Time is working time. Nights, breaks, refueling and breakdowns aren't modeled.
 - Every harvester cuts one cell wide. A strip runs in any of the four directions, whichever way the crop was sown.
