@@ -1,6 +1,6 @@
 # Notes
 ## Open questions
-None.
+- **Does rule 9 outrank "a plan for a single field is unchanged"?** The ticket asks for both, and they clash when a harvester lets go of a loaded cart on the gate itself while another harvester waits. Rule 9 was kept, so that wait is `no_truck` from that moment. The moves are the same either way.
 
 ## Rules that must always hold
 1. A cart never drives through standing crop.

@@ -14,9 +14,9 @@ hosts/c/planner.c is a small caller to start from. It prints this, and then a ma
       Alvarez  241.0 t stored,   0.0 t on the way,   0.0 t standing
       Brandt    59.0 t stored,  73.2 t on the way, 102.0 t standing
     Harvesters' idle time:
-      no cart            71 min ***************
+      no cart            52 min ***********
       cart on its way    24 min *****
-      no truck          100 min *********************
+      no truck          119 min ************************
       spout blocked      15 min ****
       unloading           1 min *
     An extra cart  +15.1 acres, +50.0 t stored,  -82 min idle
