@@ -27,8 +27,8 @@ export fn plan_moves(job: Job, visit: fn(Event)) -> Outcome fails Problem {
 export fn compare(job: Job, cart: Cart, truck: Truck) -> Comparison fails Problem {
   claim if succeeds {
     accounts_for(result.as_it_is, job)
-      and accounts_for(result.extra_cart.outcome, job)
-      and accounts_for(result.extra_truck.outcome, job)
+      and accounts_for(result.extra_cart.outcome, job.with_cart(cart))
+      and accounts_for(result.extra_truck.outcome, job.with_truck(truck))
   }
 
   problems.check(job)

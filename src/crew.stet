@@ -93,6 +93,8 @@ pub fn Crew.dispatch(edit self, farm: Farm) {
 
 // Runs the clock until the next moves end, or else to the rain, and returns those that ended.
 pub fn Crew.run_clock(edit self, farm: Farm) -> List<Event> {
+  claim old @roster.now_ms <= @roster.now_ms <= farm.job.rain_in_s * 1000
+
   ended = @roster.run_clock(farm.job.rain_in_s * 1000)
   for event in ended { @note(farm, event.move) }
   ended

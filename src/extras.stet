@@ -22,12 +22,12 @@ pub data Comparison { as_it_is: Outcome, extra_cart: Change, extra_truck: Change
 // The job has to have passed `problems.check`.
 pub fn compare(job: Job, cart: Cart, truck: Truck) -> Comparison {
   claim accounts_for(result.as_it_is, job)
-  claim accounts_for(result.extra_cart.outcome, job)
-    and accounts_for(result.extra_truck.outcome, job)
+  claim accounts_for(result.extra_cart.outcome, job.with_cart(cart))
+    and accounts_for(result.extra_truck.outcome, job.with_truck(truck))
 
   as_it_is = harvest.run(job, _ => {})
-  with_cart = harvest.run(Job { ..job, carts: job.carts + [cart] }, _ => {})
-  with_truck = harvest.run(Job { ..job, trucks: job.trucks + [truck] }, _ => {})
+  with_cart = harvest.run(job.with_cart(cart), _ => {})
+  with_truck = harvest.run(job.with_truck(truck), _ => {})
   Comparison {
     extra_cart: change(as_it_is, with_cart),
     extra_truck: change(as_it_is, with_truck),

@@ -76,6 +76,9 @@ pub data Job {
   trucks: List<Truck>,
 }
 
+pub fn Job.with_cart(self, cart: Cart) -> Job { Job { ..self, carts: @carts + [cart] } }
+pub fn Job.with_truck(self, truck: Truck) -> Job { Job { ..self, trucks: @trucks + [truck] } }
+
 pub fn Field.has(self, cell: Cell) -> Bool { 0 <= cell.row < @rows and 0 <= cell.column < @columns }
 
 pub fn Field.index_of(self, cell: Cell) -> Int {

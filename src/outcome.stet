@@ -3,7 +3,7 @@
 import ./crew { Call, Crew }
 import ./farm { Farm, crop_kg }
 import ./job { Job }
-import ./roster { Cause, TimeSheet }
+import ./roster { TimeSheet, cause_count, covers }
 
 pub data FieldOutcome {
   acres_cut: F64,
@@ -40,8 +40,15 @@ pub data Outcome {
   calls: List<Call>,
 }
 
-// Says that each grower's account adds up to what the job's maps give for their fields.
+// Says that an outcome leaves out none of a job's grain or time, and counts nothing after the rain.
 pub spec fn accounts_for(outcome: Outcome, job: Job) -> Bool {
+  has_all_grain(outcome, job)
+    and has_full_sheets(outcome, job)
+    and 0 <= outcome.ended_ms <= job.rain_in_s * 1000
+}
+
+// Says that each grower's account adds up to what the job's maps give for their fields.
+pub spec fn has_all_grain(outcome: Outcome, job: Job) -> Bool {
   outcome.growers.size == job.growers.size and every grower, account in outcome.growers {
     total_kg(account) == crop_kg(job.fields, grower)
   }
@@ -55,8 +62,29 @@ spec fn total_kg(account: Account) -> Int {
     + account.stored_kg
 }
 
+// Says that each of the job's machines has a sheet that covers the time to the end, and that the
+// harvesters' total is right.
+pub spec fn has_full_sheets(outcome: Outcome, job: Job) -> Bool {
+  outcome.harvesters.size == job.harvesters.size
+    and outcome.carts.size == job.carts.size
+    and outcome.trucks.size == job.trucks.size
+    and (every sheet in outcome.harvesters { covers(sheet, outcome.ended_ms) })
+    and (every sheet in outcome.carts { covers(sheet, outcome.ended_ms) })
+    and (every sheet in outcome.trucks { covers(sheet, outcome.ended_ms) })
+    and is_total(outcome.all_harvesters, outcome.harvesters)
+}
+
+spec fn is_total(sum: TimeSheet, sheets: [TimeSheet]) -> Bool {
+  sum.working_ms == sheets.sum(sheet => sheet.working_ms)
+    and sum.driving_ms == sheets.sum(sheet => sheet.driving_ms)
+    and every cause in 0..cause_count {
+      sum.idle_ms[cause] == sheets.sum(sheet => sheet.idle_ms[cause])
+    }
+}
+
 pub fn Outcome.of(farm: Farm, crew: Crew) -> Outcome {
-  claim accounts_for(result, farm.job)
+  claim has_all_grain(result, farm.job)
+  claim has_full_sheets(result, farm.job) and result.ended_ms == crew.roster.now_ms
 
   job = farm.job
   fields = List.filled_by(job.fields.size, index => {
@@ -105,12 +133,13 @@ fn account(farm: Farm, grower: Size) -> Account {
 }
 
 fn total(sheets: [TimeSheet]) -> TimeSheet {
-  var sum = TimeSheet {}
-  for sheet in sheets {
-    sum.add(:working, sheet.working_ms)
-    sum.add(:driving, sheet.driving_ms)
-    for cause in Cause.all { sum.add(:idle(cause), sheet.idle_ms[Int(cause)]) }
-  }
+  claim is_total(result, sheets)
 
-  sum
+  var idle_ms = [0; cause_count]
+  for cause in 0..cause_count { idle_ms[cause] = sheets.sum(sheet => sheet.idle_ms[cause]) }
+  TimeSheet {
+    working_ms: sheets.sum(sheet => sheet.working_ms),
+    driving_ms: sheets.sum(sheet => sheet.driving_ms),
+    idle_ms,
+  }
 }

@@ -37,7 +37,10 @@ pub data TimeSheet {
   idle_ms: [Int; cause_count] = [0; cause_count],
 }
 
-pub fn TimeSheet.add(edit self, activity: Activity, ms: Int) {
+fn TimeSheet.add(edit self, activity: Activity, ms: Int) {
+  claim total_ms(self) == total_ms(old self) + ms
+  claim if ms >= 0 and is_never_negative(old self) { is_never_negative(self) }
+
   match activity {
     :working => @working_ms += ms
     :driving => @driving_ms += ms
@@ -59,12 +62,24 @@ pub type Roster {
   pub readonly under_way: List<Event> = [],
 }
   // **Every moment** of every machine is on its sheet once.
-  claim every worker in @harvesters { total_ms(worker.sheet) == @now_ms }
-  claim every worker in @carts { total_ms(worker.sheet) == @now_ms }
-  claim every worker in @trucks { total_ms(worker.sheet) == @now_ms }
+  claim every worker in @harvesters { covers(worker.sheet, @now_ms) }
+  claim every worker in @carts { covers(worker.sheet, @now_ms) }
+  claim every worker in @trucks { covers(worker.sheet, @now_ms) }
+  claim @now_ms >= 0
+  // The clock never passes the end of a move, so it never has to run backward.
+  claim every event in @under_way { event.end_ms >= @now_ms }
+
+// Says that a sheet adds up to `ms`, with no negative entry to make up for one that's too large.
+pub spec fn covers(sheet: TimeSheet, ms: Int) -> Bool {
+  total_ms(sheet) == ms and is_never_negative(sheet)
+}
 
 spec fn total_ms(sheet: TimeSheet) -> Int {
   sheet.working_ms + sheet.driving_ms + sheet.idle_ms.sum()
+}
+
+spec fn is_never_negative(sheet: TimeSheet) -> Bool {
+  sheet.working_ms >= 0 and sheet.driving_ms >= 0 and every ms in sheet.idle_ms { ms >= 0 }
 }
 
 pub fn Roster.new(job: Job) -> Roster {
@@ -85,10 +100,17 @@ fn Roster.worker(self, machine: Machine) -> edit Worker {
 
 pub fn Roster.is_busy(self, machine: Machine) -> Bool { @worker(machine).is_busy }
 pub fn Roster.activity(self, machine: Machine) -> Activity { @worker(machine).activity }
-pub fn Roster.sheet(self, machine: Machine) -> TimeSheet { @worker(machine).sheet }
+
+pub fn Roster.sheet(self, machine: Machine) -> TimeSheet {
+  claim covers(result, @now_ms)
+
+  @worker(machine).sheet
+}
 
 // Begins a move now. If it has a second machine, that one is taking on grain, which counts as work.
 pub fn Roster.begin(edit self, move: Move, ms: Int, activity: Activity) {
+  require ms >= 0
+
   (first, second) = move.machines()
   @occupy(first, activity)
   if second is some(machine) { @occupy(machine, :working) }
@@ -109,15 +131,16 @@ pub fn Roster.wait(edit self, machine: Machine, cause: Cause) {
 // Runs the clock until the next moves end, and returns them. If none ends by `limit_ms`, it runs
 // the clock to there and returns nothing.
 pub fn Roster.run_clock(edit self, limit_ms: Int) -> List<Event> {
-  claim @now_ms <= limit_ms and every event in result { event.end_ms == @now_ms }
+  require limit_ms >= @now_ms
+  claim old @now_ms <= @now_ms <= limit_ms and every event in result { event.end_ms == @now_ms }
 
   var until_ms = limit_ms
   for event in @under_way { until_ms = min(until_ms, event.end_ms) }
 
   passed_ms = until_ms - @now_ms
-  for edit worker in @harvesters { worker.sheet.add(worker.activity, passed_ms) }
-  for edit worker in @carts { worker.sheet.add(worker.activity, passed_ms) }
-  for edit worker in @trucks { worker.sheet.add(worker.activity, passed_ms) }
+  book(edit @harvesters, passed_ms)
+  book(edit @carts, passed_ms)
+  book(edit @trucks, passed_ms)
   @now_ms = until_ms
 
   ended = @under_way.filter(event => event.end_ms == until_ms)
@@ -129,4 +152,17 @@ pub fn Roster.run_clock(edit self, limit_ms: Int) -> List<Event> {
   }
 
   ended
+}
+
+// Puts the time that has passed on each machine's sheet, under what it's doing.
+fn book(edit workers: [Worker], ms: Int) {
+  claim every index, worker in workers {
+    total_ms(worker.sheet) == total_ms((old workers)[index].sheet) + ms
+  }
+
+  claim every index, worker in workers {
+    if ms >= 0 and is_never_negative((old workers)[index].sheet) { is_never_negative(worker.sheet) }
+  }
+
+  for edit worker in workers { worker.sheet.add(worker.activity, ms) }
 }

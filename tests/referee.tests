@@ -5,6 +5,7 @@ import /src/grid { Cell, Heading }
 import /src/job { Job }
 import /src/moves { Event, Machine }
 import /src/outcome { Account, Outcome }
+import /src/roster { TimeSheet }
 
 const the_store = -1
 
@@ -230,6 +231,15 @@ pub fn Referee.expect_outcome(self, outcome: Outcome) {
     // Only a finished move, or the one that the end cut short, can count as anything but idle.
     expect sheet.working_ms + sheet.driving_ms <= body.busy_ms + outcome.ended_ms - body.free_ms
   }
+
+  var all = TimeSheet {}
+  for sheet in outcome.harvesters {
+    all.working_ms += sheet.working_ms
+    all.driving_ms += sheet.driving_ms
+    for cause, ms in sheet.idle_ms { all.idle_ms[cause] += ms }
+  }
+
+  expect outcome.all_harvesters == all
 }
 
 fn Referee.account(self, grower: Size) -> Account {
