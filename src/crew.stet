@@ -63,6 +63,8 @@ pub fn Crew.new(job: Job) -> Crew {
 
 // Gives each free machine a move, or else a reason to wait.
 pub fn Crew.dispatch(edit self, farm: Farm) {
+  claim @roster.now_ms == old @roster.now_ms
+
   // One machine's choice can free or call another, so this goes round until nothing more changes.
   loop {
     before = (@roster.under_way.size, @calls.size)
@@ -94,6 +96,7 @@ pub fn Crew.dispatch(edit self, farm: Farm) {
 // Runs the clock until the next moves end, or else to the rain, and returns those that ended.
 pub fn Crew.run_clock(edit self, farm: Farm) -> List<Event> {
   claim old @roster.now_ms <= @roster.now_ms <= farm.job.rain_in_s * 1000
+  claim every event in result { event.end_ms == @roster.now_ms }
 
   ended = @roster.run_clock(farm.job.rain_in_s * 1000)
   for event in ended { @note(farm, event.move) }

@@ -3,27 +3,54 @@
 import ./crew { Crew }
 import ./farm { Farm }
 import ./job { Job }
-import ./moves { Event }
+import ./moves { Event, is_in_order }
 import ./outcome { Outcome, accounts_for }
 
 // Calls `visit` with each move as it ends. The job has to have passed `problems.check`.
 pub fn run(job: Job, visit: fn(Event)) -> Outcome {
   claim accounts_for(result, job)
+  claim is_in_order(visited(), result.ended_ms)
+
+  // `visit` hears of each move that the farm has let through, once, and of no other.
+  claim report.calls.size == Farm.apply.calls.size
+  claim before report(event, _) {
+    report.calls.size + 1 == Farm.apply.calls.size
+      and last Farm.apply(move: move) returned _
+      and move == event.move
+  }
 
   var farm = Farm.new(job), crew = Crew.new(job)
+  spec var events: [Event] = []
   while not is_over(farm, crew) {
+    invariant visited() == events and report.calls.size == Farm.apply.calls.size
+    invariant is_in_order(events, crew.roster.now_ms)
+
     crew.dispatch(farm)
     ended = crew.run_clock(farm)
     if ended.is_empty() { break }
 
     for event in ended {
+      invariant visited() == events and report.calls.size == Farm.apply.calls.size
+      invariant is_in_order(events, crew.roster.now_ms)
+
       farm.apply(event.move) catch _ { panic("the crew chose a move that breaks a rule") }
-      visit(event)
+      _ = report(event, visit)
+      spec events = events + [event]
     }
   }
 
   Outcome.of(farm, crew)
 }
+
+// A claim can't name a parameter's calls, so `visit` is only called from here. The event is
+// returned so that `visited` can list it.
+fn report(event: Event, visit: fn(Event)) -> Event {
+  visit(event)
+  event
+}
+
+// Returns the events that `visit` has been given so far.
+pub spec fn visited() -> [Event] { report.calls.filter_map(call => call.result) }
 
 fn is_over(farm: Farm, crew: Crew) -> Bool {
   crew.fields.all(field => field.standing_cells == 0) and farm.grain.stored_kg == farm.grain.cut_kg

@@ -35,6 +35,12 @@ pub type Move =
 // A move, with its times from the start of the job.
 pub data Event { start_ms: Int, end_ms: Int, move: Move }
 
+// Says that moves are listed in the order that they end, and that all have ended by `ended_ms`.
+pub spec fn is_in_order(events: [Event], ended_ms: Int) -> Bool {
+  (every event in events { event.end_ms <= ended_ms })
+    and every later in 1..events.size { events[later - 1].end_ms <= events[later].end_ms }
+}
+
 // Returns the machines that can do nothing else during a move.
 pub fn Move.machines(self) -> (Machine, Machine?) {
   match self {

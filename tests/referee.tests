@@ -24,6 +24,7 @@ pub type Referee {
   bodies: Map<Machine, Body>,
   cut_at_ms: Map<(Int, Cell), Int> = Map(),
   stored_kg: List<Int>,
+  last_end_ms: Int = 0,
 }
 
 pub fn Referee.new(job: Job) -> Referee {
@@ -51,6 +52,8 @@ fn Referee.body(self, machine: Machine) -> edit Body {
 
 pub fn Referee.watch(edit self, event: Event) {
   expect 0 <= event.start_ms <= event.end_ms <= @job.rain_in_s * 1000
+  expect @last_end_ms <= event.end_ms
+  @last_end_ms = event.end_ms
   ms = event.end_ms - event.start_ms
 
   match event.move {
@@ -218,7 +221,7 @@ pub fn Referee.expect_outcome(self, outcome: Outcome) {
   if outcome.cut_by_ms is some(ms) { expect ms == (@cut_at_ms.values().max() else 0) }
   expect (outcome.cut_by_ms is none) == (outcome.acres_standing > 0.0)
 
-  expect outcome.ended_ms <= @job.rain_in_s * 1000
+  expect @last_end_ms <= outcome.ended_ms <= @job.rain_in_s * 1000
   for machine, body in @bodies {
     sheet = match machine {
       :harvester(index) => outcome.harvesters[index]
