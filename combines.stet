@@ -1,27 +1,23 @@
 // Plans a grain harvest for a planner that's written in C.
 
 import ./src/extras { Comparison }
-import ./src/harvest { visited }
+import ./src/harvest { follows_its_moves }
 import ./src/job { Cart, Job, Truck }
-import ./src/moves { Event, is_in_order }
+import ./src/moves { Event }
 import ./src/outcome { Outcome, accounts_for }
 import ./src/problems { Problem }
 import ./src/roster { Cause }
 
 // Plans a job until its last grain is stored or the rain comes.
 export fn plan(job: Job) -> Outcome fails Problem {
-  claim if succeeds {
-    accounts_for(result, job) and is_in_order(visited(), result.ended_ms)
-  }
+  claim if succeeds { accounts_for(result, job) and follows_its_moves(result, job) }
 
   plan_moves(job, _ => {})
 }
 
 // Makes the same plan, and also calls `visit` with each of its moves, in the order that they end.
 export fn plan_moves(job: Job, visit: fn(Event)) -> Outcome fails Problem {
-  claim if succeeds {
-    accounts_for(result, job) and is_in_order(visited(), result.ended_ms)
-  }
+  claim if succeeds { accounts_for(result, job) and follows_its_moves(result, job) }
 
   problems.check(job)
   harvest.run(job, visit)

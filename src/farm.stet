@@ -5,6 +5,7 @@ import ./grain { Ledger }
 import ./grid { Cell, Heading, Side }
 import ./job { Field, Ground, Job, Kg }
 import ./moves { Move, MovingUnload, RoadTrip, StandingUnload, TruckLoading }
+import ./replay { Scene, advanced, after, opening }
 
 pub data Place { field: Size, cell: Cell }
 pub data Pose { field: Size, cell: Cell, heading: Heading }
@@ -22,7 +23,7 @@ pub type Farm {
   pub readonly grain: Ledger,
 }
   claim every method { @job == old @job }
-  claim @grain.growers == @job.growers
+  claim @grain.growers == @job.growers and @fields.size == @job.fields.size
   // **No trampling.** Every cart is on open ground.
   claim every cart in @carts {
     cart.field < @fields.size and @fields[cart.field].is_open(cart.cell)
@@ -69,9 +70,13 @@ spec fn is_fair_drive(fields: [Field], from: Place, to: Place) -> Bool {
     or (from.cell == left.gate and to.cell == entered.gate)
 }
 
+pub spec fn Farm.scene(self) -> Scene {
+  Scene { fields: @fields, harvesters: @harvesters, carts: @carts }
+}
+
 // The job has to have passed `problems.check`.
 pub fn Farm.new(job: Job) -> Farm {
-  claim result.job == job
+  claim result.job == job and result.scene() == opening(job)
 
   gate = job.fields[0].gate
   if not job.fields[0].is_open(gate) { panic("a checked job's gates are open") }
@@ -95,6 +100,9 @@ pub fn Farm.under_spout(self, harvester: Size) -> Place {
 }
 
 pub fn Farm.apply(edit self, move: Move) {
+  // A move that's let through does just what it says.
+  claim if succeeds { @scene() == after((old self).scene(), move) }
+
   // **No trampling.** No cart gets past standing crop by skipping a cell.
   claim @carts.size == old @carts.size
   claim every cart in 0..@carts.size {
@@ -134,6 +142,8 @@ pub fn Farm.apply(edit self, move: Move) {
 }
 
 fn Farm.advance(edit self, harvester: Size, to: Cell) {
+  claim if succeeds { @scene() == advanced((old self).scene(), harvester, to) }
+
   pose = @harvesters[harvester]
   if to != pose.cell.next(pose.heading) { fail Breach.not_next_cell }
 

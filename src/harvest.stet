@@ -4,12 +4,12 @@ import ./crew { Crew }
 import ./farm { Farm }
 import ./job { Job }
 import ./moves { Event, is_in_order }
-import ./outcome { Outcome, accounts_for }
+import ./outcome { Outcome, accounts_for, shows }
+import ./replay { replay }
 
 // Calls `visit` with each move as it ends. The job has to have passed `problems.check`.
 pub fn run(job: Job, visit: fn(Event)) -> Outcome {
-  claim accounts_for(result, job)
-  claim is_in_order(visited(), result.ended_ms)
+  claim accounts_for(result, job) and follows_its_moves(result, job)
 
   // `visit` hears of each move that the farm has let through, once, and of no other.
   claim report.calls.size == Farm.apply.calls.size
@@ -23,7 +23,7 @@ pub fn run(job: Job, visit: fn(Event)) -> Outcome {
   spec var events: [Event] = []
   while not is_over(farm, crew) {
     invariant visited() == events and report.calls.size == Farm.apply.calls.size
-    invariant is_in_order(events, crew.roster.now_ms)
+    invariant is_in_order(events, crew.roster.now_ms) and farm.scene() == replay(job, events)
 
     crew.dispatch(farm)
     ended = crew.run_clock(farm)
@@ -31,11 +31,12 @@ pub fn run(job: Job, visit: fn(Event)) -> Outcome {
 
     for event in ended {
       invariant visited() == events and report.calls.size == Farm.apply.calls.size
-      invariant is_in_order(events, crew.roster.now_ms)
+      invariant is_in_order(events, crew.roster.now_ms) and farm.scene() == replay(job, events)
 
       farm.apply(event.move) catch _ { panic("the crew chose a move that breaks a rule") }
       _ = report(event, visit)
       spec events = events + [event]
+      prove visited() == events
     }
   }
 
@@ -45,12 +46,19 @@ pub fn run(job: Job, visit: fn(Event)) -> Outcome {
 // A claim can't name a parameter's calls, so `visit` is only called from here. The event is
 // returned so that `visited` can list it.
 fn report(event: Event, visit: fn(Event)) -> Event {
+  claim result == event
+
   visit(event)
   event
 }
 
 // Returns the events that `visit` has been given so far.
-pub spec fn visited() -> [Event] { report.calls.filter_map(call => call.result) }
+spec fn visited() -> [Event] { report.calls.filter_map(call => call.result) }
+
+// Says that an outcome is what the visited moves come to.
+pub spec fn follows_its_moves(outcome: Outcome, job: Job) -> Bool {
+  is_in_order(visited(), outcome.ended_ms) and shows(outcome, job, replay(job, visited()))
+}
 
 fn is_over(farm: Farm, crew: Crew) -> Bool {
   crew.fields.all(field => field.standing_cells == 0) and farm.grain.stored_kg == farm.grain.cut_kg

@@ -2,7 +2,8 @@
 
 import ./crew { Call, Crew }
 import ./farm { Farm, crop_kg }
-import ./job { Job }
+import ./job { Field, Job }
+import ./replay { Scene }
 import ./roster { TimeSheet, cause_count, covers }
 
 pub data FieldOutcome {
@@ -82,17 +83,35 @@ spec fn is_total(sum: TimeSheet, sheets: [TimeSheet]) -> Bool {
     }
 }
 
+// Says that an outcome's acres are those of the crop that stands in a scene, and that has gone from
+// it.
+pub spec fn shows(outcome: Outcome, job: Job, scene: Scene) -> Bool {
+  opaque
+  outcome.fields.size == job.fields.size
+    and scene.fields.size == job.fields.size
+    and (every index, field in outcome.fields {
+      standing = cells_of_crop(scene.fields[index])
+      identical(field.acres_standing, acres(job, standing))
+        and identical(field.acres_cut, acres(job, cells_of_crop(job.fields[index]) - standing))
+    })
+    and identical(outcome.acres_cut, outcome.fields.sum(field => field.acres_cut))
+    and identical(outcome.acres_standing, outcome.fields.sum(field => field.acres_standing))
+}
+
+spec fn cells_of_crop(field: Field) -> Int { field.ground.count(ground => ground is :crop(_)) }
+
 pub fn Outcome.of(farm: Farm, crew: Crew) -> Outcome {
+  claim shows(result, farm.job, farm.scene())
   claim has_all_grain(result, farm.job)
   claim has_full_sheets(result, farm.job) and result.ended_ms == crew.roster.now_ms
 
   job = farm.job
   fields = List.filled_by(job.fields.size, index => {
-    work = crew.fields[index]
+    standing_cells = farm.fields[index].crop_cells()
     FieldOutcome {
-      acres_cut: acres(job, job.fields[index].crop_cells() - work.standing_cells),
-      acres_standing: acres(job, work.standing_cells),
-      cut_by_ms: work.cut_by_ms,
+      acres_cut: acres(job, job.fields[index].crop_cells() - standing_cells),
+      acres_standing: acres(job, standing_cells),
+      cut_by_ms: crew.fields[index].cut_by_ms,
     }
   })
 

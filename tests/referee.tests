@@ -216,8 +216,19 @@ fn Referee.travel(edit self, machine: Machine, to: Int, event: Event) {
 pub fn Referee.expect_outcome(self, outcome: Outcome) {
   for grower in 0..@job.growers.size { expect outcome.growers[grower] == @account(grower) }
 
-  acres = F64(@cut_at_ms.size) * (F64(@job.strip_cm) / 100.0).powi(2) / 4046.8564224
-  expect (outcome.acres_cut - acres).abs() < 1e-9
+  expect outcome.fields.size == @job.fields.size
+  var standing_cells = 0
+  for index, field in outcome.fields {
+    cut_times = @cut_at_ms.filter_map(((within, _), ms) => if within == index { ms } else { none })
+    standing = @job.fields[index].ground.count(ground => ground is :crop(_)) - cut_times.size
+    @expect_acres(field.acres_cut, cut_times.size)
+    @expect_acres(field.acres_standing, standing)
+    expect field.cut_by_ms == if standing == 0 { some(cut_times.max() else 0) } else { none }
+    standing_cells += standing
+  }
+
+  @expect_acres(outcome.acres_cut, @cut_at_ms.size)
+  @expect_acres(outcome.acres_standing, standing_cells)
   if outcome.cut_by_ms is some(ms) { expect ms == (@cut_at_ms.values().max() else 0) }
   expect (outcome.cut_by_ms is none) == (outcome.acres_standing > 0.0)
 
@@ -243,6 +254,11 @@ pub fn Referee.expect_outcome(self, outcome: Outcome) {
   }
 
   expect outcome.all_harvesters == all
+}
+
+fn Referee.expect_acres(self, acres: F64, cells: Int) {
+  exact = F64(cells) * (F64(@job.strip_cm) / 100.0).powi(2) / 4046.8564224
+  expect (acres - exact).abs() < 1e-9
 }
 
 fn Referee.account(self, grower: Size) -> Account {
