@@ -71,7 +71,7 @@ spec fn is_fair_drive(fields: [Field], from: Place, to: Place) -> Bool {
 }
 
 pub spec fn Farm.scene(self) -> Scene {
-  Scene { fields: @fields, harvesters: @harvesters, carts: @carts }
+  Scene { fields: @fields, harvesters: @harvesters, carts: @carts, grain: @grain.stock() }
 }
 
 // The job has to have passed `problems.check`.

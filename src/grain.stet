@@ -2,6 +2,7 @@
 // one.
 
 import ./job { CapacityKg, Grower, Job, Kg }
+import ./replay { Stock }
 
 // Why grain can't be moved. A refusal changes nothing.
 pub type Refusal = not_held | no_room | not_shared
@@ -87,8 +88,19 @@ pub type Ledger {
         + @stored_kg[grower]
   }
 
+pub spec fn Ledger.stock(self) -> Stock {
+  Stock {
+    tanks: contents(@tanks),
+    carts: contents(@carts),
+    trucks: contents(@trucks),
+    stored: @stored_kg,
+  }
+}
+
+spec fn contents(loads: [Load]) -> [List<Int>] { loads.map(load => load.kg_by_grower) }
+
 pub fn Ledger.new(job: Job) -> Ledger {
-  claim result.growers == job.growers
+  claim result.growers == job.growers and result.stock() == replay.no_grain(job)
 
   count = job.growers.size
   Ledger {
@@ -103,12 +115,20 @@ pub fn Ledger.new(job: Job) -> Ledger {
 
 // Puts newly cut grain in a harvester's tank.
 pub fn Ledger.reap(edit self, tank: Size, grower: Size, kg: Kg) {
+  claim if succeeds {
+    @stock() == replay.reaped((old self).stock(), tank, grower, kg)
+  }
+
   @tanks[tank].check_can_take(@growers, grower, kg)
   @tanks[tank].add(grower, kg)
   @cut_kg[grower] += kg
 }
 
 pub fn Ledger.tank_to_cart(edit self, tank: Size, cart: Size, grower: Size, kg: Kg) {
+  claim if succeeds {
+    @stock() == replay.tank_to_cart((old self).stock(), tank, cart, grower, kg)
+  }
+
   if kg > @tanks[tank].kg_by_grower[grower] { fail Refusal.not_held }
   @carts[cart].check_can_take(@growers, grower, kg)
   @tanks[tank].remove(grower, kg)
@@ -116,6 +136,10 @@ pub fn Ledger.tank_to_cart(edit self, tank: Size, cart: Size, grower: Size, kg: 
 }
 
 pub fn Ledger.cart_to_truck(edit self, cart: Size, truck: Size, grower: Size, kg: Kg) {
+  claim if succeeds {
+    @stock() == replay.cart_to_truck((old self).stock(), cart, truck, grower, kg)
+  }
+
   if kg > @carts[cart].kg_by_grower[grower] { fail Refusal.not_held }
   @trucks[truck].check_can_take(@growers, grower, kg)
   @carts[cart].remove(grower, kg)
@@ -124,6 +148,8 @@ pub fn Ledger.cart_to_truck(edit self, cart: Size, truck: Size, grower: Size, kg
 
 // Empties a truck, and credits each grower with their part of its load.
 pub fn Ledger.truck_to_store(edit self, truck: Size) {
+  claim @stock() == replay.tipped((old self).stock(), truck)
+
   load = @trucks[truck]
   @stored_kg =
     List.filled_by(@growers.size, grower => @stored_kg[grower] + load.kg_by_grower[grower])

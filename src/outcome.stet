@@ -83,10 +83,22 @@ spec fn is_total(sum: TimeSheet, sheets: [TimeSheet]) -> Bool {
     }
 }
 
-// Says that an outcome's acres are those of the crop that stands in a scene, and that has gone from
-// it.
+// Says that an outcome gives the acres and the grain that are in a scene.
 pub spec fn shows(outcome: Outcome, job: Job, scene: Scene) -> Bool {
   opaque
+  shows_acres(outcome, job, scene)
+    and every grower, account in outcome.growers { shows_grain(account, grower, scene) }
+}
+
+spec fn shows_grain(account: Account, grower: Int, scene: Scene) -> Bool {
+  account.standing_kg == crop_kg(scene.fields, grower)
+    and account.in_tanks_kg == scene.grain.tanks.sum(load => load.get(grower) else 0)
+    and account.in_carts_kg == scene.grain.carts.sum(load => load.get(grower) else 0)
+    and account.in_trucks_kg == scene.grain.trucks.sum(load => load.get(grower) else 0)
+    and account.stored_kg == scene.grain.stored.get(grower)
+}
+
+spec fn shows_acres(outcome: Outcome, job: Job, scene: Scene) -> Bool {
   outcome.fields.size == job.fields.size
     and scene.fields.size == job.fields.size
     and (every index, field in outcome.fields {
@@ -141,6 +153,7 @@ fn acres(job: Job, cells: Int) -> F64 {
 fn account(farm: Farm, grower: Size) -> Account {
   require grower < farm.job.growers.size
   claim total_kg(result) == crop_kg(farm.job.fields, grower)
+  claim shows_grain(result, grower, farm.scene())
 
   Account {
     standing_kg: farm.fields.sum(field => if field.grower == grower { field.crop_kg() } else { 0 }),

@@ -6,8 +6,21 @@ import ./grid { Cell }
 import ./job { Field, Job }
 import ./moves { Event, Move }
 
-// The maps and the machines at one moment.
-pub spec data Scene { fields: List<Field>, harvesters: List<Pose>, carts: List<Place> }
+// The maps, the machines and the grain at one moment.
+pub spec data Scene {
+  fields: List<Field>,
+  harvesters: List<Pose>,
+  carts: List<Place>,
+  grain: Stock,
+}
+
+// The kilograms in each load, and in the store, by grower.
+pub spec data Stock {
+  tanks: List<List<Int>>,
+  carts: List<List<Int>>,
+  trucks: List<List<Int>>,
+  stored: List<Int>,
+}
 
 pub spec fn replay(job: Job, events: [Event]) -> Scene {
   last = events.last() else return opening(job)
@@ -17,6 +30,7 @@ pub spec fn replay(job: Job, events: [Event]) -> Scene {
 pub spec fn opening(job: Job) -> Scene {
   gate = job.fields.first()?.gate else Cell { row: 0, column: 0 }
   Scene {
+    grain: no_grain(job),
     fields: job.fields,
     harvesters: job.harvesters.map(_ => Pose { field: 0, cell: gate, heading: :east }),
     carts: job.carts.map(_ => Place { field: 0, cell: gate }),
@@ -33,8 +47,18 @@ pub spec fn after(scene: Scene, move: Move) -> Scene {
     }
     :advance(advance) => advanced(scene, advance.harvester, advance.to)
     :drive(drive) => driven(scene, drive.cart, drive.to)
-    :unload_moving(unload) =>
-      advanced(driven(scene, unload.cart, unload.cart_to), unload.harvester, unload.to)
+    :unload_moving(unload) => {
+      moved = advanced(driven(scene, unload.cart, unload.cart_to), unload.harvester, unload.to)
+      unloaded(moved, unload.harvester, unload.cart, unload.kg)
+    }
+    :unload_standing(unload) => unloaded(scene, unload.harvester, unload.cart, unload.kg)
+    :load_truck(loading) => {
+      grower = grower_at(scene, loading.cart) else return scene
+      Scene {
+        ..scene,
+        grain: cart_to_truck(scene.grain, loading.cart, loading.truck, grower, loading.kg),
+      }
+    }
     :go_to_field(trip) => {
       cell = scene.fields.get(trip.field)?.gate else return scene
       match trip.machine {
@@ -44,7 +68,8 @@ pub spec fn after(scene: Scene, move: Move) -> Scene {
         :truck(_) => scene
       }
     }
-    :unload_standing(_) | :load_truck(_) | :go_to_store(_) | :tip(_) => scene
+    :go_to_store(_) => scene
+    :tip(truck) => Scene { ..scene, grain: tipped(scene.grain, truck) }
   }
 }
 
@@ -54,14 +79,29 @@ pub spec fn advanced(scene: Scene, harvester: Int, to: Cell) -> Scene {
   field = scene.fields.get(pose.field) else return scene
   moved = with_pose(scene, harvester, Pose { ..pose, cell: to })
   position = to.row * field.columns + to.column
-  some(:crop(_)) = field.ground.get(position) else return moved
+  some(:crop(kg)) = field.ground.get(position) else return moved
   cut = Field { ..field, ground: field.ground.with_item_at(position, :open) }
-  Scene { ..moved, fields: scene.fields.with_item_at(pose.field, cut) }
+  Scene {
+    ..moved,
+    fields: scene.fields.with_item_at(pose.field, cut),
+    grain: reaped(scene.grain, harvester, field.grower, kg),
+  }
 }
 
 pub spec fn driven(scene: Scene, cart: Int, to: Cell) -> Scene {
   place = scene.carts.get(cart) else return scene
   with_place(scene, cart, Place { ..place, cell: to })
+}
+
+pub spec fn unloaded(scene: Scene, harvester: Int, cart: Int, kg: Int) -> Scene {
+  grower = grower_at(scene, cart) else return scene
+  Scene { ..scene, grain: tank_to_cart(scene.grain, harvester, cart, grower, kg) }
+}
+
+// Returns whose field a cart is in.
+spec fn grower_at(scene: Scene, cart: Int) -> Int? {
+  place = try scene.carts.get(cart)
+  scene.fields.get(place.field)?.grower
 }
 
 spec fn with_pose(scene: Scene, harvester: Int, pose: Pose) -> Scene {
@@ -72,4 +112,50 @@ spec fn with_pose(scene: Scene, harvester: Int, pose: Pose) -> Scene {
 spec fn with_place(scene: Scene, cart: Int, place: Place) -> Scene {
   if scene.carts.get(cart) is none { return scene }
   Scene { ..scene, carts: scene.carts.with_item_at(cart, place) }
+}
+
+pub spec fn no_grain(job: Job) -> Stock {
+  nothing = job.growers.map(_ => 0)
+  Stock {
+    tanks: job.harvesters.map(_ => nothing),
+    carts: job.carts.map(_ => nothing),
+    trucks: job.trucks.map(_ => nothing),
+    stored: nothing,
+  }
+}
+
+pub spec fn reaped(stock: Stock, tank: Int, grower: Int, kg: Int) -> Stock {
+  Stock { ..stock, tanks: added(stock.tanks, tank, grower, kg) }
+}
+
+pub spec fn tank_to_cart(stock: Stock, tank: Int, cart: Int, grower: Int, kg: Int) -> Stock {
+  Stock {
+    ..stock,
+    tanks: added(stock.tanks, tank, grower, -kg),
+    carts: added(stock.carts, cart, grower, kg),
+  }
+}
+
+pub spec fn cart_to_truck(stock: Stock, cart: Int, truck: Int, grower: Int, kg: Int) -> Stock {
+  Stock {
+    ..stock,
+    carts: added(stock.carts, cart, grower, -kg),
+    trucks: added(stock.trucks, truck, grower, kg),
+  }
+}
+
+pub spec fn tipped(stock: Stock, truck: Int) -> Stock {
+  load = stock.trucks.get(truck) else return stock
+  Stock {
+    ..stock,
+    trucks: stock.trucks.with_item_at(truck, load.map(_ => 0)),
+    stored: range_list(0, stock.stored.size)
+      .map(grower => (stock.stored.get(grower) else 0) + (load.get(grower) else 0)),
+  }
+}
+
+spec fn added(loads: [List<Int>], index: Int, grower: Int, kg: Int) -> [List<Int>] {
+  load = loads.get(index) else return loads
+  held = load.get(grower) else return loads
+  loads.with_item_at(index, load.with_item_at(grower, held + kg))
 }
