@@ -1,11 +1,12 @@
 // The crop, the machines and the grain at one moment. The only way to change them is `apply`, which
 // refuses a move that breaks a rule, so the code that chooses the moves needn't be trusted.
 
-import ./grain { Ledger }
+import ./grain { Ledger, limits_of }
 import ./grid { Cell, Heading, Side }
 import ./job { Field, Ground, Job, Kg }
 import ./moves { Move, MovingUnload, RoadTrip, StandingUnload, TruckLoading }
 import ./replay { Scene, advanced, after, opening }
+import ./rules { has_fair_loads, is_alongside, is_fair_drive, is_fair_move }
 
 pub data Place { field: Size, cell: Cell }
 pub data Pose { field: Size, cell: Cell, heading: Heading }
@@ -24,6 +25,8 @@ pub type Farm {
 }
   claim every method { @job == old @job }
   claim @grain.growers == @job.growers and @fields.size == @job.fields.size
+  // **No overflow.** Each load's limit is the one that the job gives.
+  claim @grain.limits() == limits_of(@job)
   // **No trampling.** Every cart is on open ground.
   claim every cart in @carts {
     cart.field < @fields.size and @fields[cart.field].is_open(cart.cell)
@@ -41,38 +44,11 @@ spec fn kg_on(ground: Ground) -> Int {
   if ground is :crop(kg) { kg } else { 0 }
 }
 
-// Says that a cart is in the cell next to a harvester, on the side that its spout is.
-spec fn is_alongside(farm: Farm, harvester: Int, cart: Int) -> Bool {
-  pose = farm.harvesters.get(harvester) else return false
-  place = farm.carts.get(cart) else return false
-  machine = farm.job.harvesters.get(harvester) else return false
-  south = place.cell.row - pose.cell.row
-  east = place.cell.column - pose.cell.column
-  (ahead, to_the_right) = match pose.heading {
-    :north => (-south, east)
-    :east => (east, south)
-    :south => (south, -east)
-    :west => (-east, -south)
-  }
-
-  place.field == pose.field
-    and ahead == 0
-    and to_the_right == if machine.spout is :right { 1 } else { -1 }
-}
-
-// Says that a cart stayed put, took one step onto ground that was already open, or went by road
-// from one gate to another.
-spec fn is_fair_drive(fields: [Field], from: Place, to: Place) -> Bool {
-  left = fields.get(from.field) else return false
-  entered = fields.get(to.field) else return false
-  steps = (to.cell.row - from.cell.row).abs() + (to.cell.column - from.cell.column).abs()
-  (from.field == to.field and steps <= 1 and entered.is_open(to.cell))
-    or (from.cell == left.gate and to.cell == entered.gate)
-}
-
 pub spec fn Farm.scene(self) -> Scene {
   Scene { fields: @fields, harvesters: @harvesters, carts: @carts, grain: @grain.stock() }
 }
+
+pub proof fn loads_are_fair(farm: Farm) { claim has_fair_loads(farm.job, farm.scene().grain) }
 
 // The job has to have passed `problems.check`.
 pub fn Farm.new(job: Job) -> Farm {
@@ -102,6 +78,7 @@ pub fn Farm.under_spout(self, harvester: Size) -> Place {
 pub fn Farm.apply(edit self, move: Move) {
   // A move that's let through does just what it says.
   claim if succeeds { @scene() == after((old self).scene(), move) }
+  claim if succeeds { is_fair_move(@job, (old self).scene(), move) }
 
   // **No trampling.** No cart gets past standing crop by skipping a cell.
   claim @carts.size == old @carts.size
@@ -115,7 +92,8 @@ pub fn Farm.apply(edit self, move: Move) {
   claim every cart in 0..@grain.carts.size {
     if @grain.carts[cart].kg > (old @grain.carts)[cart].kg {
       any harvester in 0..@harvesters.size {
-        is_alongside(old self, harvester, cart) and is_alongside(self, harvester, cart)
+        is_alongside(@job, (old self).scene(), harvester, cart)
+          and is_alongside(@job, @scene(), harvester, cart)
       }
     }
   }
@@ -123,7 +101,8 @@ pub fn Farm.apply(edit self, move: Move) {
   claim every harvester in 0..@grain.tanks.size {
     if @grain.tanks[harvester].kg < (old @grain.tanks)[harvester].kg {
       any cart in 0..@carts.size {
-        is_alongside(old self, harvester, cart) and is_alongside(self, harvester, cart)
+        is_alongside(@job, (old self).scene(), harvester, cart)
+          and is_alongside(@job, @scene(), harvester, cart)
       }
     }
   }

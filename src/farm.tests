@@ -79,3 +79,14 @@ test "a truck is only loaded at the gate" {
 
   expect farm.apply(load_truck(200)) fails :not_at_gate
 }
+
+test "a harvester can't jump, go sideways, enter blocked ground or leave but by the gate" {
+  var farm = side_by_side()
+  expect farm.apply(advance(1, 3)) fails :not_next_cell
+  expect farm.apply(advance(2, 1)) fails :not_next_cell
+  expect farm.apply(:go_to_field(RoadTrip { machine: :harvester(0), field: 1 })) fails :not_at_gate
+
+  farm.apply(advance(1, 2))
+  farm.apply(:turn(Turn { harvester: 0, heading: :south }))
+  expect farm.apply(advance(2, 2)) fails :no_way
+}

@@ -78,7 +78,9 @@ pub type Ledger {
   claim every load in @tanks { is_agreed(load, @growers) }
   claim every load in @carts { is_agreed(load, @growers) }
   claim every load in @trucks { is_agreed(load, @growers) }
-  claim every method { @growers == old @growers }
+  claim every method {
+    @growers == old @growers and @limits() == (old self).limits()
+  }
   // **Every kilogram.**
   claim every grower in 0..@growers.size {
     @cut_kg[grower]
@@ -99,7 +101,27 @@ pub spec fn Ledger.stock(self) -> Stock {
 
 spec fn contents(loads: [Load]) -> [List<Int>] { loads.map(load => load.kg_by_grower) }
 
+// The capacities of the tanks, the carts and the trucks.
+pub spec data Limits { tanks: List<Int>, carts: List<Int>, trucks: List<Int> }
+
+pub spec fn limits_of(job: Job) -> Limits {
+  Limits {
+    tanks: job.harvesters.map(harvester => harvester.tank_kg),
+    carts: job.carts.map(cart => cart.capacity_kg),
+    trucks: job.trucks.map(truck => truck.capacity_kg),
+  }
+}
+
+pub spec fn Ledger.limits(self) -> Limits {
+  Limits {
+    tanks: @tanks.map(load => load.capacity_kg),
+    carts: @carts.map(load => load.capacity_kg),
+    trucks: @trucks.map(load => load.capacity_kg),
+  }
+}
+
 pub fn Ledger.new(job: Job) -> Ledger {
+  claim result.limits() == limits_of(job)
   claim result.growers == job.growers and result.stock() == replay.no_grain(job)
 
   count = job.growers.size

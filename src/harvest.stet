@@ -1,11 +1,12 @@
 // Plays a job out, one move at a time.
 
 import ./crew { Crew }
-import ./farm { Farm }
+import ./farm { Farm, loads_are_fair }
 import ./job { Job }
 import ./moves { Event, is_in_order }
 import ./outcome { Outcome, accounts_for, shows }
 import ./replay { replay }
+import ./rules { keeps_the_rules }
 
 // Calls `visit` with each move as it ends. The job has to have passed `problems.check`.
 pub fn run(job: Job, visit: fn(Event)) -> Outcome {
@@ -24,6 +25,7 @@ pub fn run(job: Job, visit: fn(Event)) -> Outcome {
   while not is_over(farm, crew) {
     invariant visited() == events and report.calls.size == Farm.apply.calls.size
     invariant is_in_order(events, crew.roster.now_ms) and farm.scene() == replay(job, events)
+    invariant keeps_the_rules(job, events)
 
     crew.dispatch(farm)
     ended = crew.run_clock(farm)
@@ -32,11 +34,13 @@ pub fn run(job: Job, visit: fn(Event)) -> Outcome {
     for event in ended {
       invariant visited() == events and report.calls.size == Farm.apply.calls.size
       invariant is_in_order(events, crew.roster.now_ms) and farm.scene() == replay(job, events)
+      invariant keeps_the_rules(job, events)
 
       farm.apply(event.move) catch _ { panic("the crew chose a move that breaks a rule") }
       _ = report(event, visit)
       spec events = events + [event]
       prove visited() == events
+      proof loads_are_fair(farm)
     }
   }
 
@@ -55,9 +59,11 @@ fn report(event: Event, visit: fn(Event)) -> Event {
 // Returns the events that `visit` has been given so far.
 spec fn visited() -> [Event] { report.calls.filter_map(call => call.result) }
 
-// Says that an outcome is what the visited moves come to.
+// Says that an outcome is what the visited moves come to, and that none of those breaks a rule.
 pub spec fn follows_its_moves(outcome: Outcome, job: Job) -> Bool {
-  is_in_order(visited(), outcome.ended_ms) and shows(outcome, job, replay(job, visited()))
+  is_in_order(visited(), outcome.ended_ms)
+    and shows(outcome, job, replay(job, visited()))
+    and keeps_the_rules(job, visited())
 }
 
 fn is_over(farm: Farm, crew: Crew) -> Bool {
