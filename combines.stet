@@ -1,6 +1,6 @@
 // Plans a grain harvest for a planner that's written in C.
 
-import ./src/extras { Comparison }
+import ./src/extras { Comparison, is_difference }
 import ./src/harvest { follows_its_moves }
 import ./src/job { Cart, Job, Truck }
 import ./src/moves { Event }
@@ -10,13 +10,17 @@ import ./src/roster { Cause }
 
 // Plans a job until its last grain is stored or the rain comes.
 export fn plan(job: Job) -> Outcome fails Problem {
+  claim fails == (find_problem(job) is not none)
   claim if succeeds { accounts_for(result, job) and follows_its_moves(result, job) }
+  claim if succeeds { identical(result, harvest.outcome_of(job)) }
 
-  plan_moves(job, _ => {})
+  problems.check(job)
+  harvest.outcome_of(job)
 }
 
 // Makes the same plan, and also calls `visit` with each of its moves, in the order that they end.
 export fn plan_moves(job: Job, visit: fn(Event)) -> Outcome fails Problem {
+  claim fails == (find_problem(job) is not none)
   claim if succeeds { accounts_for(result, job) and follows_its_moves(result, job) }
 
   problems.check(job)
@@ -25,10 +29,23 @@ export fn plan_moves(job: Job, visit: fn(Event)) -> Outcome fails Problem {
 
 // Plans a job as it is, then with `cart` added, and then with `truck` added instead.
 export fn compare(job: Job, cart: Cart, truck: Truck) -> Comparison fails Problem {
+  claim fails == (find_problem(job) is not none)
   claim if succeeds {
     accounts_for(result.as_it_is, job)
       and accounts_for(result.extra_cart.outcome, job.with_cart(cart))
       and accounts_for(result.extra_truck.outcome, job.with_truck(truck))
+  }
+
+  claim if succeeds {
+    is_difference(result.extra_cart, result.as_it_is)
+      and is_difference(result.extra_truck, result.as_it_is)
+  }
+
+  // Each outcome is the one that `plan` gives for that job.
+  claim if succeeds {
+    identical(result.as_it_is, harvest.outcome_of(job))
+      and identical(result.extra_cart.outcome, harvest.outcome_of(job.with_cart(cart)))
+      and identical(result.extra_truck.outcome, harvest.outcome_of(job.with_truck(truck)))
   }
 
   problems.check(job)

@@ -8,6 +8,13 @@ import ./outcome { Outcome, accounts_for, shows }
 import ./replay { replay }
 import ./rules { keeps_the_rules }
 
+// The job has to have passed `problems.check`.
+pub fn outcome_of(job: Job) -> Outcome {
+  claim accounts_for(result, job) and follows_its_moves(result, job)
+
+  run(job, _ => {})
+}
+
 // Calls `visit` with each move as it ends. The job has to have passed `problems.check`.
 pub fn run(job: Job, visit: fn(Event)) -> Outcome {
   claim accounts_for(result, job) and follows_its_moves(result, job)

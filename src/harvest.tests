@@ -3,10 +3,6 @@ import ./outcome { Account }
 import ./roster { Cause, TimeSheet }
 import ./samples { field, job_of }
 
-fn outcome_of(job: Job) -> Outcome {
-  run(job, _ => {})
-}
-
 fn TimeSheet.idle(self, cause: Cause) -> Int { @idle_ms[Int(cause)] }
 
 test "with no cart, a harvester cuts until its tank is full, and then waits for the rain" {

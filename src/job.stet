@@ -76,8 +76,17 @@ pub data Job {
   trucks: List<Truck>,
 }
 
-pub fn Job.with_cart(self, cart: Cart) -> Job { Job { ..self, carts: @carts + [cart] } }
-pub fn Job.with_truck(self, truck: Truck) -> Job { Job { ..self, trucks: @trucks + [truck] } }
+pub fn Job.with_cart(self, cart: Cart) -> Job {
+  claim result.carts == @carts + [cart] and Job { ..result, carts: @carts } == self
+
+  Job { ..self, carts: @carts + [cart] }
+}
+
+pub fn Job.with_truck(self, truck: Truck) -> Job {
+  claim result.trucks == @trucks + [truck] and Job { ..result, trucks: @trucks } == self
+
+  Job { ..self, trucks: @trucks + [truck] }
+}
 
 pub fn Field.has(self, cell: Cell) -> Bool { 0 <= cell.row < @rows and 0 <= cell.column < @columns }
 

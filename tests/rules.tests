@@ -2,9 +2,11 @@
 
 import random { Rng }
 import /combines
+import /src/extras { Change }
 import /src/grid { Cell }
 import /src/job { Cart, Field, Ground, Grower, Harvester, Job, Truck }
 import /src/outcome { Outcome }
+import /src/roster { Cause }
 import /src/samples
 import ./foreman
 import ./referee { Referee }
@@ -138,6 +140,43 @@ test "the rules hold with none of one kind of machine" (seed: u64) {
   ] {
     expect refereed(short).growers.all(account => account.stored_kg == 0)
   }
+}
+
+fn expect_change(change: Change, before: Outcome, after: Outcome) {
+  expect change.outcome == after
+  expect change.acres_cut == after.acres_cut - before.acres_cut
+  expect change.stored_kg == stored_kg(after) - stored_kg(before)
+  expect change.halted_ms == halted_ms(after) - halted_ms(before)
+  expect change.cut_by_ms == later_by_ms(before, after)
+}
+
+fn stored_kg(outcome: Outcome) -> Int { outcome.growers.sum(account => account.stored_kg) }
+
+// Returns the time that the harvesters had work to do, but weren't cutting or driving.
+fn halted_ms(outcome: Outcome) -> Int {
+  outcome.harvesters.sum(
+    sheet => outcome.ended_ms
+      - sheet.working_ms
+      - sheet.driving_ms
+      - sheet.idle_ms[Int(Cause.no_work)]
+  )
+}
+
+fn later_by_ms(before: Outcome, after: Outcome) -> Int? {
+  (try after.cut_by_ms) - (try before.cut_by_ms)
+}
+
+test "a comparison gives the differences between three plans" {
+  job = Job { ..random_job(u64(each(0..30))), rain_in_s: each(600, 1_000_000_000) }
+  (cart, truck) = (samples.cart, samples.truck)
+  comparison = combines.compare(job, cart, truck)
+  before = refereed(job)
+  expect comparison.as_it_is == before and combines.plan(job) == before
+  expect_change(comparison.extra_cart, before, refereed(Job { ..job, carts: job.carts + [cart] }))
+  expect_change(comparison.extra_truck, before, refereed(Job {
+    ..job,
+    trucks: job.trucks + [truck],
+  }))
 }
 
 // With several harvesters, a cart may count on another's cutting, which a later unloading can
