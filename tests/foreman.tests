@@ -1,11 +1,14 @@
 // Watches the machines that stand idle, which the referee can't do, as waiting isn't a move. It
-// goes by the farm, the moves under way and the time sheets, and not by the dispatcher's own lists.
+// goes by the farm, the moves under way and what crew.fakes shows, and not by the dispatcher's
+// counts.
 
+import /combines
 import /src/crew { Crew }
 import /src/farm { Farm }
 import /src/job { Job }
 import /src/moves { Machine }
-import /src/roster { Roster }
+import /src/roster { Cause }
+import ./timekeeper { Timekeeper, is_held }
 
 // What's at one field or on the road to it.
 data Tally {
@@ -19,17 +22,28 @@ data Tally {
 
 // Plays a job out, and looks round each time that the clock is about to run.
 pub fn watch(job: Job) {
-  var farm = Farm.new(job), crew = Crew.new(job)
+  outcome = combines.plan(job)
+  var farm = Farm.new(job), crew = Crew.new(job), timekeeper = Timekeeper.new(job)
   loop {
     crew.dispatch(farm)
-    fields = tally(farm, crew.roster)
+    fields = tally(farm, crew)
     expect_no_truck_wasted(fields)
-    expect_fair_blame(farm, crew.roster, fields)
+    activities = timekeeper.look(farm, crew, fields.map(field => blame(field, fields)))
+    for machine, activity in activities { expect crew.roster.activity(machine) == activity }
 
+    // The plan's sheets stop when the last grain is stored, though the trucks may still be moving.
+    from_ms = crew.roster.now_ms
     ended = crew.run_clock(farm)
-    if ended.is_empty() { return }
-    for event in ended { farm.apply(event.move) }
+    if from_ms < outcome.ended_ms { timekeeper.book(activities, crew.roster.now_ms - from_ms) }
+    if ended.is_empty() { break }
+
+    for event in ended {
+      timekeeper.note_end(event.move, farm)
+      farm.apply(event.move)
+    }
   }
+
+  timekeeper.expect_sheets(outcome)
 }
 
 fn expect_no_truck_wasted(fields: [Tally]) {
@@ -40,18 +54,13 @@ fn expect_no_truck_wasted(fields: [Tally]) {
 
 // A harvester that no cart is coming to waits for a truck just when the carts that it depends on
 // do. Those are its own field's, or all of them if that has none.
-fn expect_fair_blame(farm: Farm, roster: Roster, fields: [Tally]) {
-  for harvester, pose in farm.harvesters {
-    activity = roster.activity(:harvester(harvester))
-    if activity is not (:idle(:no_cart) | :idle(:no_truck)) { continue }
-
-    own = fields[pose.field]
-    held_kg = if own.has_cart { own.held_kg } else { fields.sum(field => field.held_kg) }
-    expect activity == :idle(if held_kg > 0 { :no_truck } else { :no_cart })
-  }
+fn blame(own: Tally, fields: [Tally]) -> Cause {
+  held_kg = if own.has_cart { own.held_kg } else { fields.sum(field => field.held_kg) }
+  if held_kg > 0 { :no_truck } else { :no_cart }
 }
 
-fn tally(farm: Farm, roster: Roster) -> List<Tally> {
+fn tally(farm: Farm, crew: Crew) -> List<Tally> {
+  roster = crew.roster
   var fields = List.filled(farm.fields.size, Tally {})
 
   // The field that each machine on the road is bound for, or none for the store.
@@ -68,10 +77,7 @@ fn tally(farm: Farm, roster: Roster) -> List<Tally> {
   for cart, place in farm.carts {
     edit field = fields[if bound_for.get(:cart(cart)) is some(some(to)) { to } else { place.field }]
     field.has_cart = true
-    if roster.activity(:cart(cart)) == :idle(:no_truck) {
-      expect place.cell == farm.fields[place.field].gate and farm.grain.carts[cart].kg > 0
-      field.held_kg += farm.grain.carts[cart].kg
-    }
+    if is_held(farm, crew, cart) { field.held_kg += farm.grain.carts[cart].kg }
   }
 
   for truck, place in farm.trucks {

@@ -103,7 +103,7 @@ test "the same holds for a fixed run of jobs" {
   for seed in 0..400 { expect_all_stored(random_job(u64(seed))) }
 }
 
-test "no truck stands in vain, and no harvester's wait is blamed on the wrong machine" (seed: u64) {
+test "no truck stands in vain, and every moment is put under the right cause" (seed: u64) {
   foreman.watch(random_job(seed))
 }
 
