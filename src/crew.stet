@@ -82,7 +82,7 @@ pub fn Crew.dispatch(edit self, farm: Farm) {
       if not @roster.is_busy(:truck(truck)) { @steer_truck(farm, truck) }
     }
 
-    if (@roster.under_way.size, @calls.size) == before { break }
+    if (@roster.under_way.size, @calls.size) == before and not @has_outdated_wait(farm) { break }
   }
 
   // Which carts are held is only known once every machine has chosen.
@@ -90,6 +90,14 @@ pub fn Crew.dispatch(edit self, farm: Farm) {
     if @roster.activity(:harvester(harvester)) == :idle(:no_cart) {
       @roster.wait(:harvester(harvester), @why_no_cart(farm, pose.field))
     }
+  }
+}
+
+// Says that a harvester is waiting for a way to free crop that has since been taken. A full
+// harvester can take the last strip without beginning a move.
+fn Crew.has_outdated_wait(self, farm: Farm) -> Bool {
+  any harvester, pose in farm.harvesters {
+    @roster.activity(:harvester(harvester)) == :idle(:no_way_in) and not @has_free_crop(pose.field)
   }
 }
 

@@ -169,3 +169,27 @@ test "a cart that another harvester fills on the gate is held from that moment" 
   expect outcome.harvesters[0].idle(:no_truck) == 85_000
   expect outcome.harvesters[0].idle(:no_cart) == 5000
 }
+
+// The first harvester is shut out from 10 s. At 13 s the second takes the last strip, but is too
+// full to set off for it, so no move begins or ends.
+fn last_strip_taken_by_a_full_harvester(bottom_row: Str) -> Job {
+  Job {
+    ..job_of([field(["#99", "9.#", bottom_row])]),
+    harvesters: List.filled(2, samples.harvester),
+    carts: [],
+    rain_in_s: 100,
+  }
+}
+
+test "a harvester that's shut out waits for a cart as soon as the last strip is taken" {
+  sheet = outcome_of(last_strip_taken_by_a_full_harvester("G55")).harvesters[0]
+  expect sheet.idle(:no_way_in) == 3000 and sheet.idle(:no_cart) == 87_000
+}
+
+test "if it's empty, it leaves for the next field then" {
+  var job = last_strip_taken_by_a_full_harvester("G00")
+  job.fields.push(field(["G1"]))
+
+  // It takes 3 s to turn, 4 s to the gate, 30 s on the road and 5 s to cut.
+  expect outcome_of(job).fields[1].cut_by_ms == 13_000 + 42_000
+}
