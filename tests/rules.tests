@@ -1,6 +1,5 @@
 // Holds the plans for random jobs to the rules.
 
-import random { Rng }
 import /combines
 import /src/extras { Change }
 import /src/grid { Cell }
@@ -9,74 +8,8 @@ import /src/outcome { Outcome }
 import /src/roster { Cause }
 import /src/samples
 import ./foreman
+import ./jobs { random_job, tight_job }
 import ./referee { Referee }
-
-fn pick(edit rng: Rng, choices: [Int]) -> Int { choices[rng.below(choices.size)] }
-
-fn random_field(edit rng: Rng) -> Field {
-  (rows, columns) = (1 + rng.below(8), 1 + rng.below(12))
-  (open_percent, blocked_percent) = (pick(edit rng, [0, 0, 20, 90]), pick(edit rng, [0, 0, 10, 30]))
-  top_kg = pick(edit rng, [0, 3, 40, 100])
-  var ground = List<Ground>()
-  for _ in 0..rows * columns {
-    if rng.below(100) < blocked_percent {
-      ground.push(:blocked)
-    } else {
-      ground.push(if rng.below(100) < open_percent { :open } else { :crop(rng.below(top_kg + 1)) })
-    }
-  }
-
-  gate = Cell { row: rng.below(rows), column: rng.below(columns) }
-  ground[gate.row * columns + gate.column] = :open
-  Field {
-    grower: rng.below(3),
-    rows,
-    columns,
-    ground,
-    gate,
-    to_store_s: pick(edit rng, [0, 10, 900]),
-    from_previous_s: pick(edit rng, [0, 5, 300]),
-  }
-}
-
-// The machines are badly matched on purpose, with carts that are slower than the harvesters, spouts
-// that can't keep up, and trucks that are smaller than the carts.
-fn random_job(seed: u64) -> Job {
-  var rng = random.new(seed)
-  var job = Job {
-    strip_cm: pick(edit rng, [1, 914, 1000]),
-    rain_in_s: 1_000_000_000,
-    growers: List.filled_by(3, _ => Grower {
-      shares_with: List.filled_by(rng.below(5), _ => rng.below(3)),
-    }),
-    fields: List.filled_by(1 + rng.below(4), _ => random_field(edit rng)),
-    harvesters: List.filled_by(1 + rng.below(4), _ => Harvester {
-      tank_kg: pick(edit rng, [100, 250, 900]),
-      spout: if rng.below(3) == 0 { :right } else { :left },
-      unload_kg_per_s: pick(edit rng, [1, 30, 1000]),
-      cutting_m_per_h: pick(edit rng, [3000, 7200]),
-      driving_m_per_h: pick(edit rng, [2000, 18_000]),
-      turn_s: pick(edit rng, [0, 5, 30]),
-    }),
-    carts: List.filled_by(1 + rng.below(4), _ => Cart {
-      capacity_kg: pick(edit rng, [35, 400, 3000]),
-      unload_kg_per_s: pick(edit rng, [7, 200]),
-      driving_m_per_h: pick(edit rng, [2500, 18_000, 36_000]),
-    }),
-    trucks: List.filled_by(1 + rng.below(3), _ => Truck {
-      capacity_kg: pick(edit rng, [150, 1000, 20_000]),
-      tip_s: pick(edit rng, [0, 60]),
-    }),
-  }
-
-  // Crop that's walled in is refused, so it becomes part of the wall.
-  while combines.find_problem(job) is some(:unreachable_crop(at)) {
-    edit field = job.fields[at.field]
-    field.ground[at.cell.row * field.columns + at.cell.column] = :blocked
-  }
-
-  job
-}
 
 fn refereed(job: Job) -> Outcome {
   var referee = Referee.new(job)
@@ -110,6 +43,16 @@ test "no truck stands in vain, and every moment is put under the right cause" (s
 test "the foreman finds no fault with a fixed run of jobs" {
   set_time_limit(120s)
   for seed in 0..400 { foreman.watch(random_job(u64(seed))) }
+}
+
+test "the same goes for jobs that are short of carts and trucks" (seed: u64) {
+  foreman.watch(tight_job(seed))
+  expect_all_stored(tight_job(seed))
+}
+
+test "the foreman finds no fault with a fixed run of those" {
+  set_time_limit(120s)
+  for seed in 0..1000 { foreman.watch(tight_job(u64(seed))) }
 }
 
 // Random jobs seldom fill a cart on the gate itself, where it's held without making another move.

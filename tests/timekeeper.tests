@@ -157,15 +157,15 @@ fn can_reach_free_crop(farm: Farm, crew: Crew, harvester: Size) -> Bool {
 }
 
 fn Timekeeper.why_cart_waits(self, farm: Farm, crew: Crew, cart: Size) -> Cause {
-  if is_held(farm, crew, cart) { return :no_truck }
+  if is_loaded_at_gate(farm, crew, cart) { return :no_truck }
   if @uncollected_kg(farm, farm.carts[cart].field) > 0 { :no_grain } else { :no_work }
 }
 
-// Says that a cart stands loaded at a gate, and that no harvester is expecting it.
-pub fn is_held(farm: Farm, crew: Crew, cart: Size) -> Bool {
+// Says that a cart is loaded and at a gate, and that no harvester is expecting it. If it isn't
+// making a move, it's held.
+pub fn is_loaded_at_gate(farm: Farm, crew: Crew, cart: Size) -> Bool {
   place = farm.carts[cart]
-  not crew.roster.is_busy(:cart(cart))
-    and place.cell == farm.fields[place.field].gate
+  place.cell == farm.fields[place.field].gate
     and farm.grain.carts[cart].kg > 0
     and not is_sent(farm, crew, cart)
 }
