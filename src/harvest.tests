@@ -70,6 +70,14 @@ test "a cart that's smaller than the tank takes what it can" {
   expect outcome_of(job).growers[0].in_carts_kg == 300
 }
 
+test "of two carts at the gate, the one that would get there sooner is sent" {
+  var job = with_big_cart(["...", "G44"])
+  job.carts.push(job.carts[0])
+  slower = each(0, 1)
+  job.carts[slower].driving_m_per_h = 18_000
+  expect outcome_of(job).calls[0].cart == 1 - slower
+}
+
 test "a harvest that can be followed by hand" {
   outcome = outcome_of(job_of([field(["...", "G44"])]))
 

@@ -8,6 +8,7 @@ import /src/farm { Farm }
 import /src/job { Job }
 import /src/moves { Event, Machine, RoadTrip }
 import /src/roster { Cause }
+import ./lookout { Lookout }
 import ./timekeeper { Timekeeper, is_loaded_at_gate, is_sent }
 
 // What's at one field or on the road to it.
@@ -25,11 +26,15 @@ data Tally {
 // Plays a job out, and looks round each time that the clock is about to run.
 pub fn watch(job: Job) {
   outcome = combines.plan(job)
-  var farm = Farm.new(job), crew = Crew.new(job), timekeeper = Timekeeper.new(job)
+  var farm = Farm.new(job)
+  var crew = Crew.new(job)
+  var timekeeper = Timekeeper.new(job)
+  var lookout = Lookout()
   loop {
     (move_count, call_count, sent) =
       (crew.roster.under_way.size, crew.calls.size, sent_carts(farm, crew))
     crew.dispatch(farm)
+    lookout.look(farm, crew, timekeeper, sent)
     fields = tally(farm, crew, crew.roster.under_way)
     expect_no_truck_wasted(fields)
 
