@@ -1,12 +1,13 @@
-// Watches the machines that stand idle, which the referee can't do, as waiting isn't a move. It
-// goes by the farm, the moves under way and what crew.fakes shows, and not by the dispatcher's
-// counts.
+// Judges the dispatcher's choices, which the referee can't do, as it sees neither the machines that
+// wait nor the moves that were passed over. This file judges the trucks, and calls on the lookout
+// for the carts and the timekeeper for the sheets. They go by the farm, the moves under way and
+// what crew.fakes shows, and not by the dispatcher's counts.
 
 import /combines
 import /src/crew { Crew }
 import /src/farm { Farm }
 import /src/job { Job }
-import /src/moves { Event, Machine, RoadTrip }
+import /src/moves { Event, Machine, RoadTrip, TruckLoading }
 import /src/roster { Cause }
 import ./lookout { Lookout }
 import ./timekeeper { Timekeeper, is_loaded_at_gate, is_sent }
@@ -14,9 +15,12 @@ import ./timekeeper { Timekeeper, is_loaded_at_gate, is_sent }
 // What's at one field or on the road to it.
 data Tally {
   has_harvester: Bool = false,
-  has_cart: Bool = false,
-  // The empty trucks that stand at its gate.
-  empty_trucks: List<Size> = [],
+  carts: Int = 0,
+  trucks: Int = 0,
+  // The trucks that stand at its gate, and aren't being loaded.
+  standing_trucks: List<Size> = [],
+  // Its grain that hasn't reached a truck, including the crop.
+  unhauled_kg: Int,
   // The grain in the carts that are held at its gate.
   held_kg: Int = 0,
   // The room in its trucks, apart from what's being filled.
@@ -35,21 +39,19 @@ pub fn watch(job: Job) {
       (crew.roster.under_way.size, crew.calls.size, sent_carts(farm, crew))
     crew.dispatch(farm)
     lookout.look(farm, crew, timekeeper, sent)
-    fields = tally(farm, crew, crew.roster.under_way)
-    expect_no_truck_wasted(fields)
+    fields = tally(farm, crew, timekeeper, crew.roster.under_way)
+    expect_no_truck_wasted(farm, fields)
 
     // A cart that's sent or let go at this same moment may or may not have been held when a truck
     // left.
-    if crew.calls.size == call_count and sent_carts(farm, crew) == sent {
-      for index in move_count..crew.roster.under_way.size {
-        if crew.roster.under_way[index].move is :go_to_field(trip) {
-          expect_fair_trip(
-            trip,
-            farm,
-            tally(farm, crew, crew.roster.under_way[..index]),
-            timekeeper,
-          )
-        }
+    is_settled = crew.calls.size == call_count and sent_carts(farm, crew) == sent
+    for index in move_count..crew.roster.under_way.size {
+      before = tally(farm, crew, timekeeper, crew.roster.under_way[..index])
+      match crew.roster.under_way[index].move {
+        :go_to_field(trip) => expect_fair_trip(trip, farm, before, is_settled)
+        :go_to_store(truck) => expect_fair_haul(truck, farm, before)
+        :load_truck(loading) => expect_fullest_truck(loading, farm, before)
+        else => {}
       }
     }
 
@@ -75,40 +77,104 @@ fn sent_carts(farm: Farm, crew: Crew) -> List<Bool> {
   List.filled_by(farm.carts.size, cart => is_sent(farm, crew, cart))
 }
 
-fn expect_no_truck_wasted(fields: [Tally]) {
-  if fields.any(field => not field.empty_trucks.is_empty() and not field.has_cart) {
+fn expect_no_truck_wasted(farm: Farm, fields: [Tally]) {
+  for field in fields {
+    expect field.held_kg == 0 or field.standing_trucks.is_empty()
+  }
+
+  if fields.any(field => not spare_trucks(farm, field).is_empty()) {
     for field in fields { expect field.held_kg <= field.room_kg }
   }
 }
 
-// Judges an empty truck that leaves a gate, by how the fields were just before it did.
-fn expect_fair_trip(trip: RoadTrip, farm: Farm, fields: [Tally], timekeeper: Timekeeper) {
-  :truck(truck) = trip.machine else return
-  :gate(from) = farm.trucks[truck] else return
-  if farm.grain.trucks[truck].kg > 0 { return }
+// Returns the trucks that rule 8 could call away from a field.
+fn spare_trucks(farm: Farm, field: Tally) -> List<Size> {
+  field.standing_trucks.filter(truck => field.carts == 0 and farm.grain.trucks[truck].kg == 0)
+}
 
-  if not fields[from].has_cart
+// Judges a truck that sets off for a field, by how the fields were just before it did.
+fn expect_fair_trip(trip: RoadTrip, farm: Farm, fields: [Tally], is_settled: Bool) {
+  :truck(truck) = trip.machine else return
+  load = farm.grain.trucks[truck]
+  :gate(from) = farm.trucks[truck] else {
+    expect load.kg == 0 and next_for_truck(fields) == trip.field
+    return
+  }
+
+  if load.kg > 0 {
+    expect load.room_kg() > 0 and fields[from].unhauled_kg == 0
+    expect next_for_truck(fields) == trip.field
+    return
+  }
+
+  if not is_settled { return }
+  if fields[from].carts == 0
       and fields.find_where(field => field.held_kg > field.room_kg) is some(earliest_short) {
     expect trip.field == earliest_short
     for field in fields {
-      expect field.has_cart or field.empty_trucks.all(other => other >= truck)
+      expect spare_trucks(farm, field).all(other => other >= truck)
     }
   } else {
-    // Nothing else takes it from grain in the field that the crew has got to.
-    expect timekeeper.unhauled_kg(farm, from) == 0
-      or fields[from + 1..].any(field => field.has_harvester)
+    // Nothing else takes it from grain, unless the crew has moved on and it evens out the trucks.
+    expect next_for_truck(fields) == trip.field
+    expect fields[from].unhauled_kg == 0
+      or (fields[from + 1..].any(field => field.has_harvester)
+        and fields[from].trucks > fields[trip.field].trucks + 1)
+  }
+}
+
+// Judges a truck that sets off for the store.
+fn expect_fair_haul(truck: Size, farm: Farm, fields: [Tally]) {
+  load = farm.grain.trucks[truck]
+  :gate(from) = farm.trucks[truck] else panic("it's at the store already")
+  expect load.kg > 0
+  if load.room_kg() == 0 { return }
+
+  expect fields[from].unhauled_kg == 0
+  next = next_for_truck(fields) else return
+  (growers, newcomer) = (farm.job.growers, farm.job.fields[next].grower)
+  expect any owner, kg in load.kg_by_grower {
+    kg > 0
+      and owner != newcomer
+      and not (growers[owner].shares_with.has(newcomer)
+        and growers[newcomer].shares_with.has(owner))
+  }
+}
+
+// Returns the field with the fewest trucks, of those with grain that the crew has got to. If there
+// are none, it's the next field with grain.
+fn next_for_truck(fields: [Tally]) -> Size? {
+  var reached = List<Size>()
+  for index, field in fields {
+    if field.unhauled_kg > 0 and fields[index..].any(later => later.has_harvester) {
+      reached.push(index)
+    }
+  }
+
+  reached.min_by(index => fields[index].trucks)
+    else fields.find_where(field => field.unhauled_kg > 0)
+}
+
+fn expect_fullest_truck(loading: TruckLoading, farm: Farm, fields: [Tally]) {
+  room_kg = farm.grain.trucks[loading.truck].room_kg()
+  expect loading.kg > 0 and loading.kg == min(room_kg, farm.grain.carts[loading.cart].kg)
+  for other in fields[farm.carts[loading.cart].field].standing_trucks {
+    expect farm.grain.trucks[other].room_kg() >= room_kg or farm.grain.trucks[other].room_kg() == 0
   }
 }
 
 // A harvester that no cart is coming to waits for a truck just when the carts that it depends on
 // do. Those are its own field's, or all of them if that has none.
 fn blame(own: Tally, fields: [Tally]) -> Cause {
-  held_kg = if own.has_cart { own.held_kg } else { fields.sum(field => field.held_kg) }
+  held_kg = if own.carts > 0 { own.held_kg } else { fields.sum(field => field.held_kg) }
   if held_kg > 0 { :no_truck } else { :no_cart }
 }
 
-fn tally(farm: Farm, crew: Crew, under_way: [Event]) -> List<Tally> {
-  var fields = List.filled(farm.fields.size, Tally {}), busy = Set<Machine>()
+fn tally(farm: Farm, crew: Crew, timekeeper: Timekeeper, under_way: [Event]) -> List<Tally> {
+  var busy = Set<Machine>()
+  var fields = List.filled_by(farm.fields.size, index => Tally {
+    unhauled_kg: timekeeper.unhauled_kg(farm, index),
+  })
 
   // The field that each machine on the road is bound for, or none for the store.
   var bound_for = Map<Machine, Size?>()
@@ -131,7 +197,7 @@ fn tally(farm: Farm, crew: Crew, under_way: [Event]) -> List<Tally> {
 
   for cart, place in farm.carts {
     edit field = fields[if bound_for.get(:cart(cart)) is some(some(to)) { to } else { place.field }]
-    field.has_cart = true
+    field.carts += 1
     if not busy.has(:cart(cart)) and is_loaded_at_gate(farm, crew, cart) {
       field.held_kg += farm.grain.carts[cart].kg
     }
@@ -140,9 +206,9 @@ fn tally(farm: Farm, crew: Crew, under_way: [Event]) -> List<Tally> {
   for truck, place in farm.trucks {
     last_at: Size? = if place is :gate(index) { index } else { none }
     index = (bound_for.get(:truck(truck)) else last_at) else continue
-    load = farm.grain.trucks[truck]
-    fields[index].room_kg += load.room_kg()
-    if load.kg == 0 and not busy.has(:truck(truck)) { fields[index].empty_trucks.push(truck) }
+    fields[index].trucks += 1
+    fields[index].room_kg += farm.grain.trucks[truck].room_kg()
+    if not busy.has(:truck(truck)) { fields[index].standing_trucks.push(truck) }
   }
 
   fields
