@@ -60,19 +60,28 @@ pub fn Referee.watch(edit self, event: Event) {
     :turn(turn) => {
       @occupy(:harvester(turn.harvester), event)
       expect ms == @job.harvesters[turn.harvester].turn_s * 1000
+      expect @body(:harvester(turn.harvester)).heading != turn.heading
       @body(:harvester(turn.harvester)).heading = turn.heading
     }
-    :advance(advance) => @advance(advance.harvester, advance.to, event)
-    :drive(drive) => @drive(drive.cart, drive.to, event)
+    :advance(advance) => @expect_speed(@advance(advance.harvester, advance.to, event), ms)
+    :drive(drive) => @expect_speed(@drive(drive.cart, drive.to, event), ms)
     :unload_moving(unload) => {
       @expect_alongside(unload.harvester, unload.cart)
-      @advance(unload.harvester, unload.to, event)
-      @drive(unload.cart, unload.cart_to, event)
+      harvester_speed = @advance(unload.harvester, unload.to, event)
+      cart_speed = @drive(unload.cart, unload.cart_to, event)
+      @expect_speed(min(harvester_speed, cart_speed), ms)
       @unload(unload.harvester, unload.cart, unload.kg, ms)
+
+      // The spout runs all the way, unless the tank is emptied or the cart filled.
+      (tank, cart) = (@body(:harvester(unload.harvester)), @body(:cart(unload.cart)))
+      expect (unload.kg + 1) * 1000 > @job.harvesters[unload.harvester].unload_kg_per_s * ms
+        or tank.kg_by_grower.sum() == 0
+        or cart.kg_by_grower.sum() == cart.capacity_kg
     }
     :unload_standing(unload) => {
       @occupy(:harvester(unload.harvester), event)
       @occupy(:cart(unload.cart), event)
+      expect_just_enough(ms, unload.kg * 1000, @job.harvesters[unload.harvester].unload_kg_per_s)
       @unload(unload.harvester, unload.cart, unload.kg, ms)
     }
     :load_truck(loading) => {
@@ -81,7 +90,7 @@ pub fn Referee.watch(edit self, event: Event) {
       cart = @body(:cart(loading.cart))
       expect cart.cell == @job.fields[cart.field].gate
         and @body(:truck(loading.truck)).field == cart.field
-      expect loading.kg * 1000 <= @job.carts[loading.cart].unload_kg_per_s * ms
+      expect_just_enough(ms, loading.kg * 1000, @job.carts[loading.cart].unload_kg_per_s)
       @pour(:cart(loading.cart), :truck(loading.truck), loading.kg)
     }
     :go_to_field(trip) => @travel(trip.machine, trip.field, event)
@@ -124,36 +133,39 @@ table vector(heading: Heading) -> (Int, Int) {
 
 fn offset(from: Cell, to: Cell) -> (Int, Int) { (to.row - from.row, to.column - from.column) }
 
-fn Referee.expect_speed(self, m_per_h: Int, event: Event) {
-  expect @job.strip_cm * 3_600_000 <= m_per_h * 100 * (event.end_ms - event.start_ms)
+// Checks that there's something to do, that `ms` is long enough for it, and that no less would be.
+fn expect_just_enough(ms: Int, amount: Int, per_ms: Int) {
+  expect amount > 0 and per_ms * (ms - 1) < amount <= per_ms * ms
 }
 
-fn Referee.advance(edit self, harvester: Size, to: Cell, event: Event) {
+fn Referee.expect_speed(self, m_per_h: Int, ms: Int) {
+  expect_just_enough(ms, @job.strip_cm * 3_600_000, m_per_h * 100)
+}
+
+// Returns the speed that the harvester can do on that ground.
+fn Referee.advance(edit self, harvester: Size, to: Cell, event: Event) -> Int {
   @occupy(:harvester(harvester), event)
   body = @body(:harvester(harvester))
   machine = @job.harvesters[harvester]
   expect offset(body.cell, to) == vector(body.heading)
-
-  if @crop_at(body.field, to, event.start_ms) is some(kg) {
-    expect not @cut_at_ms.has((body.field, to))
-    @expect_speed(machine.cutting_m_per_h, event)
-    @cut_at_ms[(body.field, to)] = event.end_ms
-    @fill(:harvester(harvester), @job.fields[body.field].grower, kg)
-  } else {
-    @expect_speed(machine.driving_m_per_h, event)
-  }
-
   @body(:harvester(harvester)).cell = to
+
+  kg = @crop_at(body.field, to, event.start_ms) else return machine.driving_m_per_h
+  expect not @cut_at_ms.has((body.field, to))
+  @cut_at_ms[(body.field, to)] = event.end_ms
+  @fill(:harvester(harvester), @job.fields[body.field].grower, kg)
+  machine.cutting_m_per_h
 }
 
-fn Referee.drive(edit self, cart: Size, to: Cell, event: Event) {
+// Returns the speed that the cart can do.
+fn Referee.drive(edit self, cart: Size, to: Cell, event: Event) -> Int {
   @occupy(:cart(cart), event)
   body = @body(:cart(cart))
   (rows, columns) = offset(body.cell, to)
   expect rows.abs() + columns.abs() == 1
   expect @crop_at(body.field, to, event.start_ms) is none
-  @expect_speed(@job.carts[cart].driving_m_per_h, event)
   @body(:cart(cart)).cell = to
+  @job.carts[cart].driving_m_per_h
 }
 
 fn Referee.expect_alongside(self, harvester: Size, cart: Size) {
