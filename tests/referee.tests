@@ -244,7 +244,8 @@ pub fn Referee.expect_outcome(self, outcome: Outcome) {
   if outcome.cut_by_ms is some(ms) { expect ms == (@cut_at_ms.values().max() else 0) }
   expect (outcome.cut_by_ms is none) == (outcome.acres_standing > 0.0)
 
-  expect @last_end_ms <= outcome.ended_ms <= @job.rain_in_s * 1000
+  is_all_stored = standing_cells == 0 and @bodies.all((_, body) => body.kg_by_grower.sum() == 0)
+  expect outcome.ended_ms == if is_all_stored { @last_end_ms } else { @job.rain_in_s * 1000 }
   for machine, body in @bodies {
     sheet = match machine {
       :harvester(index) => outcome.harvesters[index]

@@ -4,6 +4,7 @@ import /combines
 import /src/extras { Change }
 import /src/grid { Cell }
 import /src/job { Cart, Field, Ground, Grower, Harvester, Job, Truck }
+import /src/moves { Event }
 import /src/outcome { Outcome }
 import /src/roster { Cause }
 import /src/samples
@@ -72,6 +73,27 @@ test "the rules hold whenever the rain comes, and later rain never loses acres" 
 ) {
   job = Job { ..random_job(seed), rain_in_s: Int(rain_in_s) * 5 }
   expect refereed(job).acres_cut <= refereed(Job { ..job, rain_in_s: job.rain_in_s + 60 }).acres_cut
+}
+
+fn moves_of(job: Job) -> List<Event> {
+  var moves = List<Event>()
+  _ = combines.plan_moves(job, event => moves.push(event))
+  moves
+}
+
+// The rain comes in the second that one of the moves ends, which is often its very moment.
+test "the rain only cuts a plan short, and keeps a move that ends as it comes" (
+  seed: u64,
+  position: u16,
+) {
+  for dry in [random_job(seed), tight_job(seed)] {
+    moves = moves_of(dry)
+    if moves.is_empty() { continue }
+    wet = Job { ..dry, rain_in_s: moves[Int(position) % moves.size].end_ms / 1000 }
+    expect moves_of(wet) == moves.filter(event => event.end_ms <= wet.rain_in_s * 1000)
+    _ = refereed(wet)
+    foreman.watch(wet)
+  }
 }
 
 test "the rules hold with none of one kind of machine" (seed: u64) {
