@@ -1,13 +1,13 @@
 // Judges the dispatcher's choices, which the referee can't do, as it sees neither the machines that
-// wait nor the moves that were passed over. This file judges the trucks, and calls on the lookout
-// for the carts and the timekeeper for the sheets. They go by the farm, the moves under way and
-// what crew.fakes shows, and not by the dispatcher's counts.
+// wait nor the moves that were passed over. This file judges the trucks and the road trips, and
+// calls on the lookout and the timekeeper for the rest. They go by the farm, the moves under way
+// and what crew.fakes shows, and not by the dispatcher's counts.
 
 import /combines
 import /src/crew { Crew }
 import /src/farm { Farm }
 import /src/job { Job }
-import /src/moves { Event, Machine, RoadTrip, TruckLoading }
+import /src/moves { Event, Machine, TruckLoading }
 import /src/roster { Cause }
 import ./lookout { Lookout }
 import ./timekeeper { Timekeeper, is_loaded_at_gate, is_sent }
@@ -19,7 +19,8 @@ data Tally {
   trucks: Int = 0,
   // The trucks that stand at its gate, and aren't being loaded.
   standing_trucks: List<Size> = [],
-  // Its grain that hasn't reached a truck, including the crop.
+  // Its grain that hasn't reached a cart, and that hasn't reached a truck, including the crop.
+  uncollected_kg: Int,
   unhauled_kg: Int,
   // The grain in the carts that are held at its gate.
   held_kg: Int = 0,
@@ -48,7 +49,11 @@ pub fn watch(job: Job) {
     for index in move_count..crew.roster.under_way.size {
       before = tally(farm, crew, timekeeper, crew.roster.under_way[..index])
       match crew.roster.under_way[index].move {
-        :go_to_field(trip) => expect_fair_trip(trip, farm, before, is_settled)
+        :go_to_field(trip) => match trip.machine {
+          :harvester(_) => {}
+          :cart(cart) => expect_fair_cart_trip(farm.carts[cart].field, trip.field, before)
+          :truck(truck) => expect_fair_truck_trip(truck, trip.field, farm, before, is_settled)
+        }
         :go_to_store(truck) => expect_fair_haul(truck, farm, before)
         :load_truck(loading) => expect_fullest_truck(loading, farm, before)
         else => {}
@@ -92,34 +97,41 @@ fn spare_trucks(farm: Farm, field: Tally) -> List<Size> {
   field.standing_trucks.filter(truck => field.carts == 0 and farm.grain.trucks[truck].kg == 0)
 }
 
-// Judges a truck that sets off for a field, by how the fields were just before it did.
-fn expect_fair_trip(trip: RoadTrip, farm: Farm, fields: [Tally], is_settled: Bool) {
-  :truck(truck) = trip.machine else return
+// Judges a cart that sets off for another field, by how the fields were just before it did.
+fn expect_fair_cart_trip(from: Size, to: Size, fields: [Tally]) {
+  expect least_served(fields, field => field.uncollected_kg, field => field.carts) == to
+  expect fields[from].uncollected_kg == 0
+    or (fields[from + 1..].any(field => field.has_harvester)
+      and fields[from].carts > fields[to].carts + 1)
+}
+
+// The same for a truck.
+fn expect_fair_truck_trip(truck: Size, to: Size, farm: Farm, fields: [Tally], is_settled: Bool) {
   load = farm.grain.trucks[truck]
   :gate(from) = farm.trucks[truck] else {
-    expect load.kg == 0 and next_for_truck(fields) == trip.field
+    expect load.kg == 0 and next_for_truck(fields) == to
     return
   }
 
   if load.kg > 0 {
     expect load.room_kg() > 0 and fields[from].unhauled_kg == 0
-    expect next_for_truck(fields) == trip.field
+    expect next_for_truck(fields) == to
     return
   }
 
   if not is_settled { return }
   if fields[from].carts == 0
       and fields.find_where(field => field.held_kg > field.room_kg) is some(earliest_short) {
-    expect trip.field == earliest_short
+    expect to == earliest_short
     for field in fields {
       expect spare_trucks(farm, field).all(other => other >= truck)
     }
   } else {
     // Nothing else takes it from grain, unless the crew has moved on and it evens out the trucks.
-    expect next_for_truck(fields) == trip.field
+    expect next_for_truck(fields) == to
     expect fields[from].unhauled_kg == 0
       or (fields[from + 1..].any(field => field.has_harvester)
-        and fields[from].trucks > fields[trip.field].trucks + 1)
+        and fields[from].trucks > fields[to].trucks + 1)
   }
 }
 
@@ -141,18 +153,19 @@ fn expect_fair_haul(truck: Size, farm: Farm, fields: [Tally]) {
   }
 }
 
-// Returns the field with the fewest trucks, of those with grain that the crew has got to. If there
-// are none, it's the next field with grain.
 fn next_for_truck(fields: [Tally]) -> Size? {
+  least_served(fields, field => field.unhauled_kg, field => field.trucks)
+}
+
+// Returns the field with the fewest machines, of those with grain that the crew has got to. If
+// there are none, it's the next field with grain.
+fn least_served(fields: [Tally], kg: fn(Tally) -> Int, machines: fn(Tally) -> Int) -> Size? {
   var reached = List<Size>()
   for index, field in fields {
-    if field.unhauled_kg > 0 and fields[index..].any(later => later.has_harvester) {
-      reached.push(index)
-    }
+    if kg(field) > 0 and fields[index..].any(later => later.has_harvester) { reached.push(index) }
   }
 
-  reached.min_by(index => fields[index].trucks)
-    else fields.find_where(field => field.unhauled_kg > 0)
+  reached.min_by(index => machines(fields[index])) else fields.find_where(field => kg(field) > 0)
 }
 
 fn expect_fullest_truck(loading: TruckLoading, farm: Farm, fields: [Tally]) {
@@ -173,6 +186,7 @@ fn blame(own: Tally, fields: [Tally]) -> Cause {
 fn tally(farm: Farm, crew: Crew, timekeeper: Timekeeper, under_way: [Event]) -> List<Tally> {
   var busy = Set<Machine>()
   var fields = List.filled_by(farm.fields.size, index => Tally {
+    uncollected_kg: timekeeper.uncollected_kg(farm, index),
     unhauled_kg: timekeeper.unhauled_kg(farm, index),
   })
 

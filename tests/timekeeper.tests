@@ -186,7 +186,7 @@ fn Timekeeper.why_truck_waits(self, farm: Farm, truck: Size) -> Cause {
 }
 
 // Returns a field's grain that's standing or in a tank.
-fn Timekeeper.uncollected_kg(self, farm: Farm, field: Size) -> Int {
+pub fn Timekeeper.uncollected_kg(self, farm: Farm, field: Size) -> Int {
   var kg = @standing_kg[field]
   for harvester, pose in farm.harvesters {
     if pose.field == field { kg += farm.grain.tanks[harvester].kg }
