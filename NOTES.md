@@ -25,11 +25,14 @@
 - Machines don't block each other, and several may be in one cell. A cart turns in no time.
 - A move only counts once it has ended. Grain that's being transferred when the rain comes is where it was before.
 - A tank is full when the next cell's yield wouldn't fit.
-- A cart aims to meet a harvester at 70% of a tank, and earlier if the spout side is about to be blocked. The harvester that would stop first gets the nearest free cart that's empty or has room for that much.
+- A cart aims to meet a harvester at 70% of a tank, and earlier if the spout side is about to be blocked. The harvester that would stop first gets the nearest free cart that's empty or has room for more than that. Nearest means quickest if nothing were in the way.
 - A harvester slows down for a cart that's slower than it.
-- Where no cart can run beside it, a full harvester turns on the spot until its spout is over open ground.
+- Where no cart can run beside it, a full harvester turns on the spot until its spout is over open ground. A turn that only points the spout counts as `spout_blocked`, even at the end of a field.
 - A harvester never unloads straight into a truck, so with no cart it cuts one tankful.
 - Harvesters and carts leave a field empty, so only a truck ever carries several growers' grain.
+- A cart loads the fullest truck at the gate that has room.
+- Carts and trucks spread evenly over the fields with grain that the harvesters have set out for, and a tie goes to the earliest.
 - A truck leaves when it's full or its field is cleared. It takes a part load on to the next field if the growers allow it.
 - Under rule 8, trucks go in the job's order, to the earliest field that's short of room, until it has enough. Room that a cart is filling at that moment doesn't count.
 - A harvester's wait is `cart_on_its_way` once a cart has been sent to it, as on the drive back from the gate. A cart that's still on the road to the field hasn't been sent.
+- A harvester that can't reach any free crop waits under `no_way_in`, whatever its tank holds. Once the last strip has been taken, it waits to be emptied, or leaves if it's empty.

@@ -38,22 +38,37 @@ A job that makes no sense gives a `failed` result. A number outside its range, s
 The plan is a good one, but not the best possible. So a change of a few percent from an extra machine, either way, may only mean that the strips fell differently. A season of 10,000 acres, with 8 harvesters, 8 carts and 24 trucks, takes about 5 s and 30 MB to plan, and a comparison plans it three times.
 
 ## What's proved, checked and tested
-**Proved**
-- In what `plan` and `compare` return, each grower's grain that's standing, in tanks, in carts, in trucks and in the store adds up to exactly what their fields' maps yield.
-- Each machine's time sheet adds up to the time on the clock. Copying the sheets into the result, and the cause that each moment is put under, are only tested.
+The rules are numbered as in NOTES.md.
 
-**Checked on every move.** The code that chooses the moves isn't proved. Each move goes through a check (src/farm.stet and src/grain.stet), and one that's refused would stop the call. The check is proved to let nothing through that breaks these:
-- A cart is only ever on open ground, and moves one cell at a time or by road from gate to gate.
-- A cart only gains grain, and a tank only loses it, with the cart alongside the spout both before and after the move.
-- No load holds two growers' grain unless each has listed the other, or holds more than its capacity.
+### Proved
+These hold for every result that `plan`, `plan_moves` or `compare` returns:
+- Each grower's grain that's standing, in tanks, in carts, in trucks and in the store adds up to exactly what their fields' maps yield (rule 3).
+- Each machine has a time sheet that adds up to `ended_ms`, with no negative entry, and `ended_ms` isn't after the rain (rule 6). `all_harvesters` is the sum of the harvesters' sheets.
 
-**Only tested.** A separate referee (tests/referee.tests) replays the moves of random jobs. It tests the rules above again, and also that:
-- no move is refused, and with one machine of each kind and no rain, all of the crop reaches the store
-- the times are possible, so no machine is too fast or does two things at once, no cart enters a cell before its cutting has ended, and nothing ends after the rain
-- the acres, and the places that the result gives for the grain, agree with the moves
+These hold for a plan's moves, which are the ones that `plan_moves` passes to `visit`:
+- They're the moves that were made, each once, in the order that they end, and none ends after `ended_ms`.
+- Replaying them on the job's maps gives the result's acres, cut and standing, for each field and in all. It also gives each grower's grain in each of the five places.
+- A cart is only ever on open ground, and moves one cell at a time or by road from gate to gate (rule 1).
+- A tank only loses grain, and a cart only gains it, with the cart alongside the spout both before and after the move (rule 2).
+- No load holds two growers' grain unless each has listed the other (rule 4), or holds more than the job says that it can (rule 5).
 
-A foreman (tests/foreman.tests) watches the idle machines of random jobs, and tests at every moment that:
-- no empty truck stands in a field without a cart while carts that are held at another gate lack a truck for their grain
-- a harvester that no cart has been sent to has its wait put down to the truck just when a cart is held at its own gate, or at any gate if its field is without a cart
+A comparison's three outcomes are the plans for the job, the job with the cart, and the job with the truck. Each number in a change is the difference between two of them. And a call gives `failed` just when `find_problem` finds something.
 
-Other tests cover the choice of strips and meetings, the predicted times, the comparison and the C interface.
+### Where the proofs stop
+- **They're about calls that return.** The code that chooses the moves isn't proved. Rules 1, 2, 4 and 5 are *checked on every move* (src/farm.stet and src/grain.stet), and what's proved is that the check lets no breach through. A move that it refused would abort the call. That this never happens, and that a call ends at all, are only tested.
+- **They don't say that anything gets done.** A plan in which no machine moved would meet them all.
+- **They count cells and milliseconds.** Turning cells into acres, how long each move takes, and the heading that each moment goes under on a sheet are only tested.
+- **They leave some things out.** `cut_by_ms`, `calls`, the ways that harvesters and trucks take, and what `find_problem` finds are only tested.
+- **They stop short of C.** The line that hands each move to `visit`, that `plan_moves` gives the same result as `plan`, and the C interface are only tested. The proofs about the moves assume that `visit` doesn't call the library.
+
+### Only tested
+Four judges in tests/ go over the plans for random jobs, and each works its answers out for itself:
+
+| Judge | What it tests |
+|-|-|
+| The referee | It replays the moves, and tests rules 1 to 6 again. Each move takes just the time that the job's figures give, no machine does two things at once, and no cart enters a cell before its cutting has ended. The acres, the accounts and the finishing times agree with the moves. |
+| The timekeeper | It keeps a second set of time sheets, by rule 9 and the meaning of each cause, which the plan's must match to the millisecond. |
+| The lookout | It foresees each harvester's stop. The one that would stop first gets the nearest free cart, and no free cart is left standing that could serve one. |
+| The foreman | Rule 8 holds at every moment, and no more trucks go than it asks for, in the right order. A truck leaves when it should, and the fullest is loaded first. A cart or a truck that otherwise changes fields goes to the one that has fewest. An empty truck's trip from a gate isn't judged if a cart is sent or let go at that same moment. |
+
+Other tests of random jobs show that in dry weather all of the crop reaches the store (rule 7), that rain only cuts a plan short, and that `find_problem` agrees with a plain model. The predicted time of a meeting is tested only where there's one harvester. The choice of strips and of meeting places is tested on small cases, and nothing tests how close a plan is to the best.
