@@ -2,6 +2,7 @@
 #include <stdio.h>
 #include <stdlib.h>
 #include <string.h>
+#include <time.h>
 #include "combines.h"
 
 #define EXPECT(condition) \
@@ -105,24 +106,17 @@ static void test_numbers_out_of_range(void) {
   EXPECT(is_rejected(&s));
 }
 
-// A whole season for a large cooperative: 10,000 acres in 16 fields, each a mile square.
-static void test_a_season(void) {
-  enum { SIDE = 180, FIELDS = 16, GROWERS = 4, HARVESTERS = 8, CARTS = 8, TRUCKS = 24 };
-  static combines_Ground ground[SIDE * SIDE];
-  int64_t field_kg = 0;
-  for (int i = 1; i < SIDE * SIDE; i++) {
-    int south = i / SIDE - 60, east = i % SIDE - 70;
-    bool is_pond = south * south + east * east < 300;
-    ground[i] = is_pond ? (combines_Ground){.kind = combines_Ground_blocked} : (combines_Ground)CROP(80 + i % 31);
-    if (!is_pond) field_kg += ground[i].crop;
-  }
+enum { SIDE = 180, MOST_FIELDS = 16, GROWERS = 4 };
 
+// Plans a large cooperative's dry week, in fields that are each a mile square and have the same map.
+static combines_Outcome plan_square_miles(combines_Ground *ground, int field_count) {
+  enum { HARVESTERS = 8, CARTS = 8, TRUCKS = 24 };
   combines_Grower growers[GROWERS] = {0};
-  combines_Field fields[FIELDS];
+  combines_Field fields[MOST_FIELDS];
   combines_Harvester harvesters[HARVESTERS];
   combines_Cart carts[CARTS];
   combines_Truck trucks[TRUCKS];
-  for (int i = 0; i < FIELDS; i++)
+  for (int i = 0; i < field_count; i++)
     fields[i] = (combines_Field){.grower = i % GROWERS, .rows = SIDE, .columns = SIDE, .to_store_s = 600 + 60 * i,
                                  .ground = {.data = ground, .size = SIDE * SIDE}, .from_previous_s = 600};
   for (int i = 0; i < HARVESTERS; i++)
@@ -133,13 +127,47 @@ static void test_a_season(void) {
   for (int i = 0; i < TRUCKS; i++) trucks[i] = (combines_Truck){.capacity_kg = 25000, .tip_s = 600};
 
   combines_Job job = {.strip_cm = 900, .rain_in_s = 7 * 24 * 3600,
-                      .growers = {.data = growers, .size = GROWERS}, .fields = {.data = fields, .size = FIELDS},
+                      .growers = {.data = growers, .size = GROWERS}, .fields = {.data = fields, .size = field_count},
                       .harvesters = {.data = harvesters, .size = HARVESTERS},
                       .carts = {.data = carts, .size = CARTS}, .trucks = {.data = trucks, .size = TRUCKS}};
   combines_OutcomeOrProblem result = combines_plan(&job);
-  EXPECT(result.kind == combines_OutcomeOrProblem_ok && result.ok.acres_cut > 10000);
-  for (int i = 0; i < GROWERS; i++) EXPECT(result.ok.growers.data[i].stored_kg == field_kg * FIELDS / GROWERS);
-  combines_drop_Outcome(&result.ok);
+  EXPECT(result.kind == combines_OutcomeOrProblem_ok);
+  return result.ok;
+}
+
+// A whole season: 10,000 acres in 16 fields.
+static void test_a_season(void) {
+  static combines_Ground ground[SIDE * SIDE];
+  int64_t field_kg = 0;
+  for (int i = 1; i < SIDE * SIDE; i++) {
+    int south = i / SIDE - 60, east = i % SIDE - 70;
+    bool is_pond = south * south + east * east < 300;
+    ground[i] = is_pond ? (combines_Ground){.kind = combines_Ground_blocked} : (combines_Ground)CROP(80 + i % 31);
+    if (!is_pond) field_kg += ground[i].crop;
+  }
+
+  combines_Outcome outcome = plan_square_miles(ground, MOST_FIELDS);
+  EXPECT(outcome.acres_cut > 10000);
+  for (int i = 0; i < GROWERS; i++) EXPECT(outcome.growers.data[i].stored_kg == field_kg * MOST_FIELDS / GROWERS);
+  combines_drop_Outcome(&outcome);
+}
+
+// Returns the processor time to plan one field, in which every other row may be stubble.
+static clock_t time_to_plan(bool is_strip_cropped) {
+  static combines_Ground ground[SIDE * SIDE];
+  for (int i = 1; i < SIDE * SIDE; i++)
+    ground[i] = is_strip_cropped && i / SIDE % 2 == 0 ? (combines_Ground)OPEN : (combines_Ground)CROP(100);
+
+  clock_t start = clock();
+  combines_Outcome outcome = plan_square_miles(ground, 1);
+  EXPECT(outcome.acres_standing == 0);
+  combines_drop_Outcome(&outcome);
+  return clock() - start;
+}
+
+// Its strips run from edge to edge, so the harvesters keep shutting each other out of the crop.
+static void test_a_strip_cropped_field_is_not_much_slower_to_plan(void) {
+  EXPECT(time_to_plan(true) < 12 * time_to_plan(false));
 }
 
 int main(void) {
@@ -148,5 +176,6 @@ int main(void) {
   test_a_problem_is_named();
   test_numbers_out_of_range();
   test_a_season();
+  test_a_strip_cropped_field_is_not_much_slower_to_plan();
   puts("The C tests passed.");
 }
