@@ -1,3 +1,4 @@
+import random
 import ./samples { cell, field }
 
 fn seeker_at_gate(map: Field, harvester: Size = 0, spout: Side = :left) -> Seeker {
@@ -69,4 +70,52 @@ test "each cell is cut once, on a route with no gaps" {
     expect step.cell == at.next(step.heading) and map.at(step.cell) is not :blocked
     at = step.cell
   }
+}
+
+fn random_map(edit rng: random.Rng) -> Field {
+  var map = field(List.filled(2 + rng.below(5), "G111111"))
+  open_percent = rng.below(50)
+  for edit ground in map.ground {
+    ground = if rng.below(100) < open_percent { :open } else { :crop(100) }
+    if rng.below(5) == 0 { ground = :blocked }
+  }
+
+  gate_index = map.index_of(map.gate)
+  map.ground[gate_index] = :open
+  map
+}
+
+// Three harvesters take strips and cut them, in a random order.
+fn expect_shut_out_until_there_is_a_way(seed: u64) {
+  var rng = random.new(seed)
+  uncut = random_map(edit rng)
+  var map = copy uncut, shares = Shares.new(uncut)
+  var seekers = List.filled_by(3, harvester => seeker_at_gate(uncut, harvester))
+  var routes = List.filled(3, Deque<Step>())
+  for _ in 0..200 {
+    harvester = rng.below(3)
+    if rng.below(2) == 0 {
+      for step in shares.take_strip(map, seekers[harvester]) else [] {
+        (seekers[harvester].cell, seekers[harvester].heading) = (step.cell, step.heading)
+        if step.crop_kg is not none { routes[harvester].push_back(step) }
+      }
+    } else if routes[harvester].pop_front() is some(step) {
+      were_shut_out = shares.shut_out.keys()
+      map.ground[uncut.index_of(step.cell)] = :open
+      shares.note_cut(uncut, step.cell)
+      for other in were_shut_out {
+        (_, found) = shares.search(map, seekers[other])
+        expect shares.shut_out.has(other) == (found is none)
+      }
+    }
+  }
+}
+
+// Any later, and it would wait for nothing. Any sooner, and it would search the field in vain.
+test "a harvester that's shut out may search again just when it would find a strip" (seed: u64) {
+  expect_shut_out_until_there_is_a_way(seed)
+}
+
+test "the same holds for a fixed run of fields" {
+  for seed in 0..300 { expect_shut_out_until_there_is_a_way(u64(seed)) }
 }
