@@ -40,6 +40,9 @@ pub type Shares {
   // The harvesters that found no way to any free crop. A search that fails covers the whole field,
   // so theirs isn't repeated until it could succeed.
   shut_out: Set<Size> = Set(),
+  // Ground that was open from the start, and that a cut is known to have led into. Every harvester
+  // can get there, so it can't be a new way to any crop.
+  explored: Set<Cell> = Set(),
 }
 
 pub fn Shares.new(field: Field) -> Shares {
@@ -83,9 +86,14 @@ pub fn Shares.take_strip(edit self, field: Field, seeker: Seeker) -> List<Step>?
 // across a clearing. `uncut` is the field as it was at the start.
 pub fn Shares.note_cut(edit self, uncut: Field, cell: Cell) {
   if @shut_out.is_empty() { return }
-  for heading in Heading.all {
-    next = cell.next(heading)
-    if @is_free(uncut, next) or uncut.is_open(next) { @shut_out.clear() }
+
+  var pending: List<Cell> = [cell]
+  while pending.pop() is some(here) {
+    for heading in Heading.all {
+      next = here.next(heading)
+      if @is_free(uncut, next) { @shut_out.clear() }
+      if uncut.is_open(next) and @explored.add(next) { pending.push(next) }
+    }
   }
 }
 
