@@ -36,23 +36,19 @@ pub fn watch(job: Job) {
   var timekeeper = Timekeeper.new(job)
   var lookout = Lookout()
   loop {
-    (move_count, call_count, sent) =
-      (crew.roster.under_way.size, crew.calls.size, sent_carts(farm, crew))
+    (move_count, sent) = (crew.roster.under_way.size, sent_carts(farm, crew))
     crew.dispatch(farm)
     lookout.look(farm, crew, timekeeper, sent)
     fields = tally(farm, crew, timekeeper, crew.roster.under_way)
     expect_no_truck_wasted(farm, fields)
 
-    // A cart that's sent or let go at this same moment may or may not have been held when a truck
-    // left.
-    is_settled = crew.calls.size == call_count and sent_carts(farm, crew) == sent
     for index in move_count..crew.roster.under_way.size {
       before = tally(farm, crew, timekeeper, crew.roster.under_way[..index])
       match crew.roster.under_way[index].move {
         :go_to_field(trip) => match trip.machine {
           :harvester(_) => {}
           :cart(cart) => expect_fair_cart_trip(farm.carts[cart].field, trip.field, before)
-          :truck(truck) => expect_fair_truck_trip(truck, trip.field, farm, before, is_settled)
+          :truck(truck) => expect_fair_truck_trip(truck, trip.field, farm, before)
         }
         :go_to_store(truck) => expect_fair_haul(truck, farm, before)
         :load_truck(loading) => expect_fullest_truck(loading, farm, before)
@@ -106,7 +102,7 @@ fn expect_fair_cart_trip(from: Size, to: Size, fields: [Tally]) {
 }
 
 // The same for a truck.
-fn expect_fair_truck_trip(truck: Size, to: Size, farm: Farm, fields: [Tally], is_settled: Bool) {
+fn expect_fair_truck_trip(truck: Size, to: Size, farm: Farm, fields: [Tally]) {
   load = farm.grain.trucks[truck]
   :gate(from) = farm.trucks[truck] else {
     expect load.kg == 0 and next_for_truck(fields) == to
@@ -119,7 +115,6 @@ fn expect_fair_truck_trip(truck: Size, to: Size, farm: Farm, fields: [Tally], is
     return
   }
 
-  if not is_settled { return }
   if fields[from].carts == 0
       and fields.find_where(field => field.held_kg > field.room_kg) is some(earliest_short) {
     expect to == earliest_short
