@@ -19,7 +19,8 @@ fn Crew.keep_appointment(edit self, farm: Farm, harvester: Size, appointment: Ap
   if has_arrived and farm.carts[cart] == farm.under_spout(harvester) {
     if @begin_unloading(farm, harvester, cart) { return true }
   } else if @must_be_emptied(farm, harvester) {
-    if @point_spout(farm, harvester, appointment.cell) { return true }
+    @point_spout(farm, harvester, appointment.cell)
+    return true
   } else if @is_about_to_turn(farm, harvester) {
     return false
   }
@@ -35,16 +36,15 @@ fn Crew.is_about_to_turn(self, farm: Farm, harvester: Size) -> Bool {
     and step.heading != farm.harvesters[harvester].heading
 }
 
-// Has a stopped harvester turn its spout to where its cart will be, and then wait. Returns false if
-// that's out of reach.
-fn Crew.point_spout(edit self, farm: Farm, harvester: Size, cell: Cell) -> Bool {
+// Has a stopped harvester turn its spout to where its cart will be, and then wait.
+fn Crew.point_spout(edit self, farm: Farm, harvester: Size, cell: Cell) {
   pose = farm.harvesters[harvester]
   gait = @harvesters[harvester].gait
-  heading =
-    Heading.all.first_where(way => pose.cell.beside(way, gait.spout) == cell) else return false
+  heading = Heading.all.first_where(way => pose.cell.beside(way, gait.spout) == cell)
+    else panic("a harvester only stops for a cart that was sent to its side")
   if heading == pose.heading {
     @roster.wait(:harvester(harvester), :cart_on_its_way)
-    return true
+    return
   }
 
   is_on_route = @harvesters[harvester].route.first()?.heading == heading
@@ -53,7 +53,6 @@ fn Crew.point_spout(edit self, farm: Farm, harvester: Size, cell: Cell) -> Bool 
     gait.turn_ms,
     if is_on_route { :driving } else { :idle(:spout_blocked) },
   )
-  true
 }
 
 // Unloads into a cart that's under the spout, on the move if it can. Returns false if the cart
