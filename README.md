@@ -71,4 +71,4 @@ Four judges in tests/ go over the plans for random jobs, and each works its answ
 | The lookout | It foresees each harvester's stop. The one that would stop first gets the nearest free cart, and no free cart is left standing that could serve one. |
 | The foreman | Rule 8 holds at every moment, and no more trucks go than it asks for, in the right order. A truck leaves when it should, and the fullest is loaded first. A cart or a truck that otherwise changes fields goes to the one that has fewest. |
 
-Other tests of random jobs show that in dry weather all of the crop reaches the store (rule 7), that rain only cuts a plan short, and that `find_problem` agrees with a plain model. The predicted time of a meeting is tested only where there's one harvester. The choice of strips and of meeting places is tested on small cases, and nothing tests how close a plan is to the best.
+Other tests of random jobs show that in dry weather all of the crop reaches the store (rule 7), that rain only cuts a plan short, and that `find_problem` agrees with a plain model. Unloading starts at a meeting's predicted time, unless another harvester is unloaded in the meantime. The choice of strips and of meeting places is tested on small cases, and nothing tests how close a plan is to the best.
