@@ -33,9 +33,11 @@ out/combines.h describes every struct and field. Each name of a quantity ends wi
 | `combines_find_problem(&job)` | What's wrong with a job, such as crop that can't be reached from the gate |
 | `combines_describe_problem`, `combines_describe_cause` | Words for a problem, or for a cause of idle time |
 
-A job that makes no sense gives a `failed` result. A number outside its range, such as a speed of 0, aborts a plain call, so use the `combines_try_` forms for input that you haven't checked. Free those results with `combines_free_heap`, and a plain call's with the `combines_drop_` function for its type.
+A job that makes no sense gives a `failed` result. A number outside its range, such as a speed of 0, aborts a plain call, so use the `combines_try_` forms for input that you haven't checked. Free those results with `combines_free_heap`, and a plain call's with the `combines_drop_` function for its type. A `try_` call that stops also frees every earlier result in its heap, so give each plan that you keep a heap of its own.
 
-The plan is a good one, but not the best possible. So a change of a few percent from an extra machine, either way, may only mean that the strips fell differently. A season of 10,000 acres, with 8 harvesters, 8 carts and 24 trucks, takes about 5 s and 30 MB to plan, and a comparison plans it three times.
+The plan isn't the best possible, and any change can make the strips fall differently. So a small gain or loss from an extra machine may be chance. Of 3,000 random jobs of a real size, 11 lost over 3% of their acres to one more cart of the same kind, and the worst lost 11%. Plans are poorest along slanted edges: one harvester spends 4% of its time driving and turning in a square field, and 25% in a triangle.
+
+A season of 10,000 acres, with 8 harvesters, 8 carts and 24 trucks, takes about 5 s and 30 MB to plan, and a comparison plans it three times. One huge field is slower than many small ones, and takes about 30 s for the same acres.
 
 ## What's proved, checked and tested
 The rules are numbered as in NOTES.md.
