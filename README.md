@@ -50,7 +50,7 @@ These hold for every result that `plan`, `plan_moves` or `compare` returns:
 These hold for a plan's moves, which are the ones that `plan_moves` passes to `visit`:
 - They're the moves that were made, each once, in the order that they end, and none ends after `ended_ms`.
 - Replaying them on the job's maps gives the result's acres, cut and standing, for each field and in all. It also gives each grower's grain in each of the five places.
-- A cart is only ever on open ground, and moves one cell at a time or by road from gate to gate (rule 1).
+- Every move leaves each cart on open ground, and a cart moves one cell at a time or by road from gate to gate (rule 1).
 - A tank only loses grain, and a cart only gains it, with the cart alongside the spout both before and after the move (rule 2).
 - No load holds two growers' grain unless each has listed the other (rule 4), or holds more than the job says that it can (rule 5).
 
@@ -59,9 +59,11 @@ A comparison's three outcomes are the plans for the job, the job with the cart, 
 ### Where the proofs stop
 - **They're about calls that return.** The code that chooses the moves isn't proved. Rules 1, 2, 4 and 5 are *checked on every move* (src/farm.stet and src/grain.stet), and what's proved is that the check lets no breach through. A move that it refused would abort the call. That this never happens, and that a call ends at all, are only tested.
 - **They don't say that anything gets done.** A plan in which no machine moved would meet them all.
+- **They take each move at its end, and say nothing of its `start_ms`.** So it's only tested that a cart doesn't set off into a cell that's still being cut, and that no machine makes two moves at once, as by turning away in the middle of an unloading.
+- **They don't know where a truck is.** That it's only loaded at its cart's gate, and only emptied at the store, is checked on every move, but that check is only tested.
 - **They count cells and milliseconds.** Turning cells into acres, how long each move takes, and the heading that each moment goes under on a sheet are only tested.
-- **They leave some things out.** `cut_by_ms`, `calls`, the ways that harvesters and trucks take, and what `find_problem` finds are only tested.
-- **They stop short of C.** The line that hands each move to `visit`, that `plan_moves` gives the same result as `plan`, and the C interface are only tested. The proofs about the moves assume that `visit` doesn't call the library.
+- **They leave some things out.** `cut_by_ms`, `calls`, the ways that harvesters take, and what `find_problem` finds are only tested.
+- **They stop short of C.** The two lines that pass `visit` on and call it, that `plan_moves` gives the same result as `plan`, and the C interface are only tested. The proofs about the moves assume that `visit` doesn't call the library.
 
 ### Only tested
 Four judges in tests/ go over the plans for random jobs, and each works its answers out for itself:
