@@ -1,6 +1,9 @@
 # Notes
 ## Open questions
-- **Does rule 9 outrank "a plan for a single field is unchanged"?** The ticket asks for both, and they clash when a harvester lets go of a loaded cart on the gate itself while another harvester waits. Rule 9 was kept, so that wait is `no_truck` from that moment. The moves are the same either way.
+- **Does rule 9 outrank "a plan for a single field is unchanged"?** The ticket that brought in rules 8 and 9 asked for both, and they clash when a harvester lets go of a loaded cart on the gate itself while another harvester waits. Rule 9 was kept, so that wait is `no_truck` from that moment. The moves are the same either way.
+- **Should a call say when a waiting harvester filled up?** If it had stopped before a cart was sent, `stop_ms` is the time of sending, so a chart of the calls doesn't show that wait. The time sheets do. It could be the time that it stopped instead.
+- **Should a meeting allow for another harvester's unloading?** A cart may count on a way that another harvester is about to cut, and is late if that one is then unloaded. In random jobs of a real size, 3 of 60,000 meetings were late, by up to two minutes. Keeping to ground that's already cut would make the predictions exact, but some meetings later.
+- **Are the plans good enough to hire by?** The strips are chosen one at a time, so plans are slow along slanted edges, and an extra machine can show a loss by chance (README.md has figures). A comparison could keep the best of several plans for each fleet, but would take that many times as long.
 
 ## Rules that must always hold
 1. A cart never drives through standing crop.

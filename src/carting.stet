@@ -17,10 +17,12 @@ pub data Call {
   harvester: Size,
   cart: Size,
   field: Size,
-  // When the harvester would have to stop without a cart, and what its tank would hold.
+  // When the harvester would have to stop without a cart, and what its tank would hold. If it has
+  // already stopped, the time is `sent_ms`.
   stop_ms: Int,
   stop_kg: Int,
-  // Where the cart is to wait for it, and when both should be there.
+  // Where the cart is to wait for it, and when both should be there. The cart can be late if it
+  // counts on another harvester's cutting, and that one is unloaded in the meantime.
   cell: Cell,
   meet_ms: Int,
   // Whether they were to meet on the move, or else at the stop.
