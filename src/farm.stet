@@ -3,14 +3,13 @@
 
 import ./grain { Ledger, limits_of }
 import ./grid { Cell, Heading, Side }
-import ./job { Field, Ground, Job, Kg }
+import ./job { Field, Ground, Job, Kg, TruckPlace }
 import ./moves { Move, MovingUnload, RoadTrip, StandingUnload, TruckLoading }
 import ./replay { Scene, advanced, after, opening }
 import ./rules { has_fair_loads, is_alongside, is_fair_drive, is_fair_move }
 
 pub data Place { field: Size, cell: Cell }
 pub data Pose { field: Size, cell: Cell, heading: Heading }
-pub type TruckPlace = gate(Size) | store
 
 pub type Breach = not_next_cell | no_way | not_alongside | not_at_gate | not_at_store
 

@@ -1,7 +1,7 @@
 // What the planner supplies. The upper limits are far beyond any farm, and only keep the
 // arithmetic from overflowing.
 
-import ./grid { Cell, Side }
+import ./grid { Cell, Heading, Side }
 
 pub type Kg = Int where 0 <= it <= 1_000_000_000
 pub type CapacityKg = Int where 1 <= it <= 1_000_000_000
@@ -39,6 +39,20 @@ pub data Grower {
   shares_with: List<Size>,
 }
 
+// The load is grain of the field's grower.
+pub data HarvesterStart { field: Size, cell: Cell, heading: Heading, kg: Kg = 0 }
+
+// The load is grain of the field's grower.
+pub data CartStart { field: Size, cell: Cell, kg: Kg = 0 }
+
+pub type TruckPlace = gate(Size) | store
+
+pub data TruckStart {
+  place: TruckPlace,
+  // In the order of the job's growers. Those after the end of the list have nothing aboard.
+  kg_by_grower: List<Kg> = [],
+}
+
 pub data Harvester {
   tank_kg: CapacityKg,
   spout: Side,
@@ -48,21 +62,24 @@ pub data Harvester {
   driving_m_per_h: MetersPerHour,
   // The time for each change of heading.
   turn_s: Seconds,
+  start: HarvesterStart? = none,
 }
 
 pub data Cart {
   capacity_kg: CapacityKg,
   unload_kg_per_s: KgPerSecond,
   driving_m_per_h: MetersPerHour,
+  start: CartStart? = none,
 }
 
 pub data Truck {
   capacity_kg: CapacityKg,
   // The time to weigh and empty it at the store.
   tip_s: Seconds,
+  start: TruckStart? = none,
 }
 
-// A harvest to plan. Every machine starts empty, at the first field's gate.
+// A harvest to plan. A machine without a start begins empty, at the first field's gate.
 pub data Job {
   // The width of a strip, which is also the side of a cell.
   strip_cm: WidthCm,

@@ -67,9 +67,13 @@ fn retrace(came_from: Map<Cell, Cell>, trip: Trip) -> List<Cell> {
   cells
 }
 
-// Returns the way to the gate from a cell that a machine has driven to.
+// Returns the way to the gate over ground that's open now, if there is one.
+pub fn find_gate(field: Field, from: Cell) -> Way? {
+  quickest(field, Map(), Trip { from, to: field.gate, start_ms: 0, step_ms: 1 })
+}
+
+// Returns the way to the gate from a cell that a machine has started in or driven to.
 pub fn to_gate(field: Field, from: Cell) -> List<Cell> {
-  trip = Trip { from, to: field.gate, start_ms: 0, step_ms: 1 }
-  way = quickest(field, Map(), trip) else panic("the way that a machine came is still open")
+  way = find_gate(field, from) else panic("open ground joins every machine to the gate")
   way.cells
 }

@@ -1,11 +1,26 @@
 // Finds what's wrong with a job before any of it is planned.
 
 import ./grid { Cell, Heading }
-import ./job { Field, Job }
+import ./job { Cart, Field, Harvester, Job, Truck }
+import ./moves { Machine }
+import ./paths
 
 pub data FieldCell { field: Size, cell: Cell }
 
-// Why a job can't be planned. Fields and growers are counted from 0.
+// What's wrong with a machine's start.
+pub table StartFault | words: Str {
+  unknown_field      | "is at a field that the job doesn't have"
+  unknown_grower     | "has grain of a grower that the job doesn't have"
+  not_open           | "isn't on open ground"
+  cut_off            | "isn't joined to the gate by open ground"
+  overloaded         | "has more grain than the machine holds"
+  not_shared         | "mixes grain that its growers don't allow to share a load"
+  hemmed_in          | "is loaded, and has no open cell beside it for a cart"
+}
+
+pub data BadStart { machine: Machine, fault: StartFault }
+
+// Why a job can't be planned. Fields, growers and machines are counted from 0.
 pub type Problem =
   | no_fields
   // This field names a grower that the job doesn't have.
@@ -18,6 +33,7 @@ pub type Problem =
   | unreachable_crop(FieldCell)
   // This cell yields more than some harvester's whole tank.
   | yield_over_tank(FieldCell)
+  | bad_start(BadStart)
 
 Problem is Shown {
   fn text(self) -> Text {
@@ -28,12 +44,21 @@ Problem is Shown {
       :gate_not_open(field) => "the gate of field {field} isn't on open ground"
       :unreachable_crop(at) => "the crop at {describe(at)} can't be reached from the gate"
       :yield_over_tank(at) => "the crop at {describe(at)} yields more than a whole tank"
+      :bad_start(bad) => "the start of {name_of(bad.machine)} {bad.fault.words}"
     }
   }
 }
 
 fn describe(at: FieldCell) -> Text {
   "row {at.cell.row}, column {at.cell.column} of field {at.field}"
+}
+
+fn name_of(machine: Machine) -> Text {
+  match machine {
+    :harvester(index) => "harvester {index}"
+    :cart(index) => "cart {index}"
+    :truck(index) => "truck {index}"
+  }
 }
 
 pub fn check(job: Job) fails Problem {
@@ -57,6 +82,56 @@ pub fn check(job: Job) fails Problem {
       }
     }
   }
+
+  for index, harvester in job.harvesters {
+    refuse(:harvester(index), harvester_fault(job, harvester))
+  }
+
+  for index, cart in job.carts { refuse(:cart(index), cart_fault(job, cart)) }
+  for index, truck in job.trucks { refuse(:truck(index), truck_fault(job, truck)) }
+}
+
+fn refuse(machine: Machine, found: StartFault?) fails Problem {
+  if found is some(fault) { fail :bad_start(BadStart { machine, fault }) }
+}
+
+fn harvester_fault(job: Job, harvester: Harvester) -> StartFault? {
+  start = try harvester.start
+  if place_fault(job, start.field, start.cell) is some(fault) { return fault }
+  if start.kg > harvester.tank_kg { return :overloaded }
+
+  has_room_beside = Heading.all.any(way => job.fields[start.field].is_open(start.cell.next(way)))
+  if start.kg > 0 and not has_room_beside { :hemmed_in } else { none }
+}
+
+fn cart_fault(job: Job, cart: Cart) -> StartFault? {
+  start = try cart.start
+  if place_fault(job, start.field, start.cell) is some(fault) { return fault }
+  if start.kg > cart.capacity_kg { :overloaded } else { none }
+}
+
+fn place_fault(job: Job, index: Size, cell: Cell) -> StartFault? {
+  field = job.fields.get(index) else return :unknown_field
+  if not field.is_open(cell) { return :not_open }
+  if paths.find_gate(field, cell) is none { :cut_off } else { none }
+}
+
+fn truck_fault(job: Job, truck: Truck) -> StartFault? {
+  start = try truck.start
+  if start.place is :gate(field) and field >= job.fields.size { return :unknown_field }
+  if start.kg_by_grower.size > job.growers.size { return :unknown_grower }
+  if start.kg_by_grower.sum(kg => Int(kg)) > truck.capacity_kg { return :overloaded }
+
+  for grower, kg in start.kg_by_grower {
+    if kg == 0 { continue }
+    for other, other_kg in start.kg_by_grower {
+      if other != grower and other_kg > 0 and not job.growers[grower].shares_with.has(other) {
+        return :not_shared
+      }
+    }
+  }
+
+  none
 }
 
 // Says for each cell whether a harvester could get there, cutting its way if it has to.
