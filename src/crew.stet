@@ -50,14 +50,39 @@ pub type Crew {
 }
 
 pub fn Crew.new(job: Job) -> Crew {
-  Crew {
+  var crew = Crew {
     roster: Roster.new(job),
     fields: job.fields.map(FieldWork.new),
     harvesters: List.filled_by(job.harvesters.size, index => HarvesterWork {
       gait: Gait.of(job, index),
     }),
     carts: job.carts.map(cart => CartWork { step_ms: job.step_ms(cart.driving_m_per_h) }),
-    truck_fields: List<Size?>.filled(job.trucks.size, 0),
+    truck_fields: List<Size?>.filled(job.trucks.size, none),
+  }
+
+  for index in 0..job.harvesters.size { crew.take_on(job, :harvester(index)) }
+  for index in 0..job.carts.size { crew.take_on(job, :cart(index)) }
+  for index in 0..job.trucks.size { crew.take_on(job, :truck(index)) }
+  crew
+}
+
+// Begins to count a machine where it starts, and its load as work that's left to do.
+fn Crew.take_on(edit self, job: Job, machine: Machine) {
+  match machine {
+    :harvester(harvester) => {
+      start = job.harvester_start(job.harvesters[harvester])
+      @fields[start.field].to_collect_kg += start.kg
+      @fields[start.field].to_haul_kg += start.kg
+      @lead_field = max(@lead_field, start.field)
+    }
+    :cart(cart) => {
+      start = job.cart_start(job.carts[cart])
+      @fields[start.field].to_haul_kg += start.kg
+      @carts[cart].field = start.field
+    }
+    :truck(truck) => if job.truck_start(job.trucks[truck]).place is :gate(field) {
+      @truck_fields[truck] = field
+    }
   }
 }
 

@@ -30,10 +30,19 @@ pub type Farm {
   claim every cart in @carts {
     cart.field < @fields.size and @fields[cart.field].is_open(cart.cell)
   }
-  // **Every kilogram** that has gone from a grower's fields is in the ledger under their name.
+  // **Every kilogram** of a grower's that isn't standing is in the ledger under their name.
   claim every grower in 0..@grain.cut_kg.size {
-    crop_kg(@job.fields, grower) == crop_kg(@fields, grower) + @grain.cut_kg[grower]
+    grain_kg(@job, grower) == crop_kg(@fields, grower) + @grain.cut_kg[grower]
   }
+
+// Returns all of a grower's grain in a job, whether it's standing or aboard at the start.
+pub spec fn grain_kg(job: Job, grower: Int) -> Int {
+  aboard = replay.first_stock(job)
+  crop_kg(job.fields, grower)
+    + aboard.tanks.sum(load => load.get(grower) else 0)
+    + aboard.carts.sum(load => load.get(grower) else 0)
+    + aboard.trucks.sum(load => load.get(grower) else 0)
+}
 
 pub spec fn crop_kg(fields: [Field], grower: Int) -> Int {
   fields.sum(field => if field.grower == grower { field.ground.sum(kg_on) } else { 0 })
@@ -53,14 +62,26 @@ pub proof fn loads_are_fair(farm: Farm) { claim has_fair_loads(farm.job, farm.sc
 pub fn Farm.new(job: Job) -> Farm {
   claim result.job == job and result.scene() == opening(job)
 
-  gate = job.fields[0].gate
-  if not job.fields[0].is_open(gate) { panic("a checked job's gates are open") }
+  harvesters = job.harvesters.map(harvester => {
+    start = job.harvester_start(harvester)
+    Pose { field: start.field, cell: start.cell, heading: start.heading }
+  })
+
+  carts = job.carts.map(cart => {
+    start = job.cart_start(cart)
+    Place { field: start.field, cell: start.cell }
+  })
+
+  if not carts.all(cart => job.fields[cart.field].is_open(cart.cell)) {
+    panic("a checked job's carts start on open ground")
+  }
+
   Farm {
     job,
     fields: job.fields,
-    harvesters: List.filled(job.harvesters.size, Pose { field: 0, cell: gate, heading: :east }),
-    carts: List.filled(job.carts.size, Place { field: 0, cell: gate }),
-    trucks: List.filled(job.trucks.size, TruckPlace.gate(0)),
+    harvesters,
+    carts,
+    trucks: job.trucks.map(truck => job.truck_start(truck).place),
     grain: Ledger.new(job),
   }
 }

@@ -21,6 +21,36 @@ fn Load.empty(capacity_kg: CapacityKg, grower_count: Size) -> Load {
   Load { capacity_kg, kg_by_grower: List.filled(grower_count, Kg(0)) }
 }
 
+// Returns a tank or a cart as it starts, with grain from the field that it's in.
+fn Load.in_field(job: Job, capacity_kg: CapacityKg, field: Size, kg: Kg) -> Load {
+  claim result.capacity_kg == capacity_kg and is_agreed(result, job.growers)
+  claim result.kg_by_grower == replay.field_load(job, field, kg)
+
+  var load = Load.empty(capacity_kg, job.growers.size)
+  if kg == 0 { return load }
+  if kg > capacity_kg { panic("a checked job's loads fit") }
+  load.add(job.fields[field].grower, kg)
+  load
+}
+
+// Returns a truck as it starts. `given` may leave out the last growers.
+fn Load.of_growers(job: Job, capacity_kg: CapacityKg, given: [Kg]) -> Load {
+  claim result.capacity_kg == capacity_kg and is_agreed(result, job.growers)
+  claim result.kg_by_grower == replay.truck_load(job, given)
+
+  var load = Load.empty(capacity_kg, job.growers.size)
+  for grower, kg in given {
+    if kg == 0 { continue }
+    load.check_can_take(job.growers, grower, kg) catch _ {
+      panic("a checked job's loads fit, and are allowed")
+    }
+
+    load.add(grower, kg)
+  }
+
+  load
+}
+
 pub fn Load.room_kg(self) -> Int { @capacity_kg - @kg }
 
 fn Load.add(edit self, grower: Size, kg: Kg) {
@@ -67,6 +97,7 @@ pub spec fn held_kg(loads: [Load], grower: Int) -> Int {
 
 pub type Ledger {
   pub readonly growers: List<Grower>,
+  // This includes what was cut before the start, and was aboard then.
   pub readonly cut_kg: List<Int>,
   pub readonly tanks: List<Load>,
   pub readonly carts: List<Load>,
@@ -120,19 +151,32 @@ pub spec fn Ledger.limits(self) -> Limits {
   }
 }
 
+// The job has to have passed `problems.check`.
 pub fn Ledger.new(job: Job) -> Ledger {
   claim result.limits() == limits_of(job)
-  claim result.growers == job.growers and result.stock() == replay.no_grain(job)
+  claim result.growers == job.growers and result.stock() == replay.first_stock(job)
 
-  count = job.growers.size
-  Ledger {
-    growers: job.growers,
-    cut_kg: List.filled(count, 0),
-    tanks: job.harvesters.map(harvester => Load.empty(harvester.tank_kg, count)),
-    carts: job.carts.map(cart => Load.empty(cart.capacity_kg, count)),
-    trucks: job.trucks.map(truck => Load.empty(truck.capacity_kg, count)),
-    stored_kg: List.filled(count, 0),
-  }
+  tanks = job.harvesters.map(
+    one => Load.in_field(job, one.tank_kg, one.start?.field else 0, one.start?.kg else 0)
+  )
+  carts = job.carts.map(
+    one => Load.in_field(job, one.capacity_kg, one.start?.field else 0, one.start?.kg else 0)
+  )
+  trucks =
+    job.trucks.map(one => Load.of_growers(job, one.capacity_kg, job.truck_start(one).kg_by_grower))
+  cut_kg = List.filled_by(
+    job.growers.size,
+    grower => kg_in(tanks, grower) + kg_in(carts, grower) + kg_in(trucks, grower),
+  )
+  stored_kg = List.filled(job.growers.size, 0)
+  Ledger { growers: job.growers, cut_kg, tanks, carts, trucks, stored_kg }
+}
+
+// Returns how much of a grower's grain is in some loads.
+pub fn kg_in(loads: [Load], grower: Size) -> Int {
+  claim result == held_kg(loads, grower)
+
+  loads.sum(load => Int(load.kg_by_grower[grower]))
 }
 
 // Puts newly cut grain in a harvester's tank.

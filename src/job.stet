@@ -105,6 +105,19 @@ pub fn Job.with_truck(self, truck: Truck) -> Job {
   Job { ..self, trucks: @trucks + [truck] }
 }
 
+// These three return where a machine begins, whether or not it was given a start.
+pub fn Job.harvester_start(self, harvester: Harvester) -> HarvesterStart {
+  harvester.start else HarvesterStart { field: 0, cell: @fields[0].gate, heading: :east }
+}
+
+pub fn Job.cart_start(self, cart: Cart) -> CartStart {
+  cart.start else CartStart { field: 0, cell: @fields[0].gate }
+}
+
+pub fn Job.truck_start(self, truck: Truck) -> TruckStart {
+  truck.start else TruckStart { place: :gate(0) }
+}
+
 pub fn Field.has(self, cell: Cell) -> Bool { 0 <= cell.row < @rows and 0 <= cell.column < @columns }
 
 pub fn Field.index_of(self, cell: Cell) -> Int {

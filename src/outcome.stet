@@ -1,7 +1,8 @@
 // What a harvest has come to, at the rain or when the last grain is stored.
 
 import ./crew { Call, Crew }
-import ./farm { Farm, crop_kg }
+import ./farm { Farm, crop_kg, grain_kg }
+import ./grain { kg_in }
 import ./job { Field, Job }
 import ./replay { Scene }
 import ./roster { TimeSheet, cause_count, covers }
@@ -13,7 +14,7 @@ pub data FieldOutcome {
   cut_by_ms: Int?,
 }
 
-// Where one grower's grain is.
+// Where one grower's grain is, including what was aboard at the start.
 pub data Account {
   standing_kg: Int,
   in_tanks_kg: Int,
@@ -48,11 +49,10 @@ pub spec fn accounts_for(outcome: Outcome, job: Job) -> Bool {
     and 0 <= outcome.ended_ms <= job.rain_in_s * 1000
 }
 
-// Says that each grower's account adds up to what the job's maps give for their fields.
+// Says that each grower's account adds up to what the job's maps and starts give them.
 pub spec fn has_all_grain(outcome: Outcome, job: Job) -> Bool {
-  outcome.growers.size == job.growers.size and every grower, account in outcome.growers {
-    total_kg(account) == crop_kg(job.fields, grower)
-  }
+  outcome.growers.size == job.growers.size
+    and every grower, account in outcome.growers { total_kg(account) == grain_kg(job, grower) }
 }
 
 spec fn total_kg(account: Account) -> Int {
@@ -152,14 +152,14 @@ fn acres(job: Job, cells: Int) -> F64 {
 
 fn account(farm: Farm, grower: Size) -> Account {
   require grower < farm.job.growers.size
-  claim total_kg(result) == crop_kg(farm.job.fields, grower)
+  claim total_kg(result) == grain_kg(farm.job, grower)
   claim shows_grain(result, grower, farm.scene())
 
   Account {
     standing_kg: farm.fields.sum(field => if field.grower == grower { field.crop_kg() } else { 0 }),
-    in_tanks_kg: farm.grain.tanks.sum(load => Int(load.kg_by_grower[grower])),
-    in_carts_kg: farm.grain.carts.sum(load => Int(load.kg_by_grower[grower])),
-    in_trucks_kg: farm.grain.trucks.sum(load => Int(load.kg_by_grower[grower])),
+    in_tanks_kg: kg_in(farm.grain.tanks, grower),
+    in_carts_kg: kg_in(farm.grain.carts, grower),
+    in_trucks_kg: kg_in(farm.grain.trucks, grower),
     stored_kg: farm.grain.stored_kg[grower],
   }
 }

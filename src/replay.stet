@@ -3,7 +3,7 @@
 
 import ./farm { Place, Pose }
 import ./grid { Cell }
-import ./job { Field, Job }
+import ./job { Field, Job, Kg }
 import ./moves { Event, Move }
 
 // The maps, the machines and the grain at one moment.
@@ -30,10 +30,16 @@ pub spec fn replay(job: Job, events: [Event]) -> Scene {
 pub spec fn opening(job: Job) -> Scene {
   gate = job.fields.first()?.gate else Cell { row: 0, column: 0 }
   Scene {
-    grain: no_grain(job),
+    grain: first_stock(job),
     fields: job.fields,
-    harvesters: job.harvesters.map(_ => Pose { field: 0, cell: gate, heading: :east }),
-    carts: job.carts.map(_ => Place { field: 0, cell: gate }),
+    harvesters: job.harvesters.map(one => match one.start {
+      some(start) => Pose { field: start.field, cell: start.cell, heading: start.heading }
+      none => Pose { field: 0, cell: gate, heading: :east }
+    }),
+    carts: job.carts.map(one => match one.start {
+      some(start) => Place { field: start.field, cell: start.cell }
+      none => Place { field: 0, cell: gate }
+    }),
   }
 }
 
@@ -114,14 +120,24 @@ spec fn with_place(scene: Scene, cart: Int, place: Place) -> Scene {
   Scene { ..scene, carts: scene.carts.with_item_at(cart, place) }
 }
 
-pub spec fn no_grain(job: Job) -> Stock {
-  nothing = job.growers.map(_ => 0)
+pub spec fn first_stock(job: Job) -> Stock {
   Stock {
-    tanks: job.harvesters.map(_ => nothing),
-    carts: job.carts.map(_ => nothing),
-    trucks: job.trucks.map(_ => nothing),
-    stored: nothing,
+    tanks: job.harvesters.map(
+      one => field_load(job, one.start?.field else 0, one.start?.kg else 0)
+    ),
+    carts: job.carts.map(one => field_load(job, one.start?.field else 0, one.start?.kg else 0)),
+    trucks: job.trucks.map(one => truck_load(job, one.start?.kg_by_grower else [])),
+    stored: job.growers.map(_ => 0),
   }
+}
+
+pub spec fn field_load(job: Job, field: Int, kg: Int) -> [Int] {
+  range_list(0, job.growers.size)
+    .map(grower => if job.fields.get(field)?.grower == grower { kg } else { 0 })
+}
+
+pub spec fn truck_load(job: Job, given: [Kg]) -> [Int] {
+  range_list(0, job.growers.size).map(grower => given.get(grower) else 0)
 }
 
 pub spec fn reaped(stock: Stock, tank: Int, grower: Int, kg: Int) -> Stock {

@@ -2,7 +2,9 @@
 // drives in 2 s, and a cart drives in 1 s.
 
 import ./grid { Cell }
-import ./job { Cart, Field, Ground, Grower, Harvester, Job, Truck }
+import ./job {
+  Cart, CartStart, Field, Ground, Grower, Harvester, HarvesterStart, Job, Truck, TruckStart,
+}
 
 // Reads a map, where G is the gate, `.` is open, # is blocked, and a digit is crop that yields that
 // many hundred kilograms.
@@ -56,3 +58,22 @@ pub fn job_of(fields: [Field]) -> Job {
 }
 
 pub fn cell(row: Int, column: Int) -> Cell { Cell { row, column } }
+
+// Has one grower, one machine of each kind with no start, a truck of 5,000 kg, and rain in 1,000 s.
+pub fn short_day(fields: [Field]) -> Job {
+  Job {
+    ..job_of(fields),
+    rain_in_s: 1000,
+    growers: [Grower { shares_with: [] }],
+    trucks: [Truck { ..truck, capacity_kg: 5000 }],
+  }
+}
+
+// The crop has all been cut, and each machine starts with some of it. The cart is under the spout.
+pub fn last_loads() -> Job {
+  var job = short_day([field(["....", "G..."])])
+  job.harvesters[0].start = HarvesterStart { field: 0, cell: cell(1, 3), heading: :east, kg: 800 }
+  job.carts[0].start = CartStart { field: 0, cell: cell(0, 3), kg: 1000 }
+  job.trucks[0].start = TruckStart { place: :store, kg_by_grower: [2000] }
+  job
+}

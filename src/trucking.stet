@@ -9,14 +9,20 @@ fn Crew.load_truck(edit self, farm: Farm, cart: Size) {
   field = farm.carts[cart].field
   var ready = List<Size>()
   for truck, place in farm.trucks {
-    is_free = not @roster.is_busy(:truck(truck)) and farm.grain.trucks[truck].room_kg() > 0
-    if is_free and place == :gate(field) { ready.push(truck) }
+    is_there = place == :gate(field) and not @roster.is_busy(:truck(truck))
+    if is_there and room_for(farm, truck, field) > 0 { ready.push(truck) }
   }
 
   truck = ready.min_by(index => farm.grain.trucks[index].room_kg()) else return
   kg = min(farm.grain.carts[cart].kg, farm.grain.trucks[truck].room_kg())
   ms = transfer_ms(kg, farm.job.carts[cart].unload_kg_per_s)
   @roster.begin(:load_truck(TruckLoading { cart, truck, kg }), ms, :working)
+}
+
+// Returns how much of a field's grain a truck could take.
+fn room_for(farm: Farm, truck: Size, field: Size) -> Int {
+  load = farm.grain.trucks[truck]
+  if load.accepts(farm.grain.growers, farm.fields[field].grower) { load.room_kg() } else { 0 }
 }
 
 fn Crew.is_waiting_to_load(self, farm: Farm, cart: Size) -> Bool {
@@ -57,15 +63,16 @@ fn Crew.steer_truck_at_gate(edit self, farm: Farm, truck: Size, field: Size) {
   }
 
   is_needed = @fields[field].to_haul_kg > 0
-  may_move_on = load.kg == 0 or (load.room_kg() > 0 and not is_needed)
+  has_room = load.kg == 0 or room_for(farm, truck, field) > 0
+  may_move_on = load.kg == 0 or (has_room and not is_needed)
 
   // A part load only goes on to a field whose grain may join it.
   if may_move_on
       and @next_field_for_truck(field) is some(next)
-      and load.accepts(farm.grain.growers, farm.fields[next].grower) {
+      and room_for(farm, truck, next) > 0 {
     @truck_fields[truck] = next
     @take_road(farm, :truck(truck), field, next)
-  } else if is_needed and load.room_kg() > 0 {
+  } else if is_needed and has_room {
     @roster.wait(:truck(truck), :no_grain)
   } else if load.kg > 0 {
     @truck_fields[truck] = none
@@ -101,8 +108,8 @@ fn Crew.held_kg(self, farm: Farm, field: Size) -> Int {
 // Returns the room in the trucks that are at a field or bound for it, less what's being loaded.
 fn Crew.truck_room_kg(self, farm: Farm, field: Size) -> Int {
   var kg = 0
-  for truck, load in farm.grain.trucks {
-    if @truck_fields[truck] == field { kg += load.room_kg() }
+  for truck, bound_for in @truck_fields {
+    if bound_for == field { kg += room_for(farm, truck, field) }
   }
 
   for event in @roster.under_way {

@@ -1,6 +1,7 @@
 // Replays a plan's moves against the rules in NOTES.md. It calls none of the library's logic, and
 // unlike the farm, it also judges the times.
 
+import /combines
 import /src/grid { Cell, Heading }
 import /src/job { Job }
 import /src/moves { Event, Machine }
@@ -32,18 +33,44 @@ pub fn Referee.new(job: Job) -> Referee {
   body = Body { cell: job.fields[0].gate, capacity_kg: 0, kg_by_grower: nothing }
   var bodies = Map<Machine, Body>()
   for i, one in job.harvesters {
-    bodies[:harvester(i)] = Body { ..body, capacity_kg: one.tank_kg }
+    var tank = Body { ..body, capacity_kg: one.tank_kg }
+    if one.start is some(start) {
+      (tank.field, tank.cell, tank.heading) = (start.field, start.cell, start.heading)
+      tank.kg_by_grower[job.fields[start.field].grower] = start.kg
+    }
+
+    bodies[:harvester(i)] = tank
   }
 
   for i, one in job.carts {
-    bodies[:cart(i)] = Body { ..body, capacity_kg: one.capacity_kg }
+    var cart = Body { ..body, capacity_kg: one.capacity_kg }
+    if one.start is some(start) {
+      (cart.field, cart.cell) = (start.field, start.cell)
+      cart.kg_by_grower[job.fields[start.field].grower] = start.kg
+    }
+
+    bodies[:cart(i)] = cart
   }
 
   for i, one in job.trucks {
-    bodies[:truck(i)] = Body { ..body, capacity_kg: one.capacity_kg }
+    var truck = Body { ..body, capacity_kg: one.capacity_kg }
+    if one.start is some(start) {
+      truck.field = if start.place is :gate(field) { field } else { the_store }
+      for grower, kg in start.kg_by_grower { truck.kg_by_grower[grower] = kg }
+    }
+
+    bodies[:truck(i)] = truck
   }
 
   Referee { job, bodies, stored_kg: nothing }
+}
+
+// Plans a job, with a referee watching.
+pub fn refereed(job: Job) -> Outcome {
+  var referee = Referee.new(job)
+  outcome = combines.plan_moves(job, event => referee.watch(event))
+  referee.expect_outcome(outcome)
+  outcome
 }
 
 fn Referee.body(self, machine: Machine) -> edit Body {

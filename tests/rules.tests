@@ -11,14 +11,7 @@ import /src/roster { Cause }
 import /src/samples
 import ./foreman
 import ./jobs { random_job, tight_job }
-import ./referee { Referee }
-
-fn refereed(job: Job) -> Outcome {
-  var referee = Referee.new(job)
-  outcome = combines.plan_moves(job, event => referee.watch(event))
-  referee.expect_outcome(outcome)
-  outcome
-}
+import ./referee { refereed }
 
 fn expect_all_stored(job: Job) {
   outcome = refereed(job)

@@ -1,0 +1,51 @@
+// Plans that begin where the machines are now, and that can be followed by hand.
+
+import /combines
+import /src/job { CartStart, Grower, Job, TruckStart }
+import /src/moves { Event, Move }
+import /src/outcome { Outcome }
+import /src/samples { cell, field, last_loads, short_day }
+import ./referee { refereed }
+
+fn stored_kg(outcome: Outcome) -> List<Int> { outcome.growers.map(account => account.stored_kg) }
+
+// Returns the first of a plan's moves that passes a test.
+fn first_move(job: Job, is_wanted: fn(Move) -> Bool) -> Event? {
+  var moves = List<Event>()
+  _ = combines.plan_moves(job, event => moves.push(event))
+  moves.first_where(event => is_wanted(event.move))
+}
+
+test "the grain aboard is stored, and counts for no acres" {
+  job = last_loads()
+  expect first_move(job, move => move is :unload_standing(_))?.end_ms == 8000
+  expect first_move(job, move => move is :drive(drive) and drive.to == cell(1, 0))?.end_ms == 12_000
+  expect first_move(job, move => move is :go_to_field(_))?.end_ms == 80_000
+
+  outcome = refereed(job)
+  expect outcome.ended_ms == 169_000 and outcome.acres_cut == 0.0 and stored_kg(outcome) == [3800]
+}
+
+// A cart of one grower's grain and a truck with another's are at the first one's gate.
+fn two_growers_at_the_gate() -> Job {
+  var job = Job { ..short_day([field(["....", "G..."])]), harvesters: [] }
+  job.growers.push(Grower { shares_with: [] })
+  job.carts[0].start = CartStart { field: 0, cell: cell(1, 0), kg: 1000 }
+  job.trucks[0].start = TruckStart { place: :gate(0), kg_by_grower: [0, 2000] }
+  job
+}
+
+test "a truck whose load can't share with its field's grain leaves at once, and comes back" {
+  job = two_growers_at_the_gate()
+  expect first_move(job, _ => true) == Event { start_ms: 0, end_ms: 60_000, move: :go_to_store(0) }
+
+  outcome = refereed(job)
+  expect outcome.ended_ms == 225_000 and stored_kg(outcome) == [1000, 2000]
+}
+
+test "if each grower lists the other, it's topped up first" {
+  var job = two_growers_at_the_gate()
+  (job.growers[0].shares_with, job.growers[1].shares_with) = ([1], [0])
+  outcome = refereed(job)
+  expect outcome.ended_ms == 85_000 and stored_kg(outcome) == [1000, 2000]
+}
