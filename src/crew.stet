@@ -23,7 +23,13 @@ pub type FieldWork {
   // The grain that hasn't reached a cart yet, and that hasn't reached a truck, including the crop.
   to_collect_kg: Int,
   to_haul_kg: Int,
+  // Whether a harvester has started in it or set out for it. From then on it has one, until its
+  // last grain is in a cart.
+  is_begun: Bool = false,
 }
+
+fn FieldWork.needs_cart(self) -> Bool { @is_begun and @to_collect_kg > 0 }
+fn FieldWork.needs_truck(self) -> Bool { @needs_cart() or @to_haul_kg > @to_collect_kg }
 
 fn FieldWork.new(field: Field) -> FieldWork {
   standing_cells = field.crop_cells()
@@ -45,7 +51,9 @@ pub type Crew {
   carts: List<CartWork>,
   // The field that each truck is at or bound for, or none for the store.
   truck_fields: List<Size?>,
-  // The furthest field that a harvester has set out for.
+  // The fields that need a truck, in the job's order. They include all that need a cart.
+  active_fields: List<Size> = [],
+  // The furthest field that has been begun.
   lead_field: Size = 0,
 }
 
@@ -73,12 +81,13 @@ fn Crew.take_on(edit self, job: Job, machine: Machine) {
       start = job.harvester_start(job.harvesters[harvester])
       @fields[start.field].to_collect_kg += start.kg
       @fields[start.field].to_haul_kg += start.kg
-      @lead_field = max(@lead_field, start.field)
+      @begin_field(start.field)
     }
     :cart(cart) => {
       start = job.cart_start(job.carts[cart])
       @fields[start.field].to_haul_kg += start.kg
       @carts[cart].field = start.field
+      @review_field(start.field)
     }
     :truck(truck) => if job.truck_start(job.trucks[truck]).place is :gate(field) {
       @truck_fields[truck] = field
@@ -145,7 +154,11 @@ fn Crew.note(edit self, farm: Farm, move: Move) {
       @fields[farm.carts[unload.cart].field].to_collect_kg -= unload.kg
     }
     :unload_standing(unload) => @fields[farm.carts[unload.cart].field].to_collect_kg -= unload.kg
-    :load_truck(loading) => @fields[farm.carts[loading.cart].field].to_haul_kg -= loading.kg
+    :load_truck(loading) => {
+      field = farm.carts[loading.cart].field
+      @fields[field].to_haul_kg -= loading.kg
+      @review_field(field)
+    }
     :turn(_) | :drive(_) | :go_to_field(_) | :go_to_store(_) | :tip(_) => {}
   }
 }

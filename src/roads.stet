@@ -7,13 +7,13 @@
 
 part of crew
 
-// Sends a harvester that has finished here, and is empty, toward the next field with free crop.
+// Sends a harvester that has finished here, and is empty, toward the earliest field with free crop.
 // Returns false if there's none.
 fn Crew.move_harvester_on(edit self, farm: Farm, harvester: Size) -> Bool {
   pose = farm.harvesters[harvester]
   next = @fields.find_where(work => work.shares.free_cells > 0) else return false
   if pose.cell == farm.fields[pose.field].gate {
-    @lead_field = max(@lead_field, next)
+    @begin_field(next)
     @take_road(farm, :harvester(harvester), pose.field, next)
     return true
   }
@@ -29,20 +29,33 @@ fn Crew.move_harvester_on(edit self, farm: Farm, harvester: Size) -> Bool {
   true
 }
 
+fn Crew.begin_field(edit self, field: Size) {
+  @fields[field].is_begun = true
+  @lead_field = max(@lead_field, field)
+  @review_field(field)
+}
+
+// Puts a field on the list of active ones, or takes it off.
+fn Crew.review_field(edit self, field: Size) {
+  @active_fields.retain(other => other != field)
+  if @fields[field].needs_truck() {
+    @active_fields.insert(@active_fields.partition_point(other => other < field), field)
+  }
+}
+
 // Returns the field that an empty cart should leave this one for, if any.
 fn Crew.next_field_for_cart(self, here: Size) -> Size? {
-  @next_field(
-    here,
-    work => work.to_collect_kg > 0,
-    field => @carts.count(cart => cart.field == field),
-  )
+  @next_field(here, work => work.needs_cart(), field => @carts.count(cart => cart.field == field))
 }
 
 // The same for a truck, where `here` is none at the store.
 fn Crew.next_field_for_truck(self, here: Size?) -> Size? {
+  // The furthest field's trucks only come back by way of the store, or when they're called away.
+  if here is some(field) and field >= @lead_field and @fields[field].needs_truck() { return none }
+
   @next_field(
     here,
-    work => work.to_haul_kg > 0,
+    work => work.needs_truck(),
     field => @truck_fields.count(other => other == field),
   )
 }
@@ -54,11 +67,12 @@ fn Crew.next_field(
   count_at: fn(Size) -> Int,
 ) -> Size? {
   staying_at = if here is some(field) and has_need(@fields[field]) { here } else { none }
-  if staying_at is some(field) and field >= @lead_field { return none }
+  if staying_at is not none and @active_fields.size == 1 { return none }
 
-  var best = try @fields.find_where(has_need)
-  for field in best + 1..@lead_field + 1 {
-    if has_need(@fields[field]) and count_at(field) < count_at(best) { best = field }
+  best = @active_fields.filter(field => has_need(@fields[field])).min_by(count_at) else {
+    // It's needed nowhere yet, so it waits for the harvesters where there's crop.
+    if here is some(field) and @fields[field].to_collect_kg > 0 { return none }
+    return @fields.find_where(work => work.to_collect_kg > 0)
   }
 
   // A machine that's needed where it is only goes if that leaves the two fields more even.

@@ -77,3 +77,11 @@ pub fn last_loads() -> Job {
   job.trucks[0].start = TruckStart { place: :store, kg_by_grower: [2000] }
   job
 }
+
+// Has two fields of crop, with the harvester and the cart on the second one's gate.
+pub fn second_field_first() -> Job {
+  var job = short_day(List.filled(2, field(["....", "G444"])))
+  job.harvesters[0].start = HarvesterStart { field: 1, cell: cell(1, 0), heading: :east }
+  job.carts[0].start = CartStart { field: 1, cell: cell(1, 0) }
+  job
+}

@@ -62,7 +62,9 @@ fn Crew.steer_truck_at_gate(edit self, farm: Farm, truck: Size, field: Size) {
     return
   }
 
-  is_needed = @fields[field].to_haul_kg > 0
+  // Crop that no harvester has set out for is only worth waiting at while no field is active.
+  work = @fields[field]
+  is_needed = work.needs_truck() or (@active_fields.is_empty() and work.to_haul_kg > 0)
   has_room = load.kg == 0 or room_for(farm, truck, field) > 0
   may_move_on = load.kg == 0 or (has_room and not is_needed)
 

@@ -1,10 +1,10 @@
 // Plans that begin where the machines are now, and that can be followed by hand.
 
 import /combines
-import /src/job { CartStart, Grower, Job, TruckStart }
-import /src/moves { Event, Move }
+import /src/job { CartStart, Grower, HarvesterStart, Job, TruckStart }
+import /src/moves { Event, Move, RoadTrip }
 import /src/outcome { Outcome }
-import /src/samples { cell, field, last_loads, short_day }
+import /src/samples { cell, field, last_loads, second_field_first, short_day }
 import ./referee { refereed }
 
 fn stored_kg(outcome: Outcome) -> List<Int> { outcome.growers.map(account => account.stored_kg) }
@@ -48,4 +48,44 @@ test "if each grower lists the other, it's topped up first" {
   (job.growers[0].shares_with, job.growers[1].shares_with) = ([1], [0])
   outcome = refereed(job)
   expect outcome.ended_ms == 85_000 and stored_kg(outcome) == [1000, 2000]
+}
+
+test "a harvester works the field that it starts in, and the crew then goes back up the list" {
+  outcome = refereed(second_field_first())
+  expect (try outcome.fields[1].cut_by_ms) < (try outcome.fields[0].cut_by_ms)
+  expect stored_kg(outcome) == [2400]
+}
+
+test "a harvester may start full" {
+  var job = second_field_first()
+  job.harvesters[0].start = HarvesterStart { field: 1, cell: cell(1, 0), heading: :east, kg: 1000 }
+  expect stored_kg(refereed(job)) == [3400]
+}
+
+test "a cart and a truck leave crop that nobody is cutting, and go to the harvester" {
+  var job = second_field_first()
+  job.carts[0].start = none
+  for trip in [
+    RoadTrip { machine: :cart(0), field: 1 },
+    RoadTrip { machine: :truck(0), field: 1 },
+  ] {
+    expect first_move(job, move => move == :go_to_field(trip))?.start_ms == 0
+  }
+
+  expect stored_kg(refereed(job)) == [2400]
+}
+
+test "a spare cart goes back to a harvester that has none" {
+  var job = second_field_first()
+  job.harvesters.push(samples.harvester)
+  job.carts.push(job.carts[0])
+  back = RoadTrip { machine: :cart(1), field: 0 }
+  expect first_move(job, move => move == :go_to_field(back))?.start_ms == 0
+}
+
+test "a loaded cart gets a truck, even in a field that no harvester has come to" {
+  var job = second_field_first()
+  job.harvesters[0].start = none
+  job.carts[0].start = CartStart { field: 1, cell: cell(0, 3), kg: 3000 }
+  expect stored_kg(refereed(job)) == [5400]
 }
