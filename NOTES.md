@@ -42,6 +42,9 @@ They all hold from any start that's accepted.
 - A cart loads the fullest truck at the gate that has room.
 - Carts and trucks spread evenly over the fields with grain that the harvesters have set out for, and a tie goes to the earliest.
 - A truck leaves when it's full or its field is cleared. It takes a part load on to the next field if the growers allow it. One whose load can't share with its field's grain goes to the store.
+- A part load also goes to the store when no more can come, as there's no cart, or no harvester and no loaded cart.
+- If every truck waits with a part load in a field without a cart while a cart is held elsewhere, the first of them goes to that cart, or to the store if the two can't share.
+- A cart or a truck that's needed nowhere yet waits in its field if that has crop, and otherwise goes to the earliest that has.
 - Under rule 8, trucks go in the job's order, to the earliest field that's short of room, until it has enough. Room that a cart is filling at that moment doesn't count.
 - A harvester's wait is `cart_on_its_way` once a cart has been sent to it, as on the drive back from the gate. A cart that's still on the road to the field hasn't been sent.
 - A harvester that can't reach any free crop waits under `no_way_in`, whatever its tank holds. Once the last strip has been taken, it waits to be emptied, or leaves if it's empty.

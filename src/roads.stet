@@ -1,9 +1,10 @@
 // Moves the crew from field to field.
 //
 // Carts and trucks spread evenly over the fields that need them, and a tie goes to the earliest. So
-// the earliest of those always gets both. Otherwise one field's carts could wait forever for a
-// truck that's waiting for a cart in another. An empty truck may also be called away from a field
-// without a cart (trucking.stet), but only to carts that have grain for it.
+// in a crew that starts together, the earliest of those always gets both. Otherwise one field's
+// carts could wait forever for a truck that's waiting for a cart in another. A crew can start like
+// that, so a truck may also be called away from a field without a cart (trucking.stet), but only to
+// carts that have grain for it.
 
 part of crew
 

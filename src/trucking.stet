@@ -53,34 +53,64 @@ fn Crew.steer_truck_at_store(edit self, farm: Farm, truck: Size) {
 }
 
 fn Crew.steer_truck_at_gate(edit self, farm: Farm, truck: Size, field: Size) {
-  load = farm.grain.trucks[truck]
+  is_loaded = farm.grain.trucks[truck].kg > 0
+  if is_loaded and not (room_for(farm, truck, field) > 0 and @can_top_up()) {
+    @send_to_store(farm, truck, field)
+    return
+  }
 
   // No grain can reach a truck where there's no cart, so an empty one goes where it's waited for.
-  if load.kg == 0 and not @has_cart(field) and @gate_short_of_trucks(farm) is some(short) {
-    @truck_fields[truck] = short
-    @take_road(farm, :truck(truck), field, short)
+  // A part load only does if no other truck ever would.
+  if not @has_cart(field)
+      and (not is_loaded or @is_every_truck_stranded(farm))
+      and @gate_short_of_trucks(farm) is some(short) {
+    @send_to_field(farm, truck, field, short)
     return
   }
 
   // Crop that no harvester has set out for is only worth waiting at while no field is active.
   work = @fields[field]
   is_needed = work.needs_truck() or (@active_fields.is_empty() and work.to_haul_kg > 0)
-  has_room = load.kg == 0 or room_for(farm, truck, field) > 0
-  may_move_on = load.kg == 0 or (has_room and not is_needed)
-
-  // A part load only goes on to a field whose grain may join it.
-  if may_move_on
-      and @next_field_for_truck(field) is some(next)
-      and room_for(farm, truck, next) > 0 {
-    @truck_fields[truck] = next
-    @take_road(farm, :truck(truck), field, next)
-  } else if is_needed and has_room {
+  if not (is_loaded and is_needed) and @next_field_for_truck(field) is some(next) {
+    @send_to_field(farm, truck, field, next)
+  } else if is_needed {
     @roster.wait(:truck(truck), :no_grain)
-  } else if load.kg > 0 {
-    @truck_fields[truck] = none
-    @roster.begin(:go_to_store(truck), farm.fields[field].to_store_s * 1000, :driving)
+  } else if is_loaded {
+    @send_to_store(farm, truck, field)
   } else {
     @roster.wait(:truck(truck), :no_work)
+  }
+}
+
+// A part load only goes on to a field whose grain may join it, and otherwise goes to the store.
+fn Crew.send_to_field(edit self, farm: Farm, truck: Size, from: Size, to: Size) {
+  if room_for(farm, truck, to) == 0 {
+    @send_to_store(farm, truck, from)
+    return
+  }
+
+  @truck_fields[truck] = to
+  @take_road(farm, :truck(truck), from, to)
+}
+
+fn Crew.send_to_store(edit self, farm: Farm, truck: Size, from: Size) {
+  @truck_fields[truck] = none
+  @roster.begin(:go_to_store(truck), farm.fields[from].to_store_s * 1000, :driving)
+}
+
+// Says whether the crew could bring a truck more grain, which takes a cart and something to fill
+// it.
+fn Crew.can_top_up(self) -> Bool {
+  not @carts.is_empty() and not (@harvesters.is_empty() and @active_fields.is_empty())
+}
+
+// Says that each truck has a load, and is waiting for more in a field without a cart.
+fn Crew.is_every_truck_stranded(self, farm: Farm) -> Bool {
+  every truck, bound_for in @truck_fields {
+    farm.grain.trucks[truck].kg > 0
+      and bound_for is some(field)
+      and @fields[field].needs_truck()
+      and not @has_cart(field)
   }
 }
 

@@ -89,3 +89,44 @@ test "a loaded cart gets a truck, even in a field that no harvester has come to"
   job.carts[0].start = CartStart { field: 1, cell: cell(0, 3), kg: 3000 }
   expect stored_kg(refereed(job)) == [5400]
 }
+
+test "a part load doesn't wait for crop that no machine could bring it" {
+  var job = short_day([field(["....", "G444"])])
+  job.trucks[0].start = TruckStart { place: :gate(0), kg_by_grower: [2000] }
+  for short in [Job { ..job, harvesters: [] }, Job { ..job, carts: [] }] {
+    expect first_move(short, move => move is :tip(_))?.end_ms == 80_000
+  }
+
+  expect first_move(job, move => move is :go_to_store(_))?.start_ms != 0
+}
+
+test "with no harvester, a cart's load is stored though crop still stands" {
+  var job = Job { ..short_day([field(["....", "G444"])]), harvesters: [] }
+  job.carts[0].start = CartStart { field: 0, cell: cell(0, 3), kg: 1000 }
+  outcome = refereed(job)
+  expect stored_kg(outcome) == [1000] and outcome.ended_ms == 1_000_000
+}
+
+// Each field has a harvester. The only cart is full in the second, and the only truck has a part
+// load in the first.
+fn cart_and_truck_apart() -> Job {
+  var job = second_field_first()
+  job.harvesters.push(samples.harvester)
+  job.carts[0].start = CartStart { field: 1, cell: cell(1, 0), kg: 3000 }
+  job.trucks[0].start = TruckStart { place: :gate(0), kg_by_grower: [100] }
+  job
+}
+
+test "a part load and a held cart don't wait for each other in different fields" {
+  job = cart_and_truck_apart()
+  expect first_move(job, move => move is :load_truck(_))?.start_ms == 30_000
+  expect stored_kg(refereed(job)) == [5500]
+}
+
+test "if they can't share, the truck comes by way of the store" {
+  var job = cart_and_truck_apart()
+  job.growers.push(Grower { shares_with: [] })
+  job.fields[1].grower = 1
+  expect first_move(job, move => move is :go_to_store(_))?.start_ms == 0
+  expect stored_kg(refereed(job)) == [1300, 4200]
+}
