@@ -4,8 +4,8 @@ part of crew
 
 type CartWork {
   step_ms: Int,
-  // The field that it's in or bound for.
-  field: Size = 0,
+  // The field that it's in or bound for, once it's ready.
+  field: Size? = none,
   // The cells that it has yet to set off for.
   way: Deque<Cell> = Deque(),
   is_sent: Bool = false,
@@ -51,7 +51,7 @@ fn Crew.send_carts(edit self, farm: Farm) {
 // Returns the stop that's ahead of a harvester, if it's in sight and no cart has been sent.
 fn Crew.foresee_stop(edit self, farm: Farm, harvester: Size) -> Stage? {
   work = @harvesters[harvester]
-  if work.appointment is not none { return none }
+  if work.appointment is not none or not @roster.is_ready(:harvester(harvester)) { return none }
   if work.stop is not none { return work.stop }
 
   tank = farm.grain.tanks[harvester]

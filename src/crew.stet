@@ -21,6 +21,7 @@ pub type FieldWork {
   // When its last crop was cut.
   pub readonly cut_by_ms: Int?,
   // The grain that hasn't reached a cart yet, and that hasn't reached a truck, including the crop.
+  // They leave out the loads of machines that aren't ready.
   to_collect_kg: Int,
   to_haul_kg: Int,
   // Whether a harvester has started in it or set out for it. From then on it has one, until its
@@ -49,7 +50,7 @@ pub type Crew {
   pub readonly calls: List<Call> = [],
   harvesters: List<HarvesterWork>,
   carts: List<CartWork>,
-  // The field that each truck is at or bound for, or none for the store.
+  // The field that each truck is at or bound for. It's none for the store, or until it's ready.
   truck_fields: List<Size?>,
   // The fields that need a truck, in the job's order. They include all that need a cart.
   active_fields: List<Size> = [],
@@ -58,7 +59,7 @@ pub type Crew {
 }
 
 pub fn Crew.new(job: Job) -> Crew {
-  var crew = Crew {
+  Crew {
     roster: Roster.new(job),
     fields: job.fields.map(FieldWork.new),
     harvesters: List.filled_by(job.harvesters.size, index => HarvesterWork {
@@ -67,14 +68,9 @@ pub fn Crew.new(job: Job) -> Crew {
     carts: job.carts.map(cart => CartWork { step_ms: job.step_ms(cart.driving_m_per_h) }),
     truck_fields: List<Size?>.filled(job.trucks.size, none),
   }
-
-  for index in 0..job.harvesters.size { crew.take_on(job, :harvester(index)) }
-  for index in 0..job.carts.size { crew.take_on(job, :cart(index)) }
-  for index in 0..job.trucks.size { crew.take_on(job, :truck(index)) }
-  crew
 }
 
-// Begins to count a machine where it starts, and its load as work that's left to do.
+// Begins to count a machine that has become ready, and its load as work that's left to do.
 fn Crew.take_on(edit self, job: Job, machine: Machine) {
   match machine {
     :harvester(harvester) => {
@@ -98,6 +94,8 @@ fn Crew.take_on(edit self, job: Job, machine: Machine) {
 // Gives each free machine a move, or else a reason to wait.
 pub fn Crew.dispatch(edit self, farm: Farm) {
   claim @roster.now_ms == old @roster.now_ms
+
+  while @roster.admit() is some(machine) { @take_on(farm.job, machine) }
 
   // One machine's choice can free or call another, so this goes round until nothing more changes.
   loop {
@@ -135,7 +133,8 @@ fn Crew.has_outdated_wait(self, farm: Farm) -> Bool {
   }
 }
 
-// Runs the clock until the next moves end, or else to the rain, and returns those that ended.
+// Runs the clock until a move ends, a machine is ready or the rain comes, and returns the moves
+// that ended.
 pub fn Crew.run_clock(edit self, farm: Farm) -> List<Event> {
   claim old @roster.now_ms <= @roster.now_ms <= farm.job.rain_in_s * 1000
   claim every event in result { event.end_ms == @roster.now_ms }

@@ -9,7 +9,7 @@ import ./roster { Cause, TimeSheet }
 pub data Change {
   acres_cut: F64,
   stored_kg: Int,
-  // The harvesters' idle time, for every cause but having no work.
+  // The harvesters' idle time, for every cause but having no work or not being ready.
   halted_ms: Int,
   // This is none unless both plans cut all of the crop before the rain.
   cut_by_ms: Int?,
@@ -75,5 +75,5 @@ fn stored_kg(outcome: Outcome) -> Int { outcome.growers.sum(account => account.s
 
 fn halted_ms(outcome: Outcome) -> Int {
   idle_ms = outcome.all_harvesters.idle_ms
-  idle_ms.sum() - idle_ms[Int(Cause.no_work)]
+  idle_ms.sum() - idle_ms[Int(Cause.no_work)] - idle_ms[Int(Cause.not_ready)]
 }

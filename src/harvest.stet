@@ -36,7 +36,7 @@ pub fn run(job: Job, visit: fn(Event)) -> Outcome {
 
     crew.dispatch(farm)
     ended = crew.run_clock(farm)
-    if ended.is_empty() { break }
+    if ended.is_empty() and not crew.roster.has_arrival() { break }
 
     for event in ended {
       invariant visited() == events and report.calls.size == Farm.apply.calls.size

@@ -8,6 +8,10 @@ pub type CapacityKg = Int where 1 <= it <= 1_000_000_000
 pub type KgPerSecond = Int where 1 <= it <= 1_000_000_000
 pub type MetersPerHour = Int where 1 <= it <= 1_000_000_000
 pub type Seconds = Int where 0 <= it <= 1_000_000_000
+
+// A time that's only compared with others, so it needs no upper limit. The road to a field can take
+// longer than any one stretch of it.
+pub type LongSeconds = Int where 0 <= it
 pub type WidthCm = Int where 1 <= it <= 10_000
 pub type CellCount = Int where 1 <= it <= 1_000_000
 
@@ -39,11 +43,18 @@ pub data Grower {
   shares_with: List<Size>,
 }
 
-// The load is grain of the field's grower.
-pub data HarvesterStart { field: Size, cell: Cell, heading: Heading, kg: Kg = 0 }
+// Where a harvester begins, and with how much of that field's grower's grain. Until a machine is
+// ready it does nothing, and the others work as if it and its load weren't there.
+pub data HarvesterStart {
+  field: Size,
+  cell: Cell,
+  heading: Heading,
+  kg: Kg = 0,
+  ready_in_s: LongSeconds = 0,
+}
 
-// The load is grain of the field's grower.
-pub data CartStart { field: Size, cell: Cell, kg: Kg = 0 }
+// The same for a cart.
+pub data CartStart { field: Size, cell: Cell, kg: Kg = 0, ready_in_s: LongSeconds = 0 }
 
 pub type TruckPlace = gate(Size) | store
 
@@ -51,6 +62,7 @@ pub data TruckStart {
   place: TruckPlace,
   // In the order of the job's growers. Those after the end of the list have nothing aboard.
   kg_by_grower: List<Kg> = [],
+  ready_in_s: LongSeconds = 0,
 }
 
 pub data Harvester {
@@ -79,7 +91,7 @@ pub data Truck {
   start: TruckStart? = none,
 }
 
-// A harvest to plan. A machine without a start begins empty, at the first field's gate.
+// A harvest to plan. A machine without a start is ready at once, empty, at the first field's gate.
 pub data Job {
   // The width of a strip, which is also the side of a cell.
   strip_cm: WidthCm,

@@ -1,6 +1,6 @@
 // Keeps the clock, the moves that are under way, and how each machine has spent its time.
 
-import ./job { Job }
+import ./job { Job, LongSeconds }
 import ./moves { Event, Machine, Move }
 
 // Why a machine is standing idle.
@@ -22,8 +22,10 @@ pub type Cause =
   | no_grain
   // Nothing is left for this machine to do.
   | no_work
+  // This machine's start says that it isn't ready yet.
+  | not_ready
 
-export const cause_count = 8
+export const cause_count = 9
 
 pub type Activity = working | driving | idle(Cause)
 
@@ -48,11 +50,14 @@ fn TimeSheet.add(edit self, activity: Activity, ms: Int) {
   }
 }
 
+// A machine counts as busy until it has been admitted, so nothing can be asked of it.
 data Worker {
-  is_busy: Bool = false,
-  activity: Activity = :idle(:no_work),
+  is_busy: Bool = true,
+  activity: Activity = :idle(:not_ready),
   sheet: TimeSheet = TimeSheet {},
 }
+
+data Arrival { machine: Machine, at_s: LongSeconds }
 
 pub type Roster {
   pub readonly now_ms: Int = 0,
@@ -60,6 +65,8 @@ pub type Roster {
   carts: List<Worker>,
   trucks: List<Worker>,
   pub readonly under_way: List<Event> = [],
+  // The machines that haven't been admitted, with the soonest last.
+  awaited: List<Arrival>,
 }
   // **Every moment** of every machine is on its sheet once.
   claim every worker in @harvesters { covers(worker.sheet, @now_ms) }
@@ -83,7 +90,22 @@ spec fn is_never_negative(sheet: TimeSheet) -> Bool {
 }
 
 pub fn Roster.new(job: Job) -> Roster {
+  var awaited = List<Arrival>()
+  for index, one in job.harvesters {
+    awaited.push(Arrival { machine: :harvester(index), at_s: one.start?.ready_in_s else 0 })
+  }
+
+  for index, one in job.carts {
+    awaited.push(Arrival { machine: :cart(index), at_s: one.start?.ready_in_s else 0 })
+  }
+
+  for index, one in job.trucks {
+    awaited.push(Arrival { machine: :truck(index), at_s: one.start?.ready_in_s else 0 })
+  }
+
+  awaited.sort_by(arrival => -arrival.at_s)
   Roster {
+    awaited,
     harvesters: List.filled(job.harvesters.size, Worker {}),
     carts: List.filled(job.carts.size, Worker {}),
     trucks: List.filled(job.trucks.size, Worker {}),
@@ -100,6 +122,27 @@ fn Roster.worker(self, machine: Machine) -> edit Worker {
 
 pub fn Roster.is_busy(self, machine: Machine) -> Bool { @worker(machine).is_busy }
 pub fn Roster.activity(self, machine: Machine) -> Activity { @worker(machine).activity }
+
+// Returns when the next machine is ready, if that's by `limit_ms`.
+fn Roster.next_arrival_ms(self, limit_ms: Int) -> Int? {
+  at_s = (try @awaited.last()).at_s
+  if at_s <= limit_ms / 1000 { at_s * 1000 } else { none }
+}
+
+// Says that a machine is ready, and has yet to be admitted.
+pub fn Roster.has_arrival(self) -> Bool { @next_arrival_ms(@now_ms) is not none }
+
+// Frees a machine that has become ready, if there is one, and returns it.
+pub fn Roster.admit(edit self) -> Machine? {
+  if not @has_arrival() { return none }
+
+  machine = (try @awaited.pop()).machine
+  edit worker = @worker(machine)
+  (worker.is_busy, worker.activity) = (false, :idle(:no_work))
+  machine
+}
+
+pub fn Roster.is_ready(self, machine: Machine) -> Bool { @activity(machine) != :idle(:not_ready) }
 
 pub fn Roster.sheet(self, machine: Machine) -> TimeSheet {
   claim covers(result, @now_ms)
@@ -128,13 +171,13 @@ pub fn Roster.wait(edit self, machine: Machine, cause: Cause) {
   @worker(machine).activity = :idle(cause)
 }
 
-// Runs the clock until the next moves end, and returns them. If none ends by `limit_ms`, it runs
-// the clock to there and returns nothing.
+// Runs the clock until a move ends or a machine is ready, but not past `limit_ms`, and returns the
+// moves that end then. Each machine that's ready has to have been admitted.
 pub fn Roster.run_clock(edit self, limit_ms: Int) -> List<Event> {
-  require limit_ms >= @now_ms
+  require limit_ms >= @now_ms and not @has_arrival()
   claim old @now_ms <= @now_ms <= limit_ms and every event in result { event.end_ms == @now_ms }
 
-  var until_ms = limit_ms
+  var until_ms = @next_arrival_ms(limit_ms) else limit_ms
   for event in @under_way { until_ms = min(until_ms, event.end_ms) }
 
   passed_ms = until_ms - @now_ms

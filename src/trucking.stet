@@ -101,16 +101,19 @@ fn Crew.send_to_store(edit self, farm: Farm, truck: Size, from: Size) {
 // Says whether the crew could bring a truck more grain, which takes a cart and something to fill
 // it.
 fn Crew.can_top_up(self) -> Bool {
-  not @carts.is_empty() and not (@harvesters.is_empty() and @active_fields.is_empty())
+  if @carts.all(cart => cart.field is none) { return false }
+  not @active_fields.is_empty()
+    or any harvester in 0..@harvesters.size { @roster.is_ready(:harvester(harvester)) }
 }
 
-// Says that each truck has a load, and is waiting for more in a field without a cart.
+// Says that each truck that's ready has a load, and is waiting for more in a field without a cart.
 fn Crew.is_every_truck_stranded(self, farm: Farm) -> Bool {
   every truck, bound_for in @truck_fields {
-    farm.grain.trucks[truck].kg > 0
-      and bound_for is some(field)
-      and @fields[field].needs_truck()
-      and not @has_cart(field)
+    not @roster.is_ready(:truck(truck))
+      or (farm.grain.trucks[truck].kg > 0
+        and bound_for is some(field)
+        and @fields[field].needs_truck()
+        and not @has_cart(field))
   }
 }
 

@@ -6,7 +6,7 @@ import /src/grid { Cell, Heading }
 import /src/job { Job }
 import /src/moves { Event, Machine }
 import /src/outcome { Account, Outcome }
-import /src/roster { TimeSheet }
+import /src/roster { Cause, TimeSheet }
 
 const the_store = -1
 
@@ -16,6 +16,7 @@ type Body {
   heading: Heading = :east,
   capacity_kg: Int,
   kg_by_grower: List<Int>,
+  ready_in_s: Int = 0,
   free_ms: Int = 0,
   busy_ms: Int = 0,
 }
@@ -36,6 +37,7 @@ pub fn Referee.new(job: Job) -> Referee {
     var tank = Body { ..body, capacity_kg: one.tank_kg }
     if one.start is some(start) {
       (tank.field, tank.cell, tank.heading) = (start.field, start.cell, start.heading)
+      tank.ready_in_s = start.ready_in_s
       tank.kg_by_grower[job.fields[start.field].grower] = start.kg
     }
 
@@ -45,7 +47,7 @@ pub fn Referee.new(job: Job) -> Referee {
   for i, one in job.carts {
     var cart = Body { ..body, capacity_kg: one.capacity_kg }
     if one.start is some(start) {
-      (cart.field, cart.cell) = (start.field, start.cell)
+      (cart.field, cart.cell, cart.ready_in_s) = (start.field, start.cell, start.ready_in_s)
       cart.kg_by_grower[job.fields[start.field].grower] = start.kg
     }
 
@@ -56,6 +58,7 @@ pub fn Referee.new(job: Job) -> Referee {
     var truck = Body { ..body, capacity_kg: one.capacity_kg }
     if one.start is some(start) {
       truck.field = if start.place is :gate(field) { field } else { the_store }
+      truck.ready_in_s = start.ready_in_s
       for grower, kg in start.kg_by_grower { truck.kg_by_grower[grower] = kg }
     }
 
@@ -135,7 +138,7 @@ pub fn Referee.watch(edit self, event: Event) {
 
 fn Referee.occupy(edit self, machine: Machine, event: Event) {
   edit body = @body(machine)
-  expect body.free_ms <= event.start_ms
+  expect body.free_ms <= event.start_ms and body.ready_in_s <= event.start_ms / 1000
   body.free_ms = event.end_ms
   body.busy_ms += event.end_ms - event.start_ms
 }
@@ -281,6 +284,9 @@ pub fn Referee.expect_outcome(self, outcome: Outcome) {
     }
 
     expect sheet.working_ms + sheet.driving_ms + sheet.idle_ms.sum() == outcome.ended_ms
+    was_ready = body.ready_in_s <= outcome.ended_ms / 1000
+    expect sheet.idle_ms[Int(Cause.not_ready)]
+      == if was_ready { body.ready_in_s * 1000 } else { outcome.ended_ms }
 
     // Only a finished move, or the one that the end cut short, can count as anything but idle.
     expect sheet.working_ms + sheet.driving_ms <= body.busy_ms + outcome.ended_ms - body.free_ms

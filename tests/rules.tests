@@ -118,6 +118,7 @@ fn halted_ms(outcome: Outcome) -> Int {
       - sheet.working_ms
       - sheet.driving_ms
       - sheet.idle_ms[Int(Cause.no_work)]
+      - sheet.idle_ms[Int(Cause.not_ready)]
   )
 }
 

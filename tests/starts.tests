@@ -1,13 +1,16 @@
 // Plans that begin where the machines are now, and that can be followed by hand.
 
 import /combines
-import /src/job { CartStart, Grower, HarvesterStart, Job, TruckStart }
+import /src/job { Cart, CartStart, Grower, HarvesterStart, Job, Truck, TruckStart }
 import /src/moves { Event, Move, RoadTrip }
-import /src/outcome { Outcome }
+import /src/outcome { Account, Outcome }
+import /src/roster { Cause, TimeSheet }
 import /src/samples { cell, field, last_loads, second_field_first, short_day }
 import ./referee { refereed }
 
 fn stored_kg(outcome: Outcome) -> List<Int> { outcome.growers.map(account => account.stored_kg) }
+
+fn TimeSheet.idle(self, cause: Cause) -> Int { @idle_ms[Int(cause)] }
 
 // Returns the first of a plan's moves that passes a test.
 fn first_move(job: Job, is_wanted: fn(Move) -> Bool) -> Event? {
@@ -129,4 +132,72 @@ test "if they can't share, the truck comes by way of the store" {
   job.fields[1].grower = 1
   expect first_move(job, move => move is :go_to_store(_))?.start_ms == 0
   expect stored_kg(refereed(job)) == [1300, 4200]
+}
+
+test "a harvester has no cart until its cart is ready" {
+  var job = last_loads()
+  job.carts[0].start = CartStart { field: 0, cell: cell(0, 3), kg: 1000, ready_in_s: 100 }
+  outcome = refereed(job)
+  expect outcome.carts[0].idle(:not_ready) == 100_000
+  expect outcome.harvesters[0].idle(:no_cart) == 100_000
+  expect outcome.ended_ms == 201_000 and stored_kg(outcome) == [3800]
+}
+
+test "a loaded cart on the gate isn't held until it's ready" {
+  var job = Job { ..last_loads(), rain_in_s: 90 }
+  job.carts[0].start = CartStart {
+    field: 0,
+    cell: cell(1, 0),
+    kg: 1000,
+    ready_in_s: each(100, Int.max_value()),
+  }
+
+  outcome = refereed(job)
+  expect outcome.harvesters[0].idle(:no_cart) == 90_000
+  expect outcome.harvesters[0].idle(:no_truck) == 0
+  expect outcome.growers[0] == Account {
+    standing_kg: 0,
+    in_tanks_kg: 800,
+    in_carts_kg: 1000,
+    in_trucks_kg: 0,
+    stored_kg: 2000,
+  }
+}
+
+test "the plan goes on for a load that isn't ready, and the crew comes back for it" {
+  var job = short_day([field(["....", "G..."]), field(["....", "G444"])])
+  job.harvesters.push(samples.harvester)
+  job.harvesters[1].start = HarvesterStart {
+    field: 0,
+    cell: cell(1, 3),
+    heading: :east,
+    kg: 800,
+    ready_in_s: 500,
+  }
+
+  outcome = refereed(job)
+  expect outcome.calls.last()?.sent_ms == 530_000 and stored_kg(outcome) == [2000]
+}
+
+test "a part load doesn't wait for a harvester that has broken down" {
+  var job = short_day([field(["....", "G444"])])
+  job.harvesters[0].start = HarvesterStart {
+    field: 0,
+    cell: cell(1, 0),
+    heading: :east,
+    ready_in_s: 1001,
+  }
+
+  job.trucks[0].start = TruckStart { place: :gate(0), kg_by_grower: [2000] }
+  expect first_move(job, move => move is :tip(_))?.end_ms == 80_000
+}
+
+test "extra machines that aren't ready until after the rain change nothing" {
+  cart = Cart { ..samples.cart, start: CartStart { field: 0, cell: cell(1, 0), ready_in_s: 1001 } }
+  truck = Truck { ..samples.truck, start: TruckStart { place: :gate(0), ready_in_s: 1001 } }
+  comparison = combines.compare(second_field_first(), cart, truck)
+  for change in [comparison.extra_cart, comparison.extra_truck] {
+    expect change.acres_cut == 0.0 and change.stored_kg == 0
+    expect change.halted_ms == 0 and change.cut_by_ms == 0
+  }
 }

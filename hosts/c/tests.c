@@ -80,6 +80,8 @@ static void test_a_problem_is_named(void) {
   EXPECT(take_text_equal(combines_describe_problem(&result.failed),
                          "the crop at row 1, column 1 of field 0 yields more than a whole tank"));
   EXPECT(take_text_equal(combines_describe_cause(combines_Cause_cart_on_its_way), "cart on its way"));
+  EXPECT(combines_Cause_not_ready == combines_cause_count - 1);
+  EXPECT(take_text_equal(combines_describe_cause(combines_Cause_not_ready), "not ready"));
 }
 
 static bool is_rejected(const Sample *s) {
