@@ -27,9 +27,18 @@ export fn plan_moves(job: Job, visit: fn(Event)) -> Outcome fails Problem {
   harvest.run(job, visit)
 }
 
-// Plans a job as it is, then with `cart` added, and then with `truck` added instead.
+// Plans a job as it is, then with `cart` added, and then with `truck` added instead. Either
+// may have a start, but has to be empty.
 export fn compare(job: Job, cart: Cart, truck: Truck) -> Comparison fails Problem {
-  claim fails == (find_problem(job) is not none)
+  claim if find_problem(job) is not none { fails }
+  claim if find_problem(job) is none and cart.start is none and truck.start is none { succeeds }
+
+  // An extra machine brings no grain of its own.
+  claim if succeeds and cart.start is some(start) { start.kg == 0 }
+  claim if succeeds and truck.start is some(start) {
+    every kg in start.kg_by_grower { kg == 0 }
+  }
+
   claim if succeeds {
     accounts_for(result.as_it_is, job)
       and accounts_for(result.extra_cart.outcome, job.with_cart(cart))
@@ -49,6 +58,7 @@ export fn compare(job: Job, cart: Cart, truck: Truck) -> Comparison fails Proble
   }
 
   problems.check(job)
+  problems.check_extras(job, cart, truck)
   extras.compare(job, cart, truck)
 }
 

@@ -43,7 +43,7 @@ spec fn halts_ms(sheet: TimeSheet) -> Int {
     + sheet.idle_ms[Int(Cause.no_grain)]
 }
 
-// The job has to have passed `problems.check`.
+// The job has to have passed `problems.check`, and the machines `problems.check_extras`.
 pub fn compare(job: Job, cart: Cart, truck: Truck) -> Comparison {
   as_it_is = harvest.outcome_of(job)
   with_cart = harvest.outcome_of(job.with_cart(cart))

@@ -16,6 +16,7 @@ pub table StartFault | words: Str {
   overloaded         | "has more grain than the machine holds"
   not_shared         | "mixes grain that its growers don't allow to share a load"
   hemmed_in          | "is loaded, and has no open cell beside it for a cart"
+  not_empty          | "is loaded, though an extra machine has to be empty"
 }
 
 pub data BadStart { machine: Machine, fault: StartFault }
@@ -89,6 +90,19 @@ pub fn check(job: Job) fails Problem {
 
   for index, cart in job.carts { refuse(:cart(index), cart_fault(job, cart)) }
   for index, truck in job.trucks { refuse(:truck(index), truck_fault(job, truck)) }
+}
+
+// Checks the machines that a comparison would add to a job that has passed `check`. Each is named
+// as the last of its kind. A load would count as grain that the extra machine had gained.
+pub fn check_extras(job: Job, cart: Cart, truck: Truck) fails Problem {
+  (new_cart, new_truck) = (Machine.cart(job.carts.size), Machine.truck(job.trucks.size))
+  refuse(new_cart, cart_fault(job, cart))
+  if cart.start is some(start) and start.kg > 0 { refuse(new_cart, :not_empty) }
+
+  refuse(new_truck, truck_fault(job, truck))
+  if truck.start is some(start) and start.kg_by_grower.any(kg => kg > 0) {
+    refuse(new_truck, :not_empty)
+  }
 }
 
 fn refuse(machine: Machine, found: StartFault?) fails Problem {

@@ -201,3 +201,28 @@ test "extra machines that aren't ready until after the rain change nothing" {
     expect change.halted_ms == 0 and change.cut_by_ms == 0
   }
 }
+
+fn refusal(cart_start: CartStart?, truck_start: TruckStart?) -> Text {
+  (cart, truck) =
+    (Cart { ..samples.cart, start: cart_start }, Truck { ..samples.truck, start: truck_start })
+  _ = combines.compare(second_field_first(), cart, truck) catch problem { return "{problem}" }
+  "accepted"
+}
+
+test "an extra machine's start is checked like any other" {
+  expect refusal(CartStart { field: 1, cell: cell(1, 1) }, none)
+    == "the start of cart 1 isn't on open ground"
+  expect refusal(none, TruckStart { place: :gate(2) })
+    == "the start of truck 1 is at a field that the job doesn't have"
+}
+
+test "an extra machine has to be empty" {
+  expect refusal(CartStart { field: 1, cell: cell(0, 3), kg: 1 }, none)
+    == "the start of cart 1 is loaded, though an extra machine has to be empty"
+  expect refusal(none, TruckStart { place: :store, kg_by_grower: [1] })
+    == "the start of truck 1 is loaded, though an extra machine has to be empty"
+  expect refusal(
+    CartStart { field: 1, cell: cell(0, 3) },
+    TruckStart { place: :store, kg_by_grower: [0] },
+  ) == "accepted"
+}
