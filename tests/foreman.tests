@@ -10,13 +10,16 @@ import /src/job { Job }
 import /src/moves { Event, Machine, TruckLoading }
 import /src/roster { Cause }
 import ./lookout { Lookout }
-import ./timekeeper { Timekeeper, is_loaded_at_gate, is_sent }
+import ./timekeeper { Timekeeper, is_loaded_at_gate, is_sent, may_join }
 
-// What's at one field or on the road to it.
+// What's at one field or on the road to it, leaving out the machines that aren't ready.
 data Tally {
   has_harvester: Bool = false,
+  // Whether a harvester has ever been at a later field, or set out for one.
+  is_passed: Bool = false,
   carts: Int = 0,
   trucks: Int = 0,
+  loaded_trucks: Int = 0,
   // The trucks that stand at its gate, and aren't being loaded.
   standing_trucks: List<Size> = [],
   // Its grain that hasn't reached a cart, and that hasn't reached a truck, including the crop.
@@ -28,6 +31,13 @@ data Tally {
   room_kg: Int = 0,
 }
 
+// Returns the grain that a cart is needed for, which takes a harvester to bring it.
+fn Tally.for_carts_kg(self) -> Int {
+  if @has_harvester { @uncollected_kg } else { 0 }
+}
+
+fn Tally.for_trucks_kg(self) -> Int { @for_carts_kg() + @unhauled_kg - @uncollected_kg }
+
 // Plays a job out, and looks round each time that the clock is about to run.
 pub fn watch(job: Job) {
   outcome = combines.plan(job)
@@ -35,27 +45,31 @@ pub fn watch(job: Job) {
   var crew = Crew.new(job)
   var timekeeper = Timekeeper.new(job)
   var lookout = Lookout()
+  var furthest = 0
   loop {
     (move_count, sent) = (crew.roster.under_way.size, sent_carts(farm, crew))
     crew.dispatch(farm)
     lookout.look(farm, crew, timekeeper, sent)
-    fields = tally(farm, crew, timekeeper, crew.roster.under_way)
+    fields = tally(farm, crew, timekeeper, crew.roster.under_way, furthest)
     expect_no_truck_wasted(farm, fields)
+    expect not is_stalemate(farm, timekeeper, fields)
+      or fields.all(field => field.standing_trucks.is_empty())
 
     for index in move_count..crew.roster.under_way.size {
-      before = tally(farm, crew, timekeeper, crew.roster.under_way[..index])
+      before = tally(farm, crew, timekeeper, crew.roster.under_way[..index], furthest)
       match crew.roster.under_way[index].move {
         :go_to_field(trip) => match trip.machine {
-          :harvester(_) => {}
+          :harvester(_) => expect_earliest_free_crop(trip.field, farm, crew, timekeeper)
           :cart(cart) => expect_fair_cart_trip(farm.carts[cart].field, trip.field, before)
-          :truck(truck) => expect_fair_truck_trip(truck, trip.field, farm, before)
+          :truck(truck) => expect_fair_truck_trip(truck, trip.field, farm, timekeeper, before)
         }
-        :go_to_store(truck) => expect_fair_haul(truck, farm, before)
+        :go_to_store(truck) => expect_fair_haul(truck, farm, timekeeper, before)
         :load_truck(loading) => expect_fullest_truck(loading, farm, before)
         else => {}
       }
     }
 
+    furthest = fields.count(field => field.is_passed)
     activities = timekeeper.look(farm, crew, fields.map(field => blame(field, fields)))
     for machine, activity in activities { expect crew.roster.activity(machine) == activity }
 
@@ -63,7 +77,9 @@ pub fn watch(job: Job) {
     from_ms = crew.roster.now_ms
     ended = crew.run_clock(farm)
     if from_ms < outcome.ended_ms { timekeeper.book(activities, crew.roster.now_ms - from_ms) }
-    if ended.is_empty() { break }
+    if ended.is_empty() and not crew.roster.has_arrival() { break }
+
+    timekeeper.note_time(crew.roster.now_ms)
 
     for event in ended {
       timekeeper.note_end(event.move, farm)
@@ -93,16 +109,26 @@ fn spare_trucks(farm: Farm, field: Tally) -> List<Size> {
   field.standing_trucks.filter(truck => field.carts == 0 and farm.grain.trucks[truck].kg == 0)
 }
 
+// Judges a harvester that sets off for another field.
+fn expect_earliest_free_crop(to: Size, farm: Farm, crew: Crew, timekeeper: Timekeeper) {
+  for earlier in 0..to { expect not timekeeper.has_free_crop(farm, crew, earlier) }
+}
+
 // Judges a cart that sets off for another field, by how the fields were just before it did.
 fn expect_fair_cart_trip(from: Size, to: Size, fields: [Tally]) {
-  expect least_served(fields, field => field.uncollected_kg, field => field.carts) == to
-  expect fields[from].uncollected_kg == 0
-    or (fields[from + 1..].any(field => field.has_harvester)
-      and fields[from].carts > fields[to].carts + 1)
+  expect least_served(fields, field => field.for_carts_kg(), field => field.carts) == to
+  expect not is_needed(from, fields, field => field.for_carts_kg())
+    or fields[from].carts > fields[to].carts + 1
 }
 
 // The same for a truck.
-fn expect_fair_truck_trip(truck: Size, to: Size, farm: Farm, fields: [Tally]) {
+fn expect_fair_truck_trip(
+  truck: Size,
+  to: Size,
+  farm: Farm,
+  timekeeper: Timekeeper,
+  fields: [Tally],
+) {
   load = farm.grain.trucks[truck]
   :gate(from) = farm.trucks[truck] else {
     expect load.kg == 0 and next_for_truck(fields) == to
@@ -110,8 +136,9 @@ fn expect_fair_truck_trip(truck: Size, to: Size, farm: Farm, fields: [Tally]) {
   }
 
   if load.kg > 0 {
-    expect load.room_kg() > 0 and fields[from].unhauled_kg == 0
-    expect next_for_truck(fields) == to
+    expect load.room_kg() > 0 and may_join(farm, truck, from) and may_join(farm, truck, to)
+    expect timekeeper.could_bring_more(farm)
+      and next_for_part_load(from, farm, timekeeper, fields) == to
     return
   }
 
@@ -124,50 +151,75 @@ fn expect_fair_truck_trip(truck: Size, to: Size, farm: Farm, fields: [Tally]) {
   } else {
     // Nothing else takes it from grain, unless the crew has moved on and it evens out the trucks.
     expect next_for_truck(fields) == to
-    expect fields[from].unhauled_kg == 0
-      or (fields[from + 1..].any(field => field.has_harvester)
-        and fields[from].trucks > fields[to].trucks + 1)
+    expect not is_needed(from, fields, field => field.for_trucks_kg())
+      or (fields[from].is_passed and fields[from].trucks > fields[to].trucks + 1)
   }
 }
 
 // Judges a truck that sets off for the store.
-fn expect_fair_haul(truck: Size, farm: Farm, fields: [Tally]) {
+fn expect_fair_haul(truck: Size, farm: Farm, timekeeper: Timekeeper, fields: [Tally]) {
   load = farm.grain.trucks[truck]
   :gate(from) = farm.trucks[truck] else panic("it's at the store already")
   expect load.kg > 0
-  if load.room_kg() == 0 { return }
-
-  expect fields[from].unhauled_kg == 0
-  next = next_for_truck(fields) else return
-  (growers, newcomer) = (farm.job.growers, farm.job.fields[next].grower)
-  expect any owner, kg in load.kg_by_grower {
-    kg > 0
-      and owner != newcomer
-      and not (growers[owner].shares_with.has(newcomer)
-        and growers[newcomer].shares_with.has(owner))
+  if load.room_kg() == 0
+      or not may_join(farm, truck, from)
+      or not timekeeper.could_bring_more(farm) {
+    return
   }
+
+  next = next_for_part_load(from, farm, timekeeper, fields) else return
+  expect not may_join(farm, truck, next)
+}
+
+// Says that a cart is held, and that every truck has a load and counts on a field without a cart.
+fn is_stalemate(farm: Farm, timekeeper: Timekeeper, fields: [Tally]) -> Bool {
+  var trucks = 0
+  for truck in 0..farm.trucks.size {
+    if timekeeper.is_ready(farm, :truck(truck)) { trucks += 1 }
+  }
+
+  stranded = fields.filter(field => field.carts == 0 and field.for_trucks_kg() > 0)
+  fields.any(field => field.held_kg > 0) and stranded.sum(field => field.loaded_trucks) == trucks
+}
+
+// Returns the field that a part load should go to. Only a stalemate takes it from one that needs
+// it.
+fn next_for_part_load(from: Size, farm: Farm, timekeeper: Timekeeper, fields: [Tally]) -> Size? {
+  if is_stalemate(farm, timekeeper, fields) { return fields.find_where(field => field.held_kg > 0) }
+
+  expect not is_needed(from, fields, field => field.for_trucks_kg())
+  next_for_truck(fields)
 }
 
 fn next_for_truck(fields: [Tally]) -> Size? {
-  least_served(fields, field => field.unhauled_kg, field => field.trucks)
+  least_served(fields, field => field.for_trucks_kg(), field => field.trucks)
 }
 
-// Returns the field with the fewest machines, of those with grain that the crew has got to. If
-// there are none, it's the next field with grain.
+// Returns the field with the fewest machines, of those with grain for them. If there are none, it's
+// the earliest with crop.
 fn least_served(fields: [Tally], kg: fn(Tally) -> Int, machines: fn(Tally) -> Int) -> Size? {
   var reached = List<Size>()
   for index, field in fields {
-    if kg(field) > 0 and fields[index..].any(later => later.has_harvester) { reached.push(index) }
+    if kg(field) > 0 { reached.push(index) }
   }
 
-  reached.min_by(index => machines(fields[index])) else fields.find_where(field => kg(field) > 0)
+  reached.min_by(index => machines(fields[index]))
+    else fields.find_where(field => field.uncollected_kg > 0)
+}
+
+// Says that a field has grain for a machine, or that it has crop and no field has any such grain.
+fn is_needed(index: Size, fields: [Tally], kg: fn(Tally) -> Int) -> Bool {
+  kg(fields[index]) > 0
+    or (fields[index].uncollected_kg > 0 and fields.all(field => kg(field) == 0))
 }
 
 fn expect_fullest_truck(loading: TruckLoading, farm: Farm, fields: [Tally]) {
   room_kg = farm.grain.trucks[loading.truck].room_kg()
   expect loading.kg > 0 and loading.kg == min(room_kg, farm.grain.carts[loading.cart].kg)
   for other in fields[farm.carts[loading.cart].field].standing_trucks {
-    expect farm.grain.trucks[other].room_kg() >= room_kg or farm.grain.trucks[other].room_kg() == 0
+    expect farm.grain.trucks[other].room_kg() >= room_kg
+      or farm.grain.trucks[other].room_kg() == 0
+      or not may_join(farm, other, farm.carts[loading.cart].field)
   }
 }
 
@@ -178,7 +230,14 @@ fn blame(own: Tally, fields: [Tally]) -> Cause {
   if held_kg > 0 { :no_truck } else { :no_cart }
 }
 
-fn tally(farm: Farm, crew: Crew, timekeeper: Timekeeper, under_way: [Event]) -> List<Tally> {
+// `furthest` is the last field that any harvester had got to before this moment.
+fn tally(
+  farm: Farm,
+  crew: Crew,
+  timekeeper: Timekeeper,
+  under_way: [Event],
+  furthest: Int,
+) -> List<Tally> {
   var busy = Set<Machine>()
   var fields = List.filled_by(farm.fields.size, index => Tally {
     uncollected_kg: timekeeper.uncollected_kg(farm, index),
@@ -198,13 +257,18 @@ fn tally(farm: Farm, crew: Crew, timekeeper: Timekeeper, under_way: [Event]) -> 
     }
   }
 
+  var lead = furthest
   for harvester, pose in farm.harvesters {
-    fields[
-      if bound_for.get(:harvester(harvester)) is some(some(to)) { to } else { pose.field }
-    ].has_harvester = true
+    if not timekeeper.is_ready(farm, :harvester(harvester)) { continue }
+    index = if bound_for.get(:harvester(harvester)) is some(some(to)) { to } else { pose.field }
+    fields[index].has_harvester = true
+    lead = max(lead, max(index, pose.field))
   }
 
+  for edit field in fields[..lead] { field.is_passed = true }
+
   for cart, place in farm.carts {
+    if not timekeeper.is_ready(farm, :cart(cart)) { continue }
     edit field = fields[if bound_for.get(:cart(cart)) is some(some(to)) { to } else { place.field }]
     field.carts += 1
     if not busy.has(:cart(cart)) and is_loaded_at_gate(farm, crew, cart) {
@@ -213,10 +277,12 @@ fn tally(farm: Farm, crew: Crew, timekeeper: Timekeeper, under_way: [Event]) -> 
   }
 
   for truck, place in farm.trucks {
+    if not timekeeper.is_ready(farm, :truck(truck)) { continue }
     last_at: Size? = if place is :gate(index) { index } else { none }
     index = (bound_for.get(:truck(truck)) else last_at) else continue
     fields[index].trucks += 1
-    fields[index].room_kg += farm.grain.trucks[truck].room_kg()
+    if farm.grain.trucks[truck].kg > 0 { fields[index].loaded_trucks += 1 }
+    if may_join(farm, truck, index) { fields[index].room_kg += farm.grain.trucks[truck].room_kg() }
     if not busy.has(:truck(truck)) { fields[index].standing_trucks.push(truck) }
   }
 

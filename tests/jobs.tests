@@ -2,8 +2,10 @@
 
 import random { Rng }
 import /combines
-import /src/grid { Cell }
-import /src/job { Cart, Field, Ground, Grower, Harvester, Job, Truck }
+import /src/grid { Cell, Heading }
+import /src/job {
+  Cart, CartStart, Field, Ground, Grower, Harvester, HarvesterStart, Job, Kg, Truck, TruckStart,
+}
 import /src/samples
 
 fn pick(edit rng: Rng, choices: [Int]) -> Int { choices[rng.below(choices.size)] }
@@ -99,4 +101,81 @@ pub fn tight_job(seed: u64) -> Job {
       capacity_kg: pick(edit rng, [500, 1000]),
     }),
   }
+}
+
+fn random_load(edit rng: Rng, capacity_kg: Int) -> Kg {
+  pick(edit rng, [0, 0, 1, capacity_kg / 2, capacity_kg])
+}
+
+fn random_wait(edit rng: Rng) -> Int { pick(edit rng, [0, 0, 0, 0, 10, 60, 700, 20_000]) }
+
+// Returns a field and one of its open cells.
+fn random_place(edit rng: Rng, job: Job) -> (Size, Cell) {
+  index = rng.below(job.fields.size)
+  field = job.fields[index]
+  cell = Cell { row: rng.below(field.rows), column: rng.below(field.columns) }
+  (index, if field.is_open(cell) { cell } else { field.gate })
+}
+
+// Gives most of a job's machines a start, anywhere and with any load. It also clears some ground,
+// so that there's somewhere to start.
+pub fn scattered(take job: Job, seed: u64) -> Job {
+  var rng = random.new(~seed)
+  for edit field in job.fields {
+    cut_percent = pick(edit rng, [0, 0, 50, 100])
+    for edit ground in field.ground {
+      if ground is :crop(_) and rng.below(100) < cut_percent { ground = :open }
+    }
+  }
+
+  for index in 0..job.harvesters.size {
+    (field, cell) = random_place(edit rng, job)
+    (kg, ready_in_s) = (random_load(edit rng, job.harvesters[index].tank_kg), random_wait(edit rng))
+    heading = Heading.all[rng.below(4)]
+    if rng.below(5) > 0 {
+      job.harvesters[index].start = HarvesterStart { field, cell, heading, kg, ready_in_s }
+    }
+  }
+
+  for index in 0..job.carts.size {
+    (field, cell) = random_place(edit rng, job)
+    (kg, ready_in_s) = (random_load(edit rng, job.carts[index].capacity_kg), random_wait(edit rng))
+    if rng.below(5) > 0 {
+      job.carts[index].start = CartStart { field, cell, kg, ready_in_s }
+    }
+  }
+
+  for edit truck in job.trucks {
+    var kg_by_grower = List.filled(job.growers.size, Kg(0))
+    for _ in 0..2 {
+      kg = random_load(edit rng, truck.capacity_kg / 2)
+      kg_by_grower[rng.below(kg_by_grower.size)] += kg
+    }
+
+    field = rng.below(job.fields.size + 1)
+    start = TruckStart {
+      place: if field == job.fields.size { :store } else { :gate(field) },
+      kg_by_grower,
+      ready_in_s: random_wait(edit rng),
+    }
+
+    if rng.below(5) > 0 { truck.start = start }
+  }
+
+  while combines.find_problem(job) is some(:bad_start(bad)) {
+    match bad.machine {
+      :harvester(index) => job.harvesters[index].start = none
+      :cart(index) => job.carts[index].start = none
+      :truck(index) => if edit job.trucks[index].start is some(start) {
+        _ = start.kg_by_grower.pop()
+      }
+    }
+  }
+
+  job
+}
+
+// Returns jobs of both kinds, with starts.
+pub fn scattered_jobs(seed: u64) -> List<Job> {
+  [scattered(random_job(seed), seed), scattered(tight_job(seed), seed)]
 }

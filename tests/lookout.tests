@@ -3,6 +3,7 @@
 import /src/crew { Call, Crew, cart_sent_to, route_of }
 import /src/farm { Farm }
 import /src/grid { Cell }
+import /src/moves { Machine }
 import ./timekeeper { Timekeeper, is_sent }
 
 // Where and when a harvester will have to stop without a cart, and what it will hold.
@@ -25,7 +26,7 @@ pub fn Lookout.look(edit self, farm: Farm, crew: Crew, timekeeper: Timekeeper, w
     stop =
       stop_ahead(farm, crew, timekeeper, call.harvester) else panic("a cart is only sent to a stop")
     expect (call.sent_ms, call.field, call.stop_kg) == (crew.roster.now_ms, stop.field, stop.kg)
-    expect could_serve(farm, call.cart, stop)
+    expect could_serve(farm, call.cart, stop) and timekeeper.is_ready(farm, :cart(call.cart))
 
     // A harvester that has already stopped keeps its place in the queue.
     due_ms = @unserved.get(call.harvester)?.at_ms else call.stop_ms
@@ -38,7 +39,7 @@ pub fn Lookout.look(edit self, farm: Farm, crew: Crew, timekeeper: Timekeeper, w
     for cart in 0..farm.carts.size {
       is_left = not was_sent[cart] and not calls[..=index].any(earlier => earlier.cart == cart)
       if is_left
-          and (not crew.roster.is_busy(:cart(cart)) or calls.any(later => later.cart == cart)) {
+          and (is_free(farm, crew, timekeeper, cart) or calls.any(later => later.cart == cart)) {
         expect drive_ms(farm, call.cart, stop) <= drive_ms(farm, cart, stop)
           or not could_serve(farm, cart, stop)
       }
@@ -50,11 +51,19 @@ pub fn Lookout.look(edit self, farm: Farm, crew: Crew, timekeeper: Timekeeper, w
     stop = stop_ahead(farm, crew, timekeeper, harvester) else continue
     _ = @unserved.get_or_insert(harvester, stop)
     for cart in 0..farm.carts.size {
-      expect crew.roster.is_busy(:cart(cart))
+      expect not is_free(farm, crew, timekeeper, cart)
         or is_sent(farm, crew, cart)
         or not could_serve(farm, cart, stop)
     }
   }
+}
+
+// Says that a cart is ready, and isn't making a move.
+fn is_free(farm: Farm, crew: Crew, timekeeper: Timekeeper, cart: Size) -> Bool {
+  timekeeper.is_ready(farm, :cart(cart)) and crew.roster.under_way.all(event => {
+    (first, second) = event.move.machines()
+    first != :cart(cart) and second != Machine.cart(cart)
+  })
 }
 
 // Says that a cart is in the right field, and is empty or has room for over 70% of the tankful.
@@ -71,6 +80,8 @@ fn drive_ms(farm: Farm, cart: Size, stop: Stop) -> Int {
 
 // Walks a harvester's route to the cell that wouldn't fit, or to the end of its work in the field.
 fn stop_ahead(farm: Farm, crew: Crew, timekeeper: Timekeeper, harvester: Size) -> Stop? {
+  if not timekeeper.is_ready(farm, :harvester(harvester)) { return none }
+
   (pose, machine) = (farm.harvesters[harvester], farm.job.harvesters[harvester])
   own_move =
     crew.roster.under_way.first_where(event => event.move.machines().0 == :harvester(harvester))

@@ -10,7 +10,7 @@ import /src/outcome { Outcome }
 import /src/roster { Cause }
 import /src/samples
 import ./foreman
-import ./jobs { random_job, tight_job }
+import ./jobs { random_job, scattered_jobs, tight_job }
 import ./referee { refereed }
 
 fn expect_all_stored(job: Job) {
@@ -48,6 +48,23 @@ test "the same goes for jobs that are short of carts and trucks" (seed: u64) {
 test "the foreman finds no fault with a fixed run of those" {
   set_time_limit(120s)
   for seed in 0..1000 { foreman.watch(tight_job(u64(seed))) }
+}
+
+test "from any start, everything is stored, and the foreman finds no fault" (seed: u64) {
+  for job in scattered_jobs(seed) {
+    expect_all_stored(job)
+    foreman.watch(job)
+  }
+}
+
+test "the same holds for a fixed run of starts" {
+  set_time_limit(120s)
+  for seed in 0..600 {
+    for job in scattered_jobs(u64(seed)) {
+      expect_all_stored(job)
+      foreman.watch(job)
+    }
+  }
 }
 
 // Random jobs seldom fill a cart on the gate itself, where it's held without making another move.

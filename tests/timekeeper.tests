@@ -17,6 +17,7 @@ pub type Timekeeper {
   // The crop that stands in each field.
   standing_cells: List<Int>,
   standing_kg: List<Int>,
+  now_ms: Int = 0,
 }
 
 pub fn Timekeeper.new(job: Job) -> Timekeeper {
@@ -30,6 +31,18 @@ pub fn Timekeeper.new(job: Job) -> Timekeeper {
     standing_kg: job.fields.map(field => field.crop_kg()),
   }
 }
+
+pub fn Timekeeper.is_ready(self, farm: Farm, machine: Machine) -> Bool {
+  ready_in_s = match machine {
+    :harvester(index) => farm.job.harvesters[index].start?.ready_in_s
+    :cart(index) => farm.job.carts[index].start?.ready_in_s
+    :truck(index) => farm.job.trucks[index].start?.ready_in_s
+  }
+
+  (ready_in_s else 0) <= @now_ms / 1000
+}
+
+pub fn Timekeeper.note_time(edit self, now_ms: Int) { @now_ms = now_ms }
 
 // Returns what every machine is doing, once each has been given a move or left to wait. `blame` is
 // what rule 9 says of a wait in each field.
@@ -50,6 +63,7 @@ pub fn Timekeeper.look(
   for machine, _ in @sheets {
     if @busy.has(machine) { continue }
     activities[machine] = :idle(match machine {
+      _ if not @is_ready(farm, machine) => :not_ready
       :harvester(index) => @why_harvester_waits(farm, crew, index, blame)
       :cart(index) => @why_cart_waits(farm, crew, index)
       :truck(index) => @why_truck_waits(farm, index)
@@ -177,7 +191,8 @@ pub fn is_sent(farm: Farm, crew: Crew, cart: Size) -> Bool {
 fn Timekeeper.why_truck_waits(self, farm: Farm, truck: Size) -> Cause {
   load = farm.grain.trucks[truck]
   if farm.trucks[truck] is :gate(field) and @unhauled_kg(farm, field) > 0 {
-    expect load.kg < farm.job.trucks[truck].capacity_kg
+    expect load.kg < farm.job.trucks[truck].capacity_kg and may_join(farm, truck, field)
+    expect load.kg == 0 or @could_bring_more(farm)
     return :no_grain
   }
 
@@ -185,11 +200,31 @@ fn Timekeeper.why_truck_waits(self, farm: Farm, truck: Size) -> Cause {
   :no_work
 }
 
-// Returns a field's grain that's standing or in a tank.
+// Says that each grower with grain in a truck has agreed to share with a field's grower.
+pub fn may_join(farm: Farm, truck: Size, field: Size) -> Bool {
+  (growers, newcomer) = (farm.job.growers, farm.job.fields[field].grower)
+  every owner, kg in farm.grain.trucks[truck].kg_by_grower {
+    kg == 0
+      or owner == newcomer
+      or (growers[owner].shares_with.has(newcomer) and growers[newcomer].shares_with.has(owner))
+  }
+}
+
+// Says that a cart is ready, and that it's loaded or a harvester is ready too.
+pub fn Timekeeper.could_bring_more(self, farm: Farm) -> Bool {
+  has_harvester = any index in 0..farm.harvesters.size { @is_ready(farm, :harvester(index)) }
+  any cart, load in farm.grain.carts {
+    @is_ready(farm, :cart(cart)) and (has_harvester or load.kg > 0)
+  }
+}
+
+// Returns a field's grain that's standing, or in the tank of a harvester that's ready.
 pub fn Timekeeper.uncollected_kg(self, farm: Farm, field: Size) -> Int {
   var kg = @standing_kg[field]
   for harvester, pose in farm.harvesters {
-    if pose.field == field { kg += farm.grain.tanks[harvester].kg }
+    if pose.field == field and @is_ready(farm, :harvester(harvester)) {
+      kg += farm.grain.tanks[harvester].kg
+    }
   }
 
   kg
@@ -199,7 +234,7 @@ pub fn Timekeeper.uncollected_kg(self, farm: Farm, field: Size) -> Int {
 pub fn Timekeeper.unhauled_kg(self, farm: Farm, field: Size) -> Int {
   var kg = @uncollected_kg(farm, field)
   for cart, place in farm.carts {
-    if place.field == field { kg += farm.grain.carts[cart].kg }
+    if place.field == field and @is_ready(farm, :cart(cart)) { kg += farm.grain.carts[cart].kg }
   }
 
   kg
