@@ -10,8 +10,8 @@ import /src/outcome { Outcome }
 import /src/roster { Cause }
 import /src/samples
 import ./foreman
-import ./jobs { random_job, scattered_jobs, tight_job }
-import ./referee { refereed }
+import ./jobs { random_job, scattered, scattered_jobs, tight_job }
+import ./referee { moves_of, refereed }
 
 fn expect_all_stored(job: Job) {
   outcome = refereed(job)
@@ -86,18 +86,12 @@ test "the rules hold whenever the rain comes, and later rain never loses acres" 
   expect refereed(job).acres_cut <= refereed(Job { ..job, rain_in_s: job.rain_in_s + 60 }).acres_cut
 }
 
-fn moves_of(job: Job) -> List<Event> {
-  var moves = List<Event>()
-  _ = combines.plan_moves(job, event => moves.push(event))
-  moves
-}
-
 // The rain comes in the second that one of the moves ends, which is often its very moment.
 test "the rain only cuts a plan short, and keeps a move that ends as it comes" (
   seed: u64,
   position: u16,
 ) {
-  for dry in [random_job(seed), tight_job(seed)] {
+  for dry in [random_job(seed), tight_job(seed)] + scattered_jobs(seed) {
     moves = moves_of(dry)
     if moves.is_empty() { continue }
     wet = Job { ..dry, rain_in_s: moves[Int(position) % moves.size].end_ms / 1000 }
@@ -115,6 +109,18 @@ test "the rules hold with none of one kind of machine" (seed: u64) {
     Job { ..job, trucks: [] },
   ] {
     expect refereed(short).growers.all(account => account.stored_kg == 0)
+  }
+}
+
+test "with no harvester, or no cart, the grain aboard the rest is still stored" (seed: u64) {
+  for job in scattered_jobs(seed) {
+    for account in refereed(Job { ..job, harvesters: [] }).growers {
+      expect account.in_carts_kg == 0 and account.in_trucks_kg == 0
+    }
+
+    expect refereed(Job { ..job, carts: [] }).growers.all(account => account.in_trucks_kg == 0)
+    foreman.watch(Job { ..job, harvesters: [] })
+    foreman.watch(Job { ..job, carts: [] })
   }
 }
 
@@ -144,7 +150,12 @@ fn later_by_ms(before: Outcome, after: Outcome) -> Int? {
 }
 
 test "a comparison gives the differences between three plans" {
-  job = Job { ..random_job(u64(each(0..30))), rain_in_s: each(600, 1_000_000_000) }
+  seed = u64(each(0..30))
+  job = Job {
+    ..each(random_job(seed), scattered(random_job(seed), seed)),
+    rain_in_s: each(600, 1_000_000_000),
+  }
+
   (cart, truck) = (samples.cart, samples.truck)
   comparison = combines.compare(job, cart, truck)
   before = refereed(job)
@@ -199,6 +210,10 @@ test "a lone harvester's cart starts unloading at the time that was predicted" (
 
 test "with several, it does unless another is unloaded first" (seed: u64) {
   expect_meetings_as_predicted(random_job(seed))
+}
+
+test "that holds from any start too" (seed: u64) {
+  for job in scattered_jobs(seed) { expect_meetings_as_predicted(job) }
 }
 
 test "a cart that waits for another harvester's cutting allows for that one's standing unload" {

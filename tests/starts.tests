@@ -6,7 +6,7 @@ import /src/moves { Event, Move, RoadTrip }
 import /src/outcome { Account, Outcome }
 import /src/roster { Cause, TimeSheet }
 import /src/samples { cell, field, last_loads, second_field_first, short_day }
-import ./referee { refereed }
+import ./referee { moves_of, refereed }
 
 fn stored_kg(outcome: Outcome) -> List<Int> { outcome.growers.map(account => account.stored_kg) }
 
@@ -14,9 +14,7 @@ fn TimeSheet.idle(self, cause: Cause) -> Int { @idle_ms[Int(cause)] }
 
 // Returns the first of a plan's moves that passes a test.
 fn first_move(job: Job, is_wanted: fn(Move) -> Bool) -> Event? {
-  var moves = List<Event>()
-  _ = combines.plan_moves(job, event => moves.push(event))
-  moves.first_where(event => is_wanted(event.move))
+  moves_of(job).first_where(event => is_wanted(event.move))
 }
 
 test "the grain aboard is stored, and counts for no acres" {
