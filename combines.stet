@@ -2,10 +2,11 @@
 
 import ./src/extras { Comparison, is_difference }
 import ./src/harvest { follows_its_moves }
-import ./src/job { Cart, Job, Truck }
+import ./src/job { Cart, Job, LongSeconds, Truck }
 import ./src/moves { Event }
 import ./src/outcome { Outcome, accounts_for }
 import ./src/problems { Problem }
+import ./src/replanning
 import ./src/roster { Cause }
 
 // Plans a job until its last grain is stored or the rain comes.
@@ -60,6 +61,17 @@ export fn compare(job: Job, cart: Cart, truck: Truck) -> Comparison fails Proble
   problems.check(job)
   problems.check_extras(job, cart, truck)
   extras.compare(job, cart, truck)
+}
+
+// Returns the job as its plan leaves it after `time_s`, to be corrected and planned again. Cut
+// cells are open, every machine has a start, and the rain is that much nearer. Stored grain is left
+// out.
+export fn job_at(job: Job, time_s: LongSeconds) -> Job fails Problem {
+  claim fails == (find_problem(job) is not none or time_s > job.rain_in_s)
+
+  problems.check(job)
+  if time_s > job.rain_in_s { fail :time_after_rain }
+  replanning.job_at(job, time_s)
 }
 
 // Returns what's wrong with a job, if anything, without planning it.

@@ -19,6 +19,16 @@ pub fn outcome_of(job: Job) -> Outcome {
 pub fn run(job: Job, visit: fn(Event)) -> Outcome {
   claim accounts_for(result, job) and follows_its_moves(result, job)
 
+  (farm, crew) = play(job, visit)
+  Outcome.of(farm, crew)
+}
+
+// Does the same, and returns the farm and the crew as the plan leaves them.
+pub fn play(job: Job, visit: fn(Event)) -> (Farm, Crew) {
+  claim result.0.job == job and result.0.scene() == replay(job, visited())
+  claim result.1.roster.now_ms <= job.rain_in_s * 1000
+  claim is_in_order(visited(), result.1.roster.now_ms) and keeps_the_rules(job, visited())
+
   // `visit` hears of each move that the farm has let through, once, and of no other.
   claim report.calls.size == Farm.apply.calls.size
   claim before report(event, _) {
@@ -48,7 +58,7 @@ pub fn run(job: Job, visit: fn(Event)) -> Outcome {
     }
   }
 
-  Outcome.of(farm, crew)
+  (farm, crew)
 }
 
 // A claim can't name a parameter's calls, so `visit` is only called from here. The event is
@@ -61,7 +71,7 @@ fn report(event: Event, visit: fn(Event)) -> Event {
 }
 
 // Returns the events that `visit` has been given so far.
-spec fn visited() -> [Event] { report.calls.filter_map(call => call.result) }
+pub spec fn visited() -> [Event] { report.calls.filter_map(call => call.result) }
 
 // Says that an outcome is what the visited moves come to, and that none of those breaks a rule.
 pub spec fn follows_its_moves(outcome: Outcome, job: Job) -> Bool {

@@ -35,6 +35,8 @@ pub type Problem =
   // This cell yields more than some harvester's whole tank.
   | yield_over_tank(FieldCell)
   | bad_start(BadStart)
+  // The job was asked for at a time when the rain has already come.
+  | time_after_rain
 
 Problem is Shown {
   fn text(self) -> Text {
@@ -46,6 +48,7 @@ Problem is Shown {
       :unreachable_crop(at) => "the crop at {describe(at)} can't be reached from the gate"
       :yield_over_tank(at) => "the crop at {describe(at)} yields more than a whole tank"
       :bad_start(bad) => "the start of {name_of(bad.machine)} {bad.fault.words}"
+      :time_after_rain => "that time is after the rain"
     }
   }
 }

@@ -1,0 +1,97 @@
+// Turns a plan that has been played partway back into a job.
+
+import ./farm { Farm }
+import ./grain { Load }
+import ./harvest
+import ./job {
+  Cart, CartStart, Harvester, HarvesterStart, Job, Kg, LongSeconds, Seconds, Truck, TruckStart,
+}
+import ./moves { Machine }
+import ./roster { Roster }
+
+// The job has to have passed `problems.check`.
+pub fn job_at(job: Job, time_s: Seconds) -> Job {
+  require time_s <= job.rain_in_s
+
+  // The rain only cuts a plan short, so this is the job's own plan as far as it goes.
+  (played, crew) = harvest.play(Job { ..job, rain_in_s: time_s }, _ => {})
+  var farm = played
+  arrivals = finish_road_trips(edit farm, crew.roster)
+  Job { ..job_of(farm, Handover { time_s, arrivals }), rain_in_s: job.rain_in_s - time_s }
+}
+
+// Puts each machine that's partway along a road at its destination, and returns the second by which
+// it would be there. A trip that begins just as the clock stops is dropped like any other move.
+fn finish_road_trips(edit farm: Farm, roster: Roster) -> Map<Machine, Int> {
+  var arrivals = Map<Machine, Int>()
+  for event in roster.under_way {
+    if event.move is :go_to_field(_) | :go_to_store(_) and event.start_ms < roster.now_ms {
+      farm.apply(event.move) catch _ { panic("the crew chose a move that breaks a rule") }
+      arrivals[event.move.machines().0] = event.end_ms.ceil_div(1000)
+    }
+  }
+
+  arrivals
+}
+
+// When the new job begins, and when those on the road arrive, in seconds from the old job's start.
+data Handover { time_s: Seconds, arrivals: Map<Machine, Int> }
+
+// `old_wait_s` is from the machine's start in the old job, if it had one.
+fn Handover.wait_s(self, machine: Machine, old_wait_s: LongSeconds?) -> LongSeconds {
+  ready_at_s = @arrivals.get(machine) else old_wait_s else 0
+  max(ready_at_s - @time_s, 0)
+}
+
+// Returns a farm's job with the maps as they are now, and each machine starting where it is.
+fn job_of(farm: Farm, handover: Handover) -> Job {
+  job = farm.job
+  harvesters = List.filled_by(job.harvesters.size, index => {
+    (harvester, pose) = (job.harvesters[index], farm.harvesters[index])
+    start = HarvesterStart {
+      field: pose.field,
+      cell: pose.cell,
+      heading: pose.heading,
+      kg: field_kg(farm, pose.field, farm.grain.tanks[index]),
+      ready_in_s: handover.wait_s(:harvester(index), harvester.start?.ready_in_s),
+    }
+
+    Harvester { ..harvester, start }
+  })
+
+  carts = List.filled_by(job.carts.size, index => {
+    (cart, place) = (job.carts[index], farm.carts[index])
+    start = CartStart {
+      field: place.field,
+      cell: place.cell,
+      kg: field_kg(farm, place.field, farm.grain.carts[index]),
+      ready_in_s: handover.wait_s(:cart(index), cart.start?.ready_in_s),
+    }
+
+    Cart { ..cart, start }
+  })
+
+  trucks = List.filled_by(job.trucks.size, index => {
+    truck = job.trucks[index]
+    start = TruckStart {
+      place: farm.trucks[index],
+      kg_by_grower: farm.grain.trucks[index].kg_by_grower,
+      ready_in_s: handover.wait_s(:truck(index), truck.start?.ready_in_s),
+    }
+
+    Truck { ..truck, start }
+  })
+
+  Job { ..job, fields: farm.fields, harvesters, carts, trucks }
+}
+
+// Returns what a tank or a cart holds, which a start puts down to its field's grower.
+fn field_kg(farm: Farm, field: Size, load: Load) -> Kg {
+  for grower, kg in load.kg_by_grower {
+    if kg > 0 and grower != farm.fields[field].grower {
+      panic("harvesters and carts leave a field empty")
+    }
+  }
+
+  load.kg
+}

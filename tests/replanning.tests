@@ -1,0 +1,110 @@
+// Takes jobs at a given time, and plans them again.
+
+import /combines { job_at }
+import /src/job { CartStart, Grower, Ground, Field, HarvesterStart, Job, TruckStart }
+import /src/samples { cell, field, last_loads, second_field_first, short_day }
+import ./referee { refereed }
+
+test "the job at a time has each machine where it is, and a truck on the road at its destination" {
+  var expected = Job { ..last_loads(), rain_in_s: 950 }
+  expected.harvesters[0].start = HarvesterStart { field: 0, cell: cell(1, 3), heading: :east }
+  expected.carts[0].start = CartStart { field: 0, cell: cell(1, 0), kg: 1800 }
+  expected.trucks[0].start = TruckStart { place: :gate(0), kg_by_grower: [0], ready_in_s: 30 }
+  expect job_at(last_loads(), 50) == expected
+
+  outcome = refereed(expected)
+  expect outcome.ended_ms == 119_000 and outcome.growers[0].stored_kg == 1800
+}
+
+test "a transfer that hasn't ended is dropped" {
+  expect job_at(last_loads(), 5) == Job { ..last_loads(), rain_in_s: 995 }
+}
+
+test "a time after the plan's end gives the finished state" {
+  time_s = each(169, 170, 1000)
+  var expected = Job { ..last_loads(), rain_in_s: 1000 - time_s }
+  expected.harvesters[0].start = HarvesterStart { field: 0, cell: cell(1, 3), heading: :east }
+  expected.carts[0].start = CartStart { field: 0, cell: cell(1, 0) }
+  expected.trucks[0].start = TruckStart { place: :store, kg_by_grower: [0] }
+  expect job_at(last_loads(), time_s) == expected
+}
+
+test "a time after the rain is refused, as is a bad job" {
+  expect job_at(last_loads(), each(1001, Int.max_value())) fails :time_after_rain
+  expect job_at(short_day([]), 0) fails :no_fields
+}
+
+test "a machine that still isn't ready keeps the rest of its wait" {
+  var job = last_loads()
+  job.carts[0].start = CartStart { field: 0, cell: cell(0, 3), kg: 1000, ready_in_s: 100 }
+  later = job_at(job, 40)
+  expect later.carts[0].start == CartStart { field: 0, cell: cell(0, 3), kg: 1000, ready_in_s: 60 }
+  expect later.trucks[0].start?.ready_in_s == 40
+}
+
+test "it does so after the plan's end too" {
+  var job = last_loads()
+  job.carts.push(samples.cart)
+  job.carts[1].start = CartStart { field: 0, cell: cell(0, 0), ready_in_s: 900 }
+  expect job_at(job, 600).carts[1].start?.ready_in_s == 300
+}
+
+test "a truck that's only about to set off isn't on the road yet" {
+  expect job_at(last_loads(), 20).trucks[0].start == TruckStart { place: :store, kg_by_grower: [0] }
+  expect job_at(last_loads(), 21).trucks[0].start
+    == TruckStart { place: :gate(0), kg_by_grower: [0], ready_in_s: 59 }
+}
+
+test "an arrival is rounded up to a second" {
+  var job = last_loads()
+  job.carts[0].start = CartStart { field: 0, cell: cell(0, 3), kg: 1001 }
+
+  // The truck is loaded by 89.005 s, and so reaches the store at 149.005 s.
+  expect job_at(job, 100).trucks[0].start
+    == TruckStart { place: :store, kg_by_grower: [1801], ready_in_s: 50 }
+}
+
+test "cut cells are open, and one that's being cut still stands" {
+  expect job_at(second_field_first(), 9).fields
+    == [field(["....", "G444"]), field(["....", "G.44"])]
+}
+
+test "a wait may be longer than any one road" {
+  far = Field { ..field(["G."]), from_previous_s: 1_000_000_000 }
+  job = short_day([far, far, far, field(["..", "G1"])])
+  later = job_at(job, 10)
+  expect later.harvesters[0].start
+    == HarvesterStart { field: 3, cell: cell(1, 0), heading: :east, ready_in_s: 2_000_000_020 }
+  expect refereed(later).acres_cut == 0.0
+}
+
+fn square_field(grower: Size) -> Field {
+  var map: List<Text> = ["G" + "1".repeat(19)]
+  map.grow_to(20, "1".repeat(20))
+  field(map.map(line => line[..]), grower)
+}
+
+fn has_grain(job: Job) -> Bool { combines.plan(job).ended_ms > 0 }
+
+test "a job that's replanned every five minutes stores all of each grower's grain" {
+  set_time_limit(120s)
+  var job = Job { ..short_day([square_field(0), square_field(1)]), rain_in_s: 100_000 }
+  job.growers.push(Grower { shares_with: [] })
+  job = Job {
+    ..job,
+    harvesters: job.harvesters + job.harvesters,
+    carts: job.carts + job.carts,
+    trucks: job.trucks + job.trucks,
+  }
+
+  var stored_kg = [0, 0]
+  while has_grain(job) {
+    for grower, account in refereed(Job { ..job, rain_in_s: 300 }).growers {
+      stored_kg[grower] += account.stored_kg
+    }
+
+    job = job_at(job, 300)
+  }
+
+  expect stored_kg == [39_900, 39_900]
+}
