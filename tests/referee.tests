@@ -3,7 +3,7 @@
 
 import /combines
 import /src/grid { Cell, Heading }
-import /src/job { Job }
+import /src/job { CartStart, HarvesterStart, Job, Kg, TruckStart }
 import /src/moves { Event, Machine }
 import /src/outcome { Account, Outcome }
 import /src/roster { Cause, TimeSheet }
@@ -306,6 +306,37 @@ pub fn Referee.expect_outcome(self, outcome: Outcome) {
   }
 
   expect outcome.all_harvesters == all
+}
+
+// Returns the job that's left after the moves that it has seen, if that's to begin at `time_s`.
+pub fn Referee.job_left(self, time_s: Int) -> Job {
+  var job = Job { ..@job, rain_in_s: @job.rain_in_s - time_s }
+  for (index, cell), _ in @cut_at_ms {
+    edit field = job.fields[index]
+    field.ground[cell.row * field.columns + cell.column] = :open
+  }
+
+  for machine, body in @bodies {
+    (field, cell, kg) = (body.field, body.cell, body.kg_by_grower.sum())
+    ready_in_s = max(time_s, max(body.ready_in_s, (body.free_ms + 999) / 1000)) - time_s
+    match machine {
+      :harvester(index) => job.harvesters[index].start = HarvesterStart {
+        field,
+        cell,
+        heading: body.heading,
+        kg,
+        ready_in_s,
+      }
+      :cart(index) => job.carts[index].start = CartStart { field, cell, kg, ready_in_s }
+      :truck(index) => job.trucks[index].start = TruckStart {
+        place: if field == the_store { :store } else { :gate(field) },
+        kg_by_grower: body.kg_by_grower.map(part_kg => Kg(part_kg)),
+        ready_in_s,
+      }
+    }
+  }
+
+  job
 }
 
 fn Referee.expect_acres(self, acres: F64, cells: Int) {

@@ -1,9 +1,12 @@
 // Takes jobs at a given time, and plans them again.
 
+import random
 import /combines { job_at }
-import /src/job { CartStart, Grower, Ground, Field, HarvesterStart, Job, TruckStart }
+import /src/job { CartStart, Grower, Ground, Field, HarvesterStart, Job, Truck, TruckStart }
 import /src/samples { cell, field, last_loads, second_field_first, short_day }
-import ./referee { refereed }
+import ./foreman
+import ./jobs { random_job, scattered_jobs, tight_job }
+import ./referee { Referee, moves_of, refereed }
 
 test "the job at a time has each machine where it is, and a truck on the road at its destination" {
   var expected = Job { ..last_loads(), rain_in_s: 950 }
@@ -107,4 +110,87 @@ test "a job that's replanned every five minutes stores all of each grower's grai
   }
 
   expect stored_kg == [39_900, 39_900]
+}
+
+fn all_kinds_of_job(seed: u64) -> List<Job> {
+  [random_job(seed), tight_job(seed)] + scattered_jobs(seed)
+}
+
+// Works out the job at a time from the plan's moves.
+fn job_by_referee(job: Job, time_s: Int) -> Job {
+  var referee = Referee.new(job)
+  made = moves_of(job).filter(event => event.end_ms <= time_s * 1000)
+  for event in made { referee.watch(event) }
+
+  // A load that's never ready keeps the plan going, so that every road trip is seen to end.
+  start = TruckStart { place: :store, kg_by_grower: [1], ready_in_s: Int.max_value() }
+  stop_ms = min(time_s * 1000, combines.plan(job).ended_ms)
+  for event in moves_of(job.with_truck(Truck { ..samples.truck, start })) {
+    if event.move is :go_to_field(_) | :go_to_store(_) and event.start_ms < stop_ms < event.end_ms {
+      referee.watch(event)
+    }
+  }
+
+  referee.job_left(time_s)
+}
+
+// The time is close to the end of one of the moves, and is often its very moment.
+test "the job at any time is the one that the referee works out" (seed: u64, position: u16) {
+  for job in all_kinds_of_job(seed) {
+    moves = moves_of(job)
+    if moves.is_empty() { continue }
+    for event in [moves[Int(position) % moves.size], moves[moves.size - 1]] {
+      time_s = event.end_ms / 1000 + Int(position) % 2
+      expect job_at(job, time_s) == job_by_referee(job, time_s)
+    }
+  }
+}
+
+// Returns a grower's grain that's standing or aboard.
+fn grain_kg(job: Job, grower: Size) -> Int {
+  var kg = job.fields.sum(plot => if plot.grower == grower { plot.crop_kg() } else { 0 })
+  for one in job.harvesters {
+    if one.start is some(start) and job.fields[start.field].grower == grower { kg += start.kg }
+  }
+
+  for one in job.carts {
+    if one.start is some(start) and job.fields[start.field].grower == grower { kg += start.kg }
+  }
+
+  for one in job.trucks {
+    if one.start is some(start) { kg += start.kg_by_grower.get(grower) else 0 }
+  }
+
+  kg
+}
+
+fn expect_replanning_to_lose_nothing(seed: u64) {
+  var rng = random.new(seed)
+  for first in all_kinds_of_job(seed) {
+    var job = copy first
+    for _ in 0..3 {
+      time_s = rng.below(combines.plan(job).ended_ms / 2000 + 2)
+      later = job_at(job, time_s)
+      expect combines.find_problem(later) is none
+      for grower, account in refereed(Job { ..job, rain_in_s: time_s }).growers {
+        expect account.stored_kg + grain_kg(later, grower) == grain_kg(job, grower)
+      }
+
+      job = later
+    }
+
+    foreman.watch(job)
+    for grower, account in refereed(job).growers {
+      expect account.stored_kg == grain_kg(job, grower)
+    }
+  }
+}
+
+test "replanning loses and invents nothing, is never refused, and still stores it all" (seed: u64) {
+  expect_replanning_to_lose_nothing(seed)
+}
+
+test "the same holds for a fixed run of jobs" {
+  set_time_limit(120s)
+  for seed in 0..150 { expect_replanning_to_lose_nothing(u64(seed)) }
 }
