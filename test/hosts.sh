@@ -11,3 +11,4 @@ done
 dist/tests
 dist/planner > dist/planner.txt
 grep -q '^An extra truck' dist/planner.txt
+grep -A 20 '^After 2 hours the cart breaks down' dist/planner.txt | grep -q '^An extra cart  *+[1-9]'

@@ -1,5 +1,5 @@
 // A small planner. It plans two neighbors' corn with five hours to go before the rain, and charts
-// the result.
+// the result. Then the cart breaks down, and it plans the rest of the day again.
 #include <stdio.h>
 #include "combines.h"
 
@@ -72,6 +72,47 @@ static void print_change(const char *machine, const combines_Change *change) {
          change->stored_kg / 1000.0, minutes(change->halted_ms));
 }
 
+static void print_problem(const combines_Problem *problem) {
+  combines_Text why = combines_describe_problem(problem);
+  fprintf(stderr, "Can't plan: %.*s\n", (int)why.size, why.data);
+  combines_drop_Text(&why);
+}
+
+// Plans the rest of a job whose first cart breaks down after two hours, and takes 90 minutes to mend.
+// The job has been planned already, so its numbers are in range and the plain calls will do.
+static bool replan_after_breakdown(const combines_Job *job, combines_Cart hired_cart, combines_Truck hired_truck) {
+  combines_JobOrProblem rest = combines_job_at(job, 2 * 3600);
+  if (rest.kind == combines_JobOrProblem_failed) {
+    print_problem(&rest.failed);
+    return false;
+  }
+
+  // Every machine now has a start, which is ours to correct.
+  combines_CartStart *broken = &rest.ok.carts.data[0].start.value;
+  broken->ready_in_s = 90 * 60;
+  printf("\nAfter 2 hours the cart breaks down for 90 min, in %s's field with %.1f t aboard. From then on:\n",
+         grower_names[rest.ok.fields.data[broken->field].grower], broken->kg / 1000.0);
+
+  // A hired machine could be at that field's gate in 20 minutes.
+  hired_cart.start.is_some = hired_truck.start.is_some = true;
+  hired_cart.start.value = (combines_CartStart){.field = broken->field, .cell = rest.ok.fields.data[broken->field].gate,
+                                                .ready_in_s = 20 * 60};
+  hired_truck.start.value = (combines_TruckStart){.place = {.kind = combines_TruckPlace_gate, .gate = broken->field},
+                                                  .ready_in_s = 20 * 60};
+  combines_ComparisonOrProblem result = combines_compare(&rest.ok, &hired_cart, &hired_truck);
+  combines_drop_Job(&rest.ok);
+  if (result.kind == combines_ComparisonOrProblem_failed) {
+    print_problem(&result.failed);
+    return false;
+  }
+
+  print_outcome(&result.ok.as_it_is);
+  print_change("cart", &result.ok.extra_cart);
+  print_change("truck", &result.ok.extra_truck);
+  combines_drop_Comparison(&result.ok);
+  return true;
+}
+
 int main(void) {
   int64_t shares_with[FIELDS] = {1, 0};
   combines_Grower growers[FIELDS] = {{.shares_with = {.data = &shares_with[0], .size = 1}},
@@ -96,9 +137,7 @@ int main(void) {
     return 1;
   }
   if (result.kind == combines_ComparisonOrProblem_failed) {
-    combines_Text why = combines_describe_problem(&result.failed);
-    fprintf(stderr, "Can't plan: %.*s\n", (int)why.size, why.data);
-    combines_drop_Text(&why);
+    print_problem(&result.failed);
     return 1;
   }
 
@@ -116,4 +155,6 @@ int main(void) {
   puts("\nThe last field at the rain (# standing, . cut, o unloaded on the move, ~ pond):");
   for (int row = 1; row < ROWS - 1; row++) printf("%.*s\n", COLUMNS - 1, chart[FIELDS - 1][row]);
   combines_free_heap(&heap);  // This frees both results.
+
+  return replan_after_breakdown(&job, cart, truck) ? 0 : 1;
 }

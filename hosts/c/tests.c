@@ -84,6 +84,40 @@ static void test_a_problem_is_named(void) {
   EXPECT(take_text_equal(combines_describe_cause(combines_Cause_not_ready), "not ready"));
 }
 
+// The crop has been cut, and each machine starts with some of it.
+static void test_replanning(void) {
+  Sample s;
+  set_up(&s);
+  int64_t truck_kg = 2000;
+  s.ground[4] = s.ground[5] = (combines_Ground)OPEN;
+  s.harvester.start.is_some = s.cart.start.is_some = s.truck.start.is_some = true;
+  s.harvester.start.value = (combines_HarvesterStart){.cell = {.row = 1, .column = 2}, .heading = combines_Heading_east, .kg = 800};
+  s.cart.start.value = (combines_CartStart){.cell = {.row = 0, .column = 2}, .kg = 1000};
+  s.truck.start.value = (combines_TruckStart){.place = {.kind = combines_TruckPlace_store}, .kg_by_grower = {.data = &truck_kg, .size = 1}};
+
+  combines_JobOrProblem later = combines_job_at(&s.job, 50);
+  EXPECT(later.kind == combines_JobOrProblem_ok && later.ok.rain_in_s == 3550);
+  EXPECT(later.ok.carts.data[0].start.value.kg == 1800 && later.ok.trucks.data[0].start.value.ready_in_s == 30);
+
+  later.ok.carts.data[0].start.value.ready_in_s = 100;
+  combines_OutcomeOrProblem result = combines_plan(&later.ok);
+  EXPECT(result.kind == combines_OutcomeOrProblem_ok && result.ok.ended_ms == 189000);
+  EXPECT(result.ok.growers.data[0].stored_kg == 1800);
+  EXPECT(result.ok.carts.data[0].idle_ms.data[combines_Cause_not_ready] == 100000);
+  combines_drop_Outcome(&result.ok);
+
+  later.ok.carts.data[0].start.value.kg = 3001;
+  result = combines_plan(&later.ok);
+  EXPECT(result.kind == combines_OutcomeOrProblem_failed && result.failed.kind == combines_Problem_bad_start);
+  EXPECT(result.failed.bad_start.machine.kind == combines_Machine_cart);
+  EXPECT(result.failed.bad_start.fault == combines_StartFault_overloaded);
+  combines_drop_Job(&later.ok);
+
+  later = combines_job_at(&s.job, 3601);
+  EXPECT(later.kind == combines_JobOrProblem_failed);
+  EXPECT(take_text_equal(combines_describe_problem(&later.failed), "that time is after the rain"));
+}
+
 static bool is_rejected(const Sample *s) {
   combines_Heap heap = {0};
   combines_OutcomeOrProblem result;
@@ -106,12 +140,19 @@ static void test_numbers_out_of_range(void) {
   set_up(&s);
   s.field.rows = 3;
   EXPECT(is_rejected(&s));
+
+  set_up(&s);
+  s.cart.start.is_some = true;
+  EXPECT(!is_rejected(&s));
+  s.cart.start.value.ready_in_s = -1;
+  EXPECT(is_rejected(&s));
 }
 
 enum { SIDE = 180, MOST_FIELDS = 16, GROWERS = 4 };
 
 // Plans a large cooperative's dry week, in fields that are each a mile square and have the same map.
-static combines_Outcome plan_square_miles(combines_Ground *ground, int field_count) {
+// Unless `from_s` is 0, it plans what's left at that time.
+static combines_Outcome plan_square_miles(combines_Ground *ground, int field_count, int64_t from_s) {
   enum { HARVESTERS = 8, CARTS = 8, TRUCKS = 24 };
   combines_Grower growers[GROWERS] = {0};
   combines_Field fields[MOST_FIELDS];
@@ -132,8 +173,13 @@ static combines_Outcome plan_square_miles(combines_Ground *ground, int field_cou
                       .growers = {.data = growers, .size = GROWERS}, .fields = {.data = fields, .size = field_count},
                       .harvesters = {.data = harvesters, .size = HARVESTERS},
                       .carts = {.data = carts, .size = CARTS}, .trucks = {.data = trucks, .size = TRUCKS}};
-  combines_OutcomeOrProblem result = combines_plan(&job);
+  combines_JobOrProblem rest = {.kind = combines_JobOrProblem_ok, .ok = job};
+  if (from_s > 0) rest = combines_job_at(&job, from_s);
+  EXPECT(rest.kind == combines_JobOrProblem_ok);
+
+  combines_OutcomeOrProblem result = combines_plan(&rest.ok);
   EXPECT(result.kind == combines_OutcomeOrProblem_ok);
+  if (from_s > 0) combines_drop_Job(&rest.ok);
   return result.ok;
 }
 
@@ -148,9 +194,16 @@ static void test_a_season(void) {
     if (!is_pond) field_kg += ground[i].crop;
   }
 
-  combines_Outcome outcome = plan_square_miles(ground, MOST_FIELDS);
+  combines_Outcome outcome = plan_square_miles(ground, MOST_FIELDS, 0);
   EXPECT(outcome.acres_cut > 10000);
   for (int i = 0; i < GROWERS; i++) EXPECT(outcome.growers.data[i].stored_kg == field_kg * MOST_FIELDS / GROWERS);
+
+  // Replanned halfway through, it still gets everything in, and at about the same time.
+  int64_t half_s = outcome.ended_ms / 2000;
+  combines_Outcome rest = plan_square_miles(ground, MOST_FIELDS, half_s);
+  EXPECT(rest.acres_standing == 0 && rest.acres_cut > 4000 && rest.acres_cut < 6000);
+  EXPECT(llabs(rest.ended_ms / 1000 - half_s) < half_s / 20);
+  combines_drop_Outcome(&rest);
   combines_drop_Outcome(&outcome);
 }
 
@@ -161,7 +214,7 @@ static clock_t time_to_plan(bool is_strip_cropped) {
     ground[i] = is_strip_cropped && i / SIDE % 2 == 0 ? (combines_Ground)OPEN : (combines_Ground)CROP(100);
 
   clock_t start = clock();
-  combines_Outcome outcome = plan_square_miles(ground, 1);
+  combines_Outcome outcome = plan_square_miles(ground, 1, 0);
   EXPECT(outcome.acres_standing == 0);
   combines_drop_Outcome(&outcome);
   return clock() - start;
@@ -176,6 +229,7 @@ int main(void) {
   test_a_plan_and_its_moves();
   test_a_first_truck();
   test_a_problem_is_named();
+  test_replanning();
   test_numbers_out_of_range();
   test_a_season();
   test_a_strip_cropped_field_is_not_much_slower_to_plan();
