@@ -4,8 +4,6 @@ part of crew
 
 type CartWork {
   step_ms: Int,
-  // The field that it's in or bound for, once it's ready.
-  field: Size? = none,
   // The cells that it has yet to set off for.
   way: Deque<Cell> = Deque(),
   is_sent: Bool = false,
@@ -136,7 +134,8 @@ fn Crew.steer_cart(edit self, farm: Farm, cart: Size) {
   if not @carts[cart].is_sent and @carts[cart].way.is_empty() {
     next = if is_loaded { none } else { @next_field_for_cart(place.field) }
     if next is some(to) and place.cell == field.gate {
-      @carts[cart].field = to
+      @fields[place.field].cart_count -= 1
+      @fields[to].cart_count += 1
       @take_road(farm, :cart(cart), place.field, to)
       return
     }
@@ -173,4 +172,4 @@ fn Crew.why_no_cart(self, farm: Farm, field: Size) -> Cause {
 }
 
 // Says whether any cart is in a field or on the road to it.
-fn Crew.has_cart(self, field: Size) -> Bool { @carts.any(cart => cart.field == field) }
+fn Crew.has_cart(self, field: Size) -> Bool { @fields[field].cart_count > 0 }

@@ -27,6 +27,8 @@ pub type FieldWork {
   // Whether a harvester has started in it or set out for it. From then on it has one, until its
   // last grain is in a cart.
   is_begun: Bool = false,
+  // The carts that are ready, and in it or on the road to it.
+  cart_count: Int = 0,
 }
 
 fn FieldWork.needs_cart(self) -> Bool { @is_begun and @to_collect_kg > 0 }
@@ -82,7 +84,7 @@ fn Crew.take_on(edit self, job: Job, machine: Machine) {
     :cart(cart) => {
       start = job.cart_start(job.carts[cart])
       @fields[start.field].to_haul_kg += start.kg
-      @carts[cart].field = start.field
+      @fields[start.field].cart_count += 1
       @review_field(start.field)
     }
     :truck(truck) => if job.truck_start(job.trucks[truck]).place is :gate(field) {

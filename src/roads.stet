@@ -46,7 +46,7 @@ fn Crew.review_field(edit self, field: Size) {
 
 // Returns the field that an empty cart should leave this one for, if any.
 fn Crew.next_field_for_cart(self, here: Size) -> Size? {
-  @next_field(here, work => work.needs_cart(), field => @carts.count(cart => cart.field == field))
+  @next_field(here, work => work.needs_cart(), field => @fields[field].cart_count)
 }
 
 // The same for a truck, where `here` is none at the store.
@@ -70,14 +70,21 @@ fn Crew.next_field(
   staying_at = if here is some(field) and has_need(@fields[field]) { here } else { none }
   if staying_at is not none and @active_fields.size == 1 { return none }
 
-  best = @active_fields.filter(field => has_need(@fields[field])).min_by(count_at) else {
+  var least_served: Size? = none, fewest = 0
+  for field in @active_fields {
+    if not has_need(@fields[field]) { continue }
+    count = count_at(field)
+    if least_served is none or count < fewest { (least_served, fewest) = (field, count) }
+  }
+
+  best = least_served else {
     // It's needed nowhere yet, so it waits for the harvesters where there's crop.
     if here is some(field) and @fields[field].to_collect_kg > 0 { return none }
     return @fields.find_where(work => work.to_collect_kg > 0)
   }
 
   // A machine that's needed where it is only goes if that leaves the two fields more even.
-  if staying_at is some(field) and count_at(field) <= count_at(best) + 1 { none } else { best }
+  if staying_at is some(field) and count_at(field) <= fewest + 1 { none } else { best }
 }
 
 fn Crew.take_road(edit self, farm: Farm, machine: Machine, from: Size, to: Size) {

@@ -101,9 +101,9 @@ fn Crew.send_to_store(edit self, farm: Farm, truck: Size, from: Size) {
 // Says whether the crew could bring a truck more grain, which takes a cart and something to fill
 // it.
 fn Crew.can_top_up(self) -> Bool {
-  if @carts.all(cart => cart.field is none) { return false }
-  not @active_fields.is_empty()
-    or any harvester in 0..@harvesters.size { @roster.is_ready(:harvester(harvester)) }
+  (any cart in 0..@carts.size { @roster.is_ready(:cart(cart)) })
+    and (not @active_fields.is_empty()
+      or any harvester in 0..@harvesters.size { @roster.is_ready(:harvester(harvester)) })
 }
 
 // Says that each truck that's ready has a load, and is waiting for more in a field without a cart.
