@@ -6,7 +6,7 @@ import ./src/job { Cart, Job, LongSeconds, Truck }
 import ./src/moves { Event }
 import ./src/outcome { Outcome, accounts_for }
 import ./src/problems { Problem }
-import ./src/replanning
+import ./src/replanning { is_rest_of }
 import ./src/roster { Cause }
 
 // Plans a job until its last grain is stored or the rain comes.
@@ -68,6 +68,13 @@ export fn compare(job: Job, cart: Cart, truck: Truck) -> Comparison fails Proble
 // out.
 export fn job_at(job: Job, time_s: LongSeconds) -> Job fails Problem {
   claim fails == (find_problem(job) is not none or time_s > job.rain_in_s)
+
+  // **Nothing is lost or invented.**
+  claim if succeeds and harvest.outcome_of(job.until(time_s)) returns so_far {
+    is_rest_of(result, job, so_far.growers.map(account => account.stored_kg))
+  }
+
+  claim if succeeds { result.rain_in_s == job.rain_in_s - time_s }
 
   problems.check(job)
   if time_s > job.rain_in_s { fail :time_after_rain }

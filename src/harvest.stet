@@ -11,8 +11,18 @@ import ./rules { keeps_the_rules }
 // The job has to have passed `problems.check`.
 pub fn outcome_of(job: Job) -> Outcome {
   claim accounts_for(result, job) and follows_its_moves(result, job)
+  claim result.growers.map(account => account.stored_kg) == end_of(job).0.grain.stored_kg
 
-  run(job, _ => {})
+  (farm, crew) = end_of(job)
+  Outcome.of(farm, crew)
+}
+
+// Returns the farm and the crew as the plan leaves them. The job has to have passed
+// `problems.check`.
+pub fn end_of(job: Job) -> (Farm, Crew) {
+  claim result.0.job == job
+
+  play(job, _ => {})
 }
 
 // Calls `visit` with each move as it ends. The job has to have passed `problems.check`.
@@ -23,8 +33,7 @@ pub fn run(job: Job, visit: fn(Event)) -> Outcome {
   Outcome.of(farm, crew)
 }
 
-// Does the same, and returns the farm and the crew as the plan leaves them.
-pub fn play(job: Job, visit: fn(Event)) -> (Farm, Crew) {
+fn play(job: Job, visit: fn(Event)) -> (Farm, Crew) {
   claim result.0.job == job and result.0.scene() == replay(job, visited())
   claim result.1.roster.now_ms <= job.rain_in_s * 1000
   claim is_in_order(visited(), result.1.roster.now_ms) and keeps_the_rules(job, visited())
@@ -71,7 +80,7 @@ fn report(event: Event, visit: fn(Event)) -> Event {
 }
 
 // Returns the events that `visit` has been given so far.
-pub spec fn visited() -> [Event] { report.calls.filter_map(call => call.result) }
+spec fn visited() -> [Event] { report.calls.filter_map(call => call.result) }
 
 // Says that an outcome is what the visited moves come to, and that none of those breaks a rule.
 pub spec fn follows_its_moves(outcome: Outcome, job: Job) -> Bool {

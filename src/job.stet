@@ -117,6 +117,9 @@ pub fn Job.with_truck(self, truck: Truck) -> Job {
   Job { ..self, trucks: @trucks + [truck] }
 }
 
+// The rain only cuts a plan short, so this job's plan is the first part of the whole one.
+pub fn Job.until(self, time_s: Seconds) -> Job { Job { ..self, rain_in_s: time_s } }
+
 // These three return where a machine begins, whether or not it was given a start.
 pub fn Job.harvester_start(self, harvester: Harvester) -> HarvesterStart {
   harvester.start else HarvesterStart { field: 0, cell: @fields[0].gate, heading: :east }

@@ -115,6 +115,7 @@ spec fn cells_of_crop(field: Field) -> Int { field.ground.count(ground => ground
 pub fn Outcome.of(farm: Farm, crew: Crew) -> Outcome {
   claim shows(result, farm.job, farm.scene())
   claim has_all_grain(result, farm.job)
+  claim result.growers.map(account => account.stored_kg) == farm.grain.stored_kg
   claim has_full_sheets(result, farm.job) and result.ended_ms == crew.roster.now_ms
 
   job = farm.job

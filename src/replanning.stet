@@ -1,20 +1,30 @@
 // Turns a plan that has been played partway back into a job.
 
-import ./farm { Farm }
+import ./farm { Farm, grain_kg }
 import ./grain { Load }
 import ./harvest
 import ./job {
   Cart, CartStart, Harvester, HarvesterStart, Job, Kg, LongSeconds, Seconds, Truck, TruckStart,
 }
 import ./moves { Machine }
+import ./replay
 import ./roster { Roster }
+
+// Says that each grower's grain in `rest`, and what they have stored, add up to their grain in
+// `job`.
+pub spec fn is_rest_of(rest: Job, job: Job, stored_kg: [Int]) -> Bool {
+  rest.growers == job.growers
+    and stored_kg.size == job.growers.size
+    and every grower, kg in stored_kg { kg + grain_kg(rest, grower) == grain_kg(job, grower) }
+}
 
 // The job has to have passed `problems.check`.
 pub fn job_at(job: Job, time_s: Seconds) -> Job {
   require time_s <= job.rain_in_s
+  claim is_rest_of(result, job, harvest.end_of(job.until(time_s)).0.grain.stored_kg)
+  claim result.rain_in_s == job.rain_in_s - time_s
 
-  // The rain only cuts a plan short, so this is the job's own plan as far as it goes.
-  (played, crew) = harvest.play(Job { ..job, rain_in_s: time_s }, _ => {})
+  (played, crew) = harvest.end_of(job.until(time_s))
   var farm = played
   arrivals = finish_road_trips(edit farm, crew.roster)
   Job { ..job_of(farm, Handover { time_s, arrivals }), rain_in_s: job.rain_in_s - time_s }
@@ -23,6 +33,8 @@ pub fn job_at(job: Job, time_s: Seconds) -> Job {
 // Puts each machine that's partway along a road at its destination, and returns the second by which
 // it would be there. A trip that begins just as the clock stops is dropped like any other move.
 fn finish_road_trips(edit farm: Farm, roster: Roster) -> Map<Machine, Int> {
+  claim farm.job == old farm.job and farm.grain.stored_kg == old farm.grain.stored_kg
+
   var arrivals = Map<Machine, Int>()
   for event in roster.under_way {
     if event.move is :go_to_field(_) | :go_to_store(_) and event.start_ms < roster.now_ms {
@@ -45,14 +57,16 @@ fn Handover.wait_s(self, machine: Machine, old_wait_s: LongSeconds?) -> LongSeco
 
 // Returns a farm's job with the maps as they are now, and each machine starting where it is.
 fn job_of(farm: Farm, handover: Handover) -> Job {
-  job = farm.job
+  claim is_rest_of(result, farm.job, farm.grain.stored_kg)
+
+  job = Job { ..farm.job, fields: farm.fields }
   harvesters = List.filled_by(job.harvesters.size, index => {
     (harvester, pose) = (job.harvesters[index], farm.harvesters[index])
     start = HarvesterStart {
       field: pose.field,
       cell: pose.cell,
       heading: pose.heading,
-      kg: field_kg(farm, pose.field, farm.grain.tanks[index]),
+      kg: field_kg(job, pose.field, farm.grain.tanks[index]),
       ready_in_s: handover.wait_s(:harvester(index), harvester.start?.ready_in_s),
     }
 
@@ -64,7 +78,7 @@ fn job_of(farm: Farm, handover: Handover) -> Job {
     start = CartStart {
       field: place.field,
       cell: place.cell,
-      kg: field_kg(farm, place.field, farm.grain.carts[index]),
+      kg: field_kg(job, place.field, farm.grain.carts[index]),
       ready_in_s: handover.wait_s(:cart(index), cart.start?.ready_in_s),
     }
 
@@ -82,16 +96,22 @@ fn job_of(farm: Farm, handover: Handover) -> Job {
     Truck { ..truck, start }
   })
 
-  Job { ..job, fields: farm.fields, harvesters, carts, trucks }
+  rest = Job { ..job, harvesters, carts, trucks }
+  prove replay.first_stock(rest).tanks == farm.grain.stock().tanks
+  prove replay.first_stock(rest).carts == farm.grain.stock().carts
+  prove replay.first_stock(rest).trucks == farm.grain.stock().trucks
+  rest
 }
 
 // Returns what a tank or a cart holds, which a start puts down to its field's grower.
-fn field_kg(farm: Farm, field: Size, load: Load) -> Kg {
-  for grower, kg in load.kg_by_grower {
-    if kg > 0 and grower != farm.fields[field].grower {
-      panic("harvesters and carts leave a field empty")
-    }
+fn field_kg(job: Job, field: Size, load: Load) -> Kg {
+  require load.kg_by_grower.size == job.growers.size
+  claim replay.field_load(job, field, result) == load.kg_by_grower
+
+  owner = job.fields[field].grower
+  if any grower, kg in load.kg_by_grower { kg > 0 and grower != owner } {
+    panic("harvesters and carts leave a field empty")
   }
 
-  load.kg
+  load.kg_by_grower[owner]
 }
