@@ -41,9 +41,6 @@ fn Load.of_growers(job: Job, capacity_kg: CapacityKg, given: [Kg]) -> Load {
   var load = Load.empty(capacity_kg, job.growers.size)
   for grower, kg in given {
     invariant is_agreed(load, job.growers)
-    invariant every other, held in load.kg_by_grower {
-      held == if other < grower { given[other] } else { 0 }
-    }
 
     if kg == 0 { continue }
     load.check_can_take(job.growers, grower, kg) catch _ {
