@@ -20,6 +20,7 @@ They all hold from any start that's accepted.
 - The machines are one crew, so two crews far apart are two jobs. A harvester works the field that it starts in, and then goes to the earliest with free crop. Carts and trucks follow the work, also back up the list.
 - A machine without a start is ready at once, empty, at the first field's gate. A harvester faces east there.
 - A start is refused if it names a field or a grower that the job doesn't have, isn't on open ground that's joined to the gate by open ground, holds too much or a mix that isn't allowed, or is a loaded harvester's with no open cell beside it.
+- A cell may yield more than the tank of a harvester that isn't ready until after the rain, since that one changes nothing.
 - A comparison's extra cart or truck may have a start, which is checked the same way, and has to be empty.
 - A comparison makes one plan for each fleet, and doesn't count `not_ready` as halted.
 - Each field has a road time from the one before it, and further fields are reached by adding those up.

@@ -32,7 +32,7 @@ pub type Problem =
   | gate_not_open(Size)
   // Blocked ground cuts this crop off from the gate.
   | unreachable_crop(FieldCell)
-  // This cell yields more than some harvester's whole tank.
+  // This cell yields more than the whole tank of a harvester that's ready by the rain.
   | yield_over_tank(FieldCell)
   | bad_start(BadStart)
   // The job was asked for at a time when the rain has already come.
@@ -71,7 +71,9 @@ pub fn check(job: Job) fails Problem {
     if grower.shares_with.any(other => other >= job.growers.size) { fail :unknown_partner(index) }
   }
 
-  smallest_tank = job.harvesters.map(harvester => harvester.tank_kg).min()
+  // A harvester that isn't ready until after the rain cuts nothing, so its tank rules nothing out.
+  working = job.harvesters.filter(one => (one.start?.ready_in_s else 0) <= job.rain_in_s)
+  smallest_tank = working.map(harvester => harvester.tank_kg).min()
   for index, field in job.fields {
     if field.grower >= job.growers.size { fail :unknown_grower(index) }
     if not field.is_open(field.gate) { fail :gate_not_open(index) }

@@ -39,6 +39,14 @@ test "each cell has to fit in the smallest tank" {
   expect check(job) fails :yield_over_tank(FieldCell { field: 0, cell: Cell { row: 0, column: 2 } })
 }
 
+test "a small tank doesn't count if it isn't ready until after the rain" {
+  var job = job_of([field(["G45"])])
+  start = HarvesterStart { field: 0, cell: cell(0, 0), heading: :east, ready_in_s: job.rain_in_s }
+  job.harvesters.push(Harvester { ..samples.harvester, tank_kg: 499, start })
+  expect check(job) fails :yield_over_tank(_)
+  check(Job { ..job, rain_in_s: job.rain_in_s - 1 })
+}
+
 fn refusal(job: Job) -> Text {
   check(job) catch problem { return "{problem}" }
   "accepted"
@@ -123,7 +131,10 @@ fn all_problems(job: Job) -> List<Problem> {
       :crop(kg) = ground else continue
       at = FieldCell { field: index, cell: place }
       if not reached.has(place) { found.push(:unreachable_crop(at)) }
-      if job.harvesters.any(one => one.tank_kg < kg) { found.push(:yield_over_tank(at)) }
+      too_small = job.harvesters.filter(one => one.tank_kg < kg)
+      if too_small.any(one => not (one.start is some(start) and start.ready_in_s > job.rain_in_s)) {
+        found.push(:yield_over_tank(at))
+      }
     }
   }
 
