@@ -29,6 +29,14 @@ pub fn end_of(job: Job) -> (Farm, Crew) {
 pub fn run(job: Job, visit: fn(Event)) -> Outcome {
   claim accounts_for(result, job) and follows_its_moves(result, job)
 
+  // `visit` hears of each move that the farm has let through, once, and of no other.
+  claim report.calls.size == Farm.apply.calls.size
+  claim before report(event, _) {
+    report.calls.size + 1 == Farm.apply.calls.size
+      and last Farm.apply(move: move) returned _
+      and move == event.move
+  }
+
   (farm, crew) = play(job, visit)
   Outcome.of(farm, crew)
 }
@@ -37,14 +45,6 @@ fn play(job: Job, visit: fn(Event)) -> (Farm, Crew) {
   claim result.0.job == job and result.0.scene() == replay(job, visited())
   claim result.1.roster.now_ms <= job.rain_in_s * 1000
   claim is_in_order(visited(), result.1.roster.now_ms) and keeps_the_rules(job, visited())
-
-  // `visit` hears of each move that the farm has let through, once, and of no other.
-  claim report.calls.size == Farm.apply.calls.size
-  claim before report(event, _) {
-    report.calls.size + 1 == Farm.apply.calls.size
-      and last Farm.apply(move: move) returned _
-      and move == event.move
-  }
 
   var farm = Farm.new(job), crew = Crew.new(job)
   spec var events: [Event] = []
