@@ -1,4 +1,8 @@
 # Notes
+## Open questions
+- **Should a part load wait for a cart that's nearly ready?** By rule 10 it doesn't. If the only cart is on the road when a job is replanned, a truck with a part load leaves for the store, where the old plan had it wait.
+- **Should a field's only cart leave it for an earlier field that has none?** It stays until its own field is cleared, and the other harvester waits. That can happen if a cart breaks down as the crew changes fields. It was rare in random days, and going back at once cut about 8% more in those.
+
 ## Rules that must always hold
 1. A cart never drives through standing crop.
 2. Grain leaves a harvester only while a cart is alongside its spout.
@@ -21,7 +25,8 @@ They all hold from any start that's accepted.
 - A machine without a start is ready at once, empty, at the first field's gate. A harvester faces east there.
 - A start is refused if it names a field or a grower that the job doesn't have, isn't on open ground that's joined to the gate by open ground, holds too much or a mix that isn't allowed, or is a loaded harvester's with no open cell beside it.
 - A cell may yield more than the tank of a harvester that isn't ready until after the rain, since that one changes nothing.
-- A comparison's extra cart or truck may have a start, which is checked the same way, and has to be empty.
+- A truck's start lists its grain in the order of the job's growers. The list may stop short, but one that's too long is refused, even if it ends in zeros.
+- A comparison's extra cart or truck may have a start, which is checked the same way, and has to be empty. A problem names it as the last of its kind.
 - A comparison makes one plan for each fleet, and doesn't count `not_ready` as halted.
 - Each field has a road time from the one before it, and further fields are reached by adding those up.
 - The plan ends at the rain, for the trucks too, and says where the grain is at that moment. It only ends sooner once all of the grain is stored, including what was aboard. Acres count only what this plan cuts.
@@ -31,7 +36,8 @@ They all hold from any start that's accepted.
 - Machines don't block each other, and several may be in one cell. A cart turns in no time.
 - A move only counts once it has ended. Grain that's being transferred when the rain comes is where it was before.
 - The job at a given time drops unfinished moves in the same way. But a machine that's partway along a road starts at its destination, ready when it would arrive, rounded up to a second. One that isn't ready keeps the rest of its wait.
-- A time after the plan's end gives the finished state, and a time after the rain is refused.
+- A machine that would set off at that very time isn't on the road yet.
+- A time after the plan's end gives the finished state, and a time after the rain is refused. An empty machine that was on the road as the plan ended is at its destination, with whatever is left of its trip as a wait.
 - A tank is full when the next cell's yield wouldn't fit.
 - A cart aims to meet a harvester at 70% of a tank, and earlier if the spout side is about to be blocked. The harvester that would stop first gets the nearest free cart that's empty or has room for more than that. Nearest means quickest if nothing were in the way.
 - A meeting may count on another harvester's cutting, and is late if that one is unloaded in the meantime.
@@ -41,7 +47,7 @@ They all hold from any start that's accepted.
 - A harvester never unloads straight into a truck, so with no cart it cuts one tankful.
 - Harvesters and carts leave a field empty, so only a truck ever carries several growers' grain.
 - A cart loads the fullest truck at the gate that has room.
-- Carts and trucks spread evenly over the fields with grain that the harvesters have set out for, and a tie goes to the earliest.
+- Carts and trucks spread evenly over the fields with grain that the harvesters have started in or set out for, and a tie goes to the earliest. Trucks also go to any field with a loaded cart. But a truck that's needed in the furthest field that the harvesters have got to, or beyond it, doesn't leave just to even them out.
 - A truck leaves when it's full or its field is cleared. It takes a part load on to the next field if the growers allow it. One whose load can't share with its field's grain goes to the store.
 - A part load also goes to the store when no more can come, as there's no cart, or no harvester and no loaded cart.
 - If every truck waits with a part load in a field without a cart while a cart is held elsewhere, the first of them goes to that cart, or to the store if the two can't share.

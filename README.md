@@ -1,14 +1,14 @@
 # Keeping the Combines Moving
 A library, called from C, that plans how harvesters, grain carts and trucks bring in a crop before the rain.
 
-You give it field maps with yields, the machines and the road times. It cuts each field strip by strip, predicts each full tank, and sends a cart over cut ground to unload the harvester on the move. It returns the acres finished, each machine's idle time by cause, where each grower's grain is, and what an extra cart or truck would change.
+You give it field maps with yields, the machines and the road times. It cuts each field strip by strip, predicts each full tank, and sends a cart over cut ground to unload the harvester on the move. It returns the acres finished, each machine's idle time by cause, where each grower's grain is, and what an extra cart or truck would change. When a machine breaks down or the forecast changes, it plans again from where the machines are.
 
 ## Try it
     stet release combines.stet --lib c -o out
     cc -O2 -iquote out hosts/c/planner.c out/combines_rt.c out/combines_try.c out/libcombines.a -pthread -lm -o out/planner
     out/planner
 
-hosts/c/planner.c is a small caller to start from. It prints this, and then a map of the field at the rain:
+hosts/c/planner.c is a small caller to start from. It prints this, then a map of the field at the rain, and then a new plan after the cart breaks down:
 
     Cut before the rain: 80.5 acres, with 21.6 left standing
       Alvarez  241.0 t stored,   0.0 t on the way,   0.0 t standing
@@ -30,6 +30,7 @@ out/combines.h describes every struct and field. Each name of a quantity ends wi
 | `combines_plan(&job)` | Acres, time sheets, each grower's account, and each cart's call with its predicted full tank |
 | `combines_compare(&job, &cart, &truck)` | The same, and the change from adding that cart, or that truck |
 | `combines_plan_moves(&job, visit, context)` | The same plan, with each timed move passed to `visit`, for maps and charts |
+| `combines_job_at(&job, time_s)` | The job as its plan leaves it at that time, to correct and plan again |
 | `combines_find_problem(&job)` | What's wrong with a job, such as crop that can't be reached from the gate |
 | `combines_describe_problem`, `combines_describe_cause` | Words for a problem, or for a cause of idle time |
 
@@ -39,40 +40,57 @@ The plan isn't the best possible, and any change can make the strips fall differ
 
 A season of 10,000 acres, with 8 harvesters, 8 carts and 24 trucks, takes about 5 s and 30 MB to plan, and a comparison plans it three times. One huge field is slower than many small ones, and takes about 30 s for the same acres.
 
+## Replanning
+Any machine may have a `start`: its place, its load, and the seconds until it's ready. Left zero, it starts empty at the first gate. `combines_job_at` fills in every start, opens the cut cells and brings the rain nearer, so you only correct what went differently:
+
+    combines_JobOrProblem rest = combines_job_at(&job, 2 * 3600);
+    rest.ok.carts.data[0].start.value.ready_in_s = 90 * 60;  // It has broken down.
+    combines_OutcomeOrProblem result = combines_plan(&rest.ok);
+    combines_drop_Job(&rest.ok);
+
+The new plan's times and acres count from its own start, and its accounts leave out what was stored before. For that, plan the old job with `rain_in_s` set to the same time. For a machine that's out for the day, give a wait that ends after the rain. Its load then stays aboard, and the plan runs to the rain.
+
+Even with nothing corrected, the new plan isn't just the rest of the old one, as unfinished moves are dropped and the strips are chosen afresh. For the last two hours of 1,000 random days, its acres were 0.5% lower on average. They were over 20% higher on 9 days, and over 20% lower on 7.
+
 ## What's proved, checked and tested
 The rules are numbered as in NOTES.md.
 
 ### Proved
 These hold for every result that `plan`, `plan_moves` or `compare` returns:
-- Each grower's grain that's standing, in tanks, in carts, in trucks and in the store adds up to exactly what their fields' maps yield (rule 3).
+- Each grower's grain that's standing, in tanks, in carts, in trucks and in the store adds up to exactly what their fields' maps yield and the starts have aboard (rule 3).
 - Each machine has a time sheet that adds up to `ended_ms`, with no negative entry, and `ended_ms` isn't after the rain (rule 6). `all_harvesters` is the sum of the harvesters' sheets.
 
 These hold for a plan's moves, which are the ones that `plan_moves` passes to `visit`:
 - They're the moves that were made, each once, in the order that they end, and none ends after `ended_ms`.
-- Replaying them on the job's maps gives the result's acres, cut and standing, for each field and in all. It also gives each grower's grain in each of the five places.
+- Replaying them from the job's maps and starts gives the result's acres, cut and standing, for each field and in all. It also gives each grower's grain in each of the five places.
 - Every move leaves each cart on open ground, and a cart moves one cell at a time or by road from gate to gate (rule 1).
 - A tank only loses grain, and a cart only gains it, with the cart alongside the spout both before and after the move (rule 2).
 - No load holds two growers' grain unless each has listed the other (rule 4), or holds more than the job says that it can (rule 5).
 
-A comparison's three outcomes are the plans for the job, the job with the cart, and the job with the truck. Each number in a change is the difference between two of them. And a call gives `failed` just when `find_problem` finds something.
+A comparison's three outcomes are the plans for the job, the job with the cart, and the job with the truck. Each number in a change is the difference between two of them. A comparison that succeeds had empty extra machines.
+
+For each grower, the grain in the job that `job_at` returns, and what the plan has stored if the rain comes at that time, add up to the grain in the old job (rule 11). The new job's rain is nearer by that time. That a tank or a cart holds only the grain of its field's grower is *checked on every call*.
+
+A call gives `failed` just when `find_problem` finds something, or when `job_at` is given a time after the rain. A comparison may also refuse an extra machine that has a start, and which ones it refuses is only tested.
 
 ### Where the proofs stop
 - **They're about calls that return.** The code that chooses the moves isn't proved. Rules 1, 2, 4 and 5 are *checked on every move* (src/farm.stet and src/grain.stet), and what's proved is that the check lets no breach through. A move that it refused would abort the call. That this never happens, and that a call ends at all, are only tested.
 - **They don't say that anything gets done.** A plan in which no machine moved would meet them all.
 - **They take each move at its end, and say nothing of its `start_ms`.** So it's only tested that a cart doesn't set off into a cell that's still being cut, and that no machine makes two moves at once, as by turning away in the middle of an unloading.
 - **They don't know where a truck is.** That it's only loaded at its cart's gate, and only emptied at the store, is checked on every move, but that check is only tested.
+- **They don't know when a machine is ready.** Rule 10 is only tested. So are the places and waits in the job that `job_at` returns, which of its loads and cells the grain is in, and that it's never refused.
 - **They count cells and milliseconds.** Turning cells into acres, how long each move takes, and the heading that each moment goes under on a sheet are only tested.
 - **They leave some things out.** `cut_by_ms`, `calls`, the ways that harvesters take, and what `find_problem` finds are only tested.
 - **They stop short of C.** The two lines that pass `visit` on and call it, that `plan_moves` gives the same result as `plan`, and the C interface are only tested. The proofs about the moves assume that `visit` doesn't call the library.
 
 ### Only tested
-Four judges in tests/ go over the plans for random jobs, and each works its answers out for itself:
+Four judges in tests/ go over the plans for random jobs, with and without starts, and each works its answers out for itself:
 
 | Judge | What it tests |
 |-|-|
-| The referee | It replays the moves, and tests rules 1 to 6 again. Each move takes just the time that the job's figures give, no machine does two things at once, and no cart enters a cell before its cutting has ended. The acres, the accounts and the finishing times agree with the moves. |
+| The referee | It replays the moves, and tests rules 1 to 6 again. Each move takes just the time that the job's figures give, no machine does two things at once or moves before it's ready, and no cart enters a cell before its cutting has ended. The acres, the accounts, the finishing times and the job that `job_at` returns agree with the moves. |
 | The timekeeper | It keeps a second set of time sheets, by rule 9 and the meaning of each cause, which the plan's must match to the millisecond. |
 | The lookout | It foresees each harvester's stop. The one that would stop first gets the nearest free cart, and no free cart is left standing that could serve one. |
 | The foreman | Rule 8 holds at every moment, and no more trucks go than it asks for, in the right order. A truck leaves when it should, and the fullest is loaded first. A cart or a truck that otherwise changes fields goes to the one that has fewest. |
 
-Other tests of random jobs show that in dry weather all of the crop reaches the store (rule 7), that rain only cuts a plan short, and that `find_problem` agrees with a plain model. Unloading starts at a meeting's predicted time, unless another harvester is unloaded in the meantime. The choice of strips and of meeting places is tested on small cases, and nothing tests how close a plan is to the best.
+Other tests of random jobs show that in dry weather all of the crop and the grain aboard reach the store (rule 7), even after replanning, that a machine that isn't ready changes nothing for the others (rule 10), that rain only cuts a plan short, and that `find_problem` agrees with a plain model. Unloading starts at a meeting's predicted time, unless another harvester is unloaded in the meantime. The choice of strips and of meeting places is tested on small cases, and nothing tests how close a plan is to the best.
