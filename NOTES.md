@@ -1,7 +1,6 @@
 # Notes
 ## Open questions
-- **Should a part load wait for a cart that's nearly ready?** By rule 10 it doesn't. If the only cart is on the road when a job is replanned, a truck with a part load leaves for the store, where the old plan had it wait.
-- **Should a field's only cart leave it for an earlier field that has none?** It stays until its own field is cleared, and the other harvester waits. That can happen if a cart breaks down as the crew changes fields. It was rare in random days, and going back at once cut about 8% more in those.
+- **Should a cart carry its leftover into the field of a grower who doesn't share with its owner?** The ticket on carrying on doesn't mention growers. Working there would break rule 4, so the cart waits for a truck, as one with too much aboard does. It could instead go and wait at that field's gate, or go to another field whose grower does share.
 
 ## Rules that must always hold
 1. A cart never drives through standing crop.
@@ -15,6 +14,7 @@
 9. When a harvester has to be emptied and no cart has been sent to it, its time goes to `no_truck` while a cart is held at its own field's gate, or while its field is without a cart and a cart is held at any other gate. Otherwise it goes to `no_cart`.
 10. Until a machine is ready it does nothing, and the others work as if it and its load weren't there. So it isn't held, isn't a field's cart and offers no room. An empty one that isn't ready until after the rain changes nothing for the others.
 11. Replanning loses and invents nothing. For each grower, the grain stored by a time and the grain in the job at that time add up to the old job's. That job is never refused.
+12. No cart takes more than its carry-on weight on the road.
 
 They all hold from any start that's accepted.
 
@@ -25,7 +25,8 @@ They all hold from any start that's accepted.
 - A machine without a start is ready at once, empty, at the first field's gate. A harvester faces east there.
 - A start is refused if it names a field or a grower that the job doesn't have, isn't on open ground that's joined to the gate by open ground, holds too much or a mix that isn't allowed, or is a loaded harvester's with no open cell beside it.
 - A cell may yield more than the tank of a harvester that isn't ready until after the rain, since that one changes nothing.
-- A truck's start lists its grain in the order of the job's growers. The list may stop short, but one that's too long is refused, even if it ends in zeros.
+- A cart's start is also refused if the grain that it has carried in may not share a load with its field's grower's, even if it has none of that yet.
+- A truck's start lists its grain in the order of the job's growers, as a cart's does the grain that it has carried in. The list may stop short, but one that's too long is refused, even if it ends in zeros.
 - A comparison's extra cart or truck may have a start, which is checked the same way, and has to be empty. A problem names it as the last of its kind.
 - A comparison makes one plan for each fleet, and doesn't count `not_ready` as halted.
 - Each field has a road time from the one before it, and further fields are reached by adding those up.
@@ -45,13 +46,18 @@ They all hold from any start that's accepted.
 - A harvester slows down for a cart that's slower than it.
 - Where no cart can run beside it, a full harvester turns on the spot until its spout is over open ground. A turn that only points the spout counts as `spout_blocked`, even at the end of a field.
 - A harvester never unloads straight into a truck, so with no cart it cuts one tankful.
-- Harvesters and carts leave a field empty, so only a truck ever carries several growers' grain.
-- A cart loads the fullest truck at the gate that has room.
+- A harvester leaves a field empty, so a tank only holds the grain of its field's grower.
+- A cart that would be held in a field with no grain left to collect leaves at once with its load, for the field that it would go to if it were empty. That takes a load of no more than its carry-on weight, which may share with that field's grain. Otherwise it waits, and leaves as soon as all of that is so.
+- It first loads any truck that it can begin on. It doesn't wait for one that's on the road, or that another cart is loading.
+- From the moment that it sets off, its load counts as the next field's, so trucks go there for it.
+- A cart loads the fullest truck at the gate that has room, and may share with all of the grain in the cart.
+- Part of a cart's mixed load has each grower's grain in the same proportion as the whole, to the kilogram.
+- A field's only cart stays while that field has grain to collect, even if an earlier field has none.
 - Carts and trucks spread evenly over the fields with grain that the harvesters have started in or set out for, and a tie goes to the earliest. Trucks also go to any field with a loaded cart. But a truck that's needed in the furthest field that the harvesters have got to, or beyond it, doesn't leave just to even them out.
-- A truck leaves when it's full or its field is cleared. It takes a part load on to the next field if the growers allow it. One whose load can't share with its field's grain goes to the store.
-- A part load also goes to the store when no more can come, as there's no cart, or no harvester and no loaded cart.
+- A truck leaves when it's full or its field is cleared. It takes a part load on to the next field if the growers allow it. One whose load can't share with its field's grain, or with that of a cart that's held there, goes to the store.
+- A part load also goes to the store when no more can come, as there's no cart, or no harvester and no loaded cart. It doesn't wait for a cart that isn't ready.
 - If every truck waits with a part load in a field without a cart while a cart is held elsewhere, the first of them goes to that cart, or to the store if the two can't share.
 - A cart or a truck that's needed nowhere yet waits in its field if that has crop, and otherwise goes to the earliest that has.
-- Under rule 8, trucks go in the job's order, to the earliest field that's short of room, until it has enough. Room that a cart is filling at that moment doesn't count.
+- Under rule 8, trucks go in the job's order, to the earliest field that's short of room, until it has enough. Room that a cart is filling at that moment doesn't count, nor does that of a truck whose load can't share with the field's grain or a held cart's. Other room counts in full, even for two held carts whose loads can't share with each other.
 - A harvester's wait is `cart_on_its_way` once a cart has been sent to it, as on the drive back from the gate. A cart that's still on the road to the field hasn't been sent.
 - A harvester that can't reach any free crop waits under `no_way_in`, whatever its tank holds. Once the last strip has been taken, it waits to be emptied, or leaves if it's empty.
