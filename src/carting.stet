@@ -132,11 +132,14 @@ fn Crew.steer_cart(edit self, farm: Farm, cart: Size) {
   field = farm.fields[place.field]
   is_loaded = farm.grain.carts[cart].kg > 0
   if not @carts[cart].is_sent and @carts[cart].way.is_empty() {
-    next = if is_loaded { none } else { @next_field_for_cart(place.field) }
+    next = if is_loaded {
+      @field_to_carry_on_to(farm, cart)
+    } else {
+      @next_field_for_cart(place.field)
+    }
+
     if next is some(to) and place.cell == field.gate {
-      @fields[place.field].cart_count -= 1
-      @fields[to].cart_count += 1
-      @take_road(farm, :cart(cart), place.field, to)
+      @move_cart_on(farm, cart, to)
       return
     }
 

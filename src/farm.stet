@@ -11,7 +11,13 @@ import ./rules { has_fair_loads, is_alongside, is_fair_drive, is_fair_move }
 pub data Place { field: Size, cell: Cell }
 pub data Pose { field: Size, cell: Cell, heading: Heading }
 
-pub type Breach = not_next_cell | no_way | not_alongside | not_at_gate | not_at_store
+pub type Breach =
+  | not_next_cell
+  | no_way
+  | not_alongside
+  | not_at_gate
+  | not_at_store
+  | over_carry_on
 
 pub type Farm {
   pub readonly job: Job,
@@ -201,6 +207,7 @@ fn Farm.go_to_field(edit self, trip: RoadTrip) {
     :cart(cart) => {
       place = @carts[cart]
       if place.cell != @fields[place.field].gate { fail Breach.not_at_gate }
+      if @grain.carts[cart].kg > @job.carts[cart].carry_on_kg { fail Breach.over_carry_on }
       @carts[cart] = Place { field: trip.field, cell: gate }
     }
     :truck(truck) => @trucks[truck] = :gate(trip.field)

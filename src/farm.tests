@@ -1,3 +1,4 @@
+import ./job { CartStart }
 import ./moves { Advance, Drive, Turn }
 import ./samples { cell, field, job_of }
 
@@ -48,6 +49,19 @@ test "a cart can't enter the crop, leave the map or jump" {
   expect farm.apply(drive(-1, 2)) fails :no_way
   expect farm.apply(drive(1, 1)) fails :not_next_cell
   expect farm.apply(:go_to_field(RoadTrip { machine: :cart(0), field: 1 })) fails :not_at_gate
+}
+
+test "a cart can't take more than its carry-on weight on the road" {
+  var job = job_of([field(["G."]), field(["G1"])])
+  job.carts[0].start = CartStart { field: 0, cell: cell(0, 0), kg: 500 }
+  job.carts[0].carry_on_kg = 499
+  var farm = Farm.new(job)
+  trip: Move = :go_to_field(RoadTrip { machine: :cart(0), field: 1 })
+  expect farm.apply(trip) fails :over_carry_on
+
+  farm.apply(load_truck(1))
+  farm.apply(trip)
+  expect farm.carts[0].field == 1 and farm.grain.carts[0].kg == 499
 }
 
 test "a cart can't follow a harvester into the crop beside it" {

@@ -12,6 +12,9 @@ pub type Seconds = Int where 0 <= it <= 1_000_000_000
 // A time that's only compared with others, so it needs no upper limit. The road to a field can take
 // longer than any one stretch of it.
 pub type LongSeconds = Int where 0 <= it
+
+// The same for a weight.
+pub type LimitKg = Int where 0 <= it
 pub type WidthCm = Int where 1 <= it <= 10_000
 pub type CellCount = Int where 1 <= it <= 1_000_000
 
@@ -82,6 +85,9 @@ pub data Cart {
   unload_kg_per_s: KgPerSecond,
   driving_m_per_h: MetersPerHour,
   start: CartStart? = none,
+  // The most that it may take on the road, to go on from a finished field without waiting for a
+  // truck. It may be more than the cart holds.
+  carry_on_kg: LimitKg = 0,
 }
 
 pub data Truck {

@@ -49,7 +49,30 @@ fn Crew.next_field_for_cart(self, here: Size) -> Size? {
   @next_field(here, work => work.needs_cart(), field => @fields[field].cart_count)
 }
 
-// The same for a truck, where `here` is none at the store.
+// Returns the field that a loaded cart should take its load on to, if any. It has already had its
+// chance to load a truck.
+fn Crew.field_to_carry_on_to(self, farm: Farm, cart: Size) -> Size? {
+  here = farm.carts[cart].field
+  if farm.grain.carts[cart].kg > farm.job.carts[cart].carry_on_kg { return none }
+  if @fields[here].to_collect_kg > 0 { return none }
+
+  next = try @next_field_for_cart(here)
+  if farm.fields[next].grower == farm.fields[here].grower { next } else { none }
+}
+
+// Sends a cart off from its gate. From now on, it and its load count as the other field's.
+fn Crew.move_cart_on(edit self, farm: Farm, cart: Size, to: Size) {
+  (from, kg) = (farm.carts[cart].field, farm.grain.carts[cart].kg)
+  @fields[from].cart_count -= 1
+  @fields[from].to_haul_kg -= kg
+  @review_field(from)
+  @fields[to].cart_count += 1
+  @fields[to].to_haul_kg += kg
+  @review_field(to)
+  @take_road(farm, :cart(cart), from, to)
+}
+
+// Returns the field that a truck should leave this one for, if any. `here` is none at the store.
 fn Crew.next_field_for_truck(self, here: Size?) -> Size? {
   // The furthest field's trucks only come back by way of the store, or when they're called away.
   if here is some(field) and field >= @lead_field and @fields[field].needs_truck() { return none }

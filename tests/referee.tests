@@ -253,7 +253,8 @@ fn Referee.travel(edit self, machine: Machine, to: Int, event: Event) {
 
   expect event.end_ms - event.start_ms == road_s * 1000
   if machine is not :truck(_) {
-    expect body.cell == @job.fields[body.field].gate and body.kg_by_grower.sum() == 0
+    most_kg = if machine is :cart(cart) { @job.carts[cart].carry_on_kg } else { 0 }
+    expect body.cell == @job.fields[body.field].gate and body.kg_by_grower.sum() <= most_kg
   }
 
   cell = if to == the_store { body.cell } else { @job.fields[to].gate }

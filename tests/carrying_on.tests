@@ -1,0 +1,142 @@
+// Plans in which a cart may take its leftover on to the next field, and that can be followed by
+// hand.
+
+import /combines
+import /src/job { Cart, CartStart, HarvesterStart, Job, Truck, TruckStart }
+import /src/moves { Event, RoadTrip }
+import /src/outcome { Outcome }
+import /src/roster { Cause, TimeSheet }
+import /src/samples { cell, field, short_day }
+import ./referee { moves_of, refereed }
+
+// The cart has a leftover on the first gate, and the harvester waits for it in the second field.
+fn leftover() -> Job {
+  var job = short_day(List.filled(2, field(["....", "G..."])))
+  job.harvesters[0].start = HarvesterStart { field: 1, cell: cell(1, 3), heading: :east, kg: 800 }
+  job.carts[0].start = CartStart { field: 0, cell: cell(1, 0), kg: 1000 }
+  job.carts[0].carry_on_kg = 1000
+  job.trucks[0].start = TruckStart { place: :store, ready_in_s: 200 }
+  job
+}
+
+fn stored_kg(outcome: Outcome) -> List<Int> { outcome.growers.map(account => account.stored_kg) }
+
+fn TimeSheet.idle(self, cause: Cause) -> Int { @idle_ms[Int(cause)] }
+
+// Returns when a cart first sets off by road.
+fn leaves_ms(job: Job, cart: Size = 0) -> Int? {
+  moves_of(job)
+    .first_where(
+      event => event.move is :go_to_field(trip) and trip.machine == :cart(cart)
+    )?.start_ms
+}
+
+test "a cart takes its leftover on at once, and works in the next field" {
+  var job = leftover()
+  job.carts[0].carry_on_kg = each(1000, 9000, Int.max_value())
+  moves = moves_of(job)
+  trip = RoadTrip { machine: :cart(0), field: 1 }
+  expect moves[0] == Event { start_ms: 0, end_ms: 30_000, move: :go_to_field(trip) }
+  expect moves.last_where(event => event.move is :unload_standing(_))?.end_ms == 42_000
+  expect moves.last_where(event => event.move is :drive(_))?.end_ms == 46_000
+
+  outcome = refereed(job)
+  expect outcome.harvesters[0].idle(:no_cart) == 30_000
+  expect outcome.harvesters[0].idle(:no_truck) == 0 and outcome.carts[0].driving_ms == 38_000
+  expect outcome.ended_ms == 349_000 and stored_kg(outcome) == [1800]
+  expect outcome == combines.plan(leftover())
+}
+
+test "with a kilogram too much, or no carry-on weight, it waits for the truck" {
+  var job = leftover()
+  plain = Cart { ..samples.cart, start: job.carts[0].start }
+  job.carts[0] = each(plain, Cart { ..plain, carry_on_kg: 999 })
+  outcome = refereed(job)
+  expect outcome.harvesters[0].idle(:no_truck) == 260_000
+  expect outcome.ended_ms == 395_000 and stored_kg(outcome) == [1800]
+}
+
+test "it loads a truck that's at the gate first" {
+  var job = leftover()
+  job.trucks[0].start = TruckStart { place: :gate(0) }
+  expect leaves_ms(job) == 5000 and combines.job_at(job, 6).carts[0].start?.kg == 0
+  expect refereed(job).ended_ms == 135_000
+}
+
+test "it takes what that truck has no room for" {
+  var job = leftover()
+  job.carts[0].carry_on_kg = 500
+  job.trucks[0].start = TruckStart { place: :gate(0), kg_by_grower: [4400] }
+  expect leaves_ms(job) == 3000 and combines.job_at(job, 4).carts[0].start?.kg == 400
+
+  outcome = refereed(job)
+  expect outcome.ended_ms == 229_000 and stored_kg(outcome) == [6200]
+}
+
+test "it doesn't wait for a truck that's on the road" {
+  var job = leftover()
+  job.carts[0].start = CartStart { field: 0, cell: cell(1, 3), kg: 1000 }
+  job.trucks[0].start = TruckStart { place: :store }
+  to_first_gate = RoadTrip { machine: :truck(0), field: 0 }
+  expect moves_of(job).has(Event { start_ms: 0, end_ms: 60_000, move: :go_to_field(to_first_gate) })
+  expect leaves_ms(job) == 3000
+
+  outcome = refereed(job)
+  expect outcome.ended_ms == 179_000 and stored_kg(outcome) == [1800]
+}
+
+test "nor for one that another cart is loading" {
+  var job = leftover()
+  job.carts = job.carts + job.carts
+  job.trucks[0].start = TruckStart { place: :gate(0) }
+  expect leaves_ms(job, cart: 1) == 0 and stored_kg(refereed(job)) == [2800]
+}
+
+test "it stays if it would go nowhere when empty" {
+  var job = leftover()
+  job.harvesters[0].start = HarvesterStart { field: 1, cell: cell(1, 3), heading: :east }
+  outcome = refereed(job)
+  expect leaves_ms(job) is none and outcome.carts[0].idle(:no_truck) == 260_000
+  expect outcome.ended_ms == 345_000 and stored_kg(outcome) == [1000]
+}
+
+test "a held cart leaves as soon as it has somewhere to go" {
+  var job = leftover()
+  job.harvesters[0].start = HarvesterStart {
+    field: 1,
+    cell: cell(1, 3),
+    heading: :east,
+    kg: 800,
+    ready_in_s: 50,
+  }
+
+  expect leaves_ms(job) == 50_000 and stored_kg(refereed(job)) == [1800]
+}
+
+test "it stays while its own field has grain to collect" {
+  var job = Job { ..leftover(), rain_in_s: 100 }
+  job.fields[0] = field(["....", "G..4"])
+  outcome = refereed(job)
+  expect moves_of(job).is_empty() and outcome.carts[0].driving_ms == 0
+  expect outcome.carts[0].idle(:no_truck) == 100_000
+  expect outcome.harvesters[0].idle(:no_truck) == 100_000
+}
+
+test "the job at a time keeps the load and the carry-on weight of a cart on the road" {
+  later = combines.job_at(leftover(), 10)
+  expect later.carts[0].start == CartStart { field: 1, cell: cell(1, 0), kg: 1000, ready_in_s: 20 }
+  expect later.carts[0].carry_on_kg == 1000
+
+  outcome = refereed(later)
+  expect outcome.ended_ms == 339_000 and stored_kg(outcome) == [1800]
+}
+
+test "a comparison's extra cart carries on" {
+  var job = Job { ..leftover(), carts: [] }
+  job.harvesters.push(samples.harvester)
+  job.harvesters[1].start = HarvesterStart { field: 0, cell: cell(1, 3), heading: :east, kg: 500 }
+  cart = Cart { ..samples.cart, carry_on_kg: 500 }
+  outcome = combines.compare(job, cart, samples.truck).extra_cart.outcome
+  expect outcome == refereed(job.with_cart(cart))
+  expect outcome.all_harvesters.idle(:no_truck) == 0 and stored_kg(outcome) == [1300]
+}
