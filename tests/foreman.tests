@@ -25,7 +25,8 @@ data Tally {
   // Its grain that hasn't reached a cart, and that hasn't reached a truck, including the crop.
   uncollected_kg: Int,
   unhauled_kg: Int,
-  // The grain in the carts that are held at its gate.
+  // The carts that are held at its gate, and the grain in them.
+  held_carts: List<Size> = [],
   held_kg: Int = 0,
   // The room in its trucks, apart from what's being filled.
   room_kg: Int = 0,
@@ -52,6 +53,7 @@ pub fn watch(job: Job) {
     lookout.look(farm, crew, timekeeper, sent)
     fields = tally(farm, crew, timekeeper, crew.roster.under_way, furthest)
     expect_no_truck_wasted(farm, fields)
+    expect fields.all(field => field.held_carts.all(cart => not may_carry_on(cart, farm, fields)))
     expect not is_stalemate(farm, timekeeper, fields)
       or fields.all(field => field.standing_trucks.is_empty())
 
@@ -60,7 +62,7 @@ pub fn watch(job: Job) {
       match crew.roster.under_way[index].move {
         :go_to_field(trip) => match trip.machine {
           :harvester(_) => expect_earliest_free_crop(trip.field, farm, crew, timekeeper)
-          :cart(cart) => expect_fair_cart_trip(farm.carts[cart].field, trip.field, before)
+          :cart(cart) => expect_fair_cart_trip(cart, trip.field, farm, before)
           :truck(truck) => expect_fair_truck_trip(truck, trip.field, farm, timekeeper, before)
         }
         :go_to_store(truck) => expect_fair_haul(truck, farm, timekeeper, before)
@@ -115,13 +117,34 @@ fn expect_earliest_free_crop(to: Size, farm: Farm, crew: Crew, timekeeper: Timek
 }
 
 // Judges a cart that sets off for another field, by how the fields were just before it did.
-fn expect_fair_cart_trip(from: Size, to: Size, fields: [Tally]) {
-  expect least_served(fields, field => field.for_carts_kg(), field => field.carts) == to
+fn expect_fair_cart_trip(cart: Size, to: Size, farm: Farm, fields: [Tally]) {
+  from = farm.carts[cart].field
+  if farm.grain.carts[cart].kg > 0 {
+    expect may_carry_on(cart, farm, fields)
+    for truck in fields[from].standing_trucks {
+      expect farm.grain.trucks[truck].room_kg() == 0 or not may_join(farm, truck, from)
+    }
+  }
+
+  expect next_for_cart(fields) == to
   expect not is_needed(from, fields, field => field.for_carts_kg())
     or fields[from].carts > fields[to].carts + 1
 }
 
-// The same for a truck.
+// Says that a loaded cart is to leave its field if it has no truck to load.
+fn may_carry_on(cart: Size, farm: Farm, fields: [Tally]) -> Bool {
+  from = farm.carts[cart].field
+  fields[from].uncollected_kg == 0
+    and farm.grain.carts[cart].kg <= farm.job.carts[cart].carry_on_kg
+    and next_for_cart(fields) is some(to)
+    and farm.fields[to].grower == farm.fields[from].grower
+}
+
+fn next_for_cart(fields: [Tally]) -> Size? {
+  least_served(fields, field => field.for_carts_kg(), field => field.carts)
+}
+
+// Judges a truck that sets off for a field.
 fn expect_fair_truck_trip(
   truck: Size,
   to: Size,
@@ -241,7 +264,7 @@ fn tally(
   var busy = Set<Machine>()
   var fields = List.filled_by(farm.fields.size, index => Tally {
     uncollected_kg: timekeeper.uncollected_kg(farm, index),
-    unhauled_kg: timekeeper.unhauled_kg(farm, index),
+    unhauled_kg: timekeeper.unhauled_kg(farm, under_way, index),
   })
 
   // The field that each machine on the road is bound for, or none for the store.
@@ -272,6 +295,7 @@ fn tally(
     edit field = fields[if bound_for.get(:cart(cart)) is some(some(to)) { to } else { place.field }]
     field.carts += 1
     if not busy.has(:cart(cart)) and is_loaded_at_gate(farm, crew, cart) {
+      field.held_carts.push(cart)
       field.held_kg += farm.grain.carts[cart].kg
     }
   }

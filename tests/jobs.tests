@@ -179,3 +179,18 @@ pub fn scattered(take job: Job, seed: u64) -> Job {
 pub fn scattered_jobs(seed: u64) -> List<Job> {
   [scattered(random_job(seed), seed), scattered(tight_job(seed), seed)]
 }
+
+// Gives a job's carts carry-on weights, which a load often meets exactly.
+fn carrying(take job: Job, seed: u64) -> Job {
+  var rng = random.new(seed +% 1)
+  for edit cart in job.carts {
+    cart.carry_on_kg = pick(edit rng, [0, 1, cart.capacity_kg / 2, cart.capacity_kg, 9000])
+  }
+
+  job
+}
+
+// Returns jobs of both kinds, with and without starts, whose carts may carry their leftovers on.
+pub fn carrying_jobs(seed: u64) -> List<Job> {
+  ([random_job(seed), tight_job(seed)] + scattered_jobs(seed)).map(job => carrying(job, seed))
+}

@@ -3,7 +3,7 @@
 import /combines
 import /src/job { Job, LongSeconds }
 import /src/outcome { Outcome }
-import ./jobs { random_job, scattered_jobs }
+import ./jobs { carrying_jobs, random_job, scattered_jobs }
 import ./referee { moves_of }
 
 type Kind = harvester | cart | truck
@@ -81,7 +81,7 @@ test "an empty machine that isn't ready until after the rain changes nothing for
   kind: Kind,
   position: u8,
 ) {
-  for dry in scattered_jobs(seed) + [random_job(seed)] {
+  for dry in scattered_jobs(seed) + [random_job(seed)] + carrying_jobs(seed) {
     for rain_in_s in [400, 1_000_000] {
       job = Job { ..dry, rain_in_s }
       index = Int(position) % (last_of(job, kind) + 1)
@@ -96,7 +96,7 @@ test "until a loaded machine is ready, the others make the moves that they would
   kind: Kind,
   wait_s: u8,
 ) {
-  for job in scattered_jobs(seed) {
+  for job in scattered_jobs(seed) + carrying_jobs(seed) {
     (index, ready_in_s) = (last_of(job, kind), Int(wait_s) * 4)
     short = without(job, kind, index)
     until_ms = min(ready_in_s * 1000, combines.plan(short).ended_ms)

@@ -10,7 +10,7 @@ import /src/outcome { Outcome }
 import /src/roster { Cause }
 import /src/samples
 import ./foreman
-import ./jobs { random_job, scattered, scattered_jobs, tight_job }
+import ./jobs { carrying_jobs, random_job, scattered, scattered_jobs, tight_job }
 import ./referee { moves_of, refereed }
 
 fn expect_all_stored(job: Job) {
@@ -67,6 +67,24 @@ test "the same holds for a fixed run of starts" {
   }
 }
 
+test "the same holds when carts carry their leftovers on" (seed: u64) {
+  set_time_limit(120s)
+  for job in carrying_jobs(seed) {
+    expect_all_stored(job)
+    foreman.watch(job)
+  }
+}
+
+test "the same holds for a fixed run of carry-on weights" {
+  set_time_limit(120s)
+  for seed in 0..400 {
+    for job in carrying_jobs(u64(seed)) {
+      expect_all_stored(job)
+      foreman.watch(job)
+    }
+  }
+}
+
 // Random jobs seldom fill a cart on the gate itself, where it's held without making another move.
 test "the foreman finds no fault where all of the crop is next to the gate" {
   row = "4".repeat(each(0..3)) + "G" + "4".repeat(each(0..3))
@@ -91,7 +109,8 @@ test "the rain only cuts a plan short, and keeps a move that ends as it comes" (
   seed: u64,
   position: u16,
 ) {
-  for dry in [random_job(seed), tight_job(seed)] + scattered_jobs(seed) {
+  set_time_limit(120s)
+  for dry in [random_job(seed), tight_job(seed)] + scattered_jobs(seed) + carrying_jobs(seed) {
     moves = moves_of(dry)
     if moves.is_empty() { continue }
     wet = Job { ..dry, rain_in_s: moves[Int(position) % moves.size].end_ms / 1000 }
@@ -113,7 +132,7 @@ test "the rules hold with none of one kind of machine" (seed: u64) {
 }
 
 test "with no harvester, or no cart, the grain aboard the rest is still stored" (seed: u64) {
-  for job in scattered_jobs(seed) {
+  for job in scattered_jobs(seed) + carrying_jobs(seed) {
     for account in refereed(Job { ..job, harvesters: [] }).growers {
       expect account.in_carts_kg == 0 and account.in_trucks_kg == 0
     }

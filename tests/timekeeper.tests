@@ -66,7 +66,7 @@ pub fn Timekeeper.look(
       _ if not @is_ready(farm, machine) => :not_ready
       :harvester(index) => @why_harvester_waits(farm, crew, index, blame)
       :cart(index) => @why_cart_waits(farm, crew, index)
-      :truck(index) => @why_truck_waits(farm, index)
+      :truck(index) => @why_truck_waits(farm, crew, index)
     })
   }
 
@@ -188,9 +188,9 @@ pub fn is_sent(farm: Farm, crew: Crew, cart: Size) -> Bool {
   any harvester in 0..farm.harvesters.size { cart_sent_to(crew, harvester) == cart }
 }
 
-fn Timekeeper.why_truck_waits(self, farm: Farm, truck: Size) -> Cause {
+fn Timekeeper.why_truck_waits(self, farm: Farm, crew: Crew, truck: Size) -> Cause {
   load = farm.grain.trucks[truck]
-  if farm.trucks[truck] is :gate(field) and @unhauled_kg(farm, field) > 0 {
+  if farm.trucks[truck] is :gate(field) and @unhauled_kg(farm, crew.roster.under_way, field) > 0 {
     expect load.kg < farm.job.trucks[truck].capacity_kg and may_join(farm, truck, field)
     expect load.kg == 0 or @could_bring_more(farm)
     return :no_grain
@@ -230,14 +230,23 @@ pub fn Timekeeper.uncollected_kg(self, farm: Farm, field: Size) -> Int {
   kg
 }
 
-// The same, with what's in its carts.
-pub fn Timekeeper.unhauled_kg(self, farm: Farm, field: Size) -> Int {
+// The same, with what's in the carts that are in it or on the road to it.
+pub fn Timekeeper.unhauled_kg(self, farm: Farm, under_way: [Event], field: Size) -> Int {
   var kg = @uncollected_kg(farm, field)
-  for cart, place in farm.carts {
-    if place.field == field and @is_ready(farm, :cart(cart)) { kg += farm.grain.carts[cart].kg }
+  for cart, load in farm.grain.carts {
+    if field_of(cart, farm, under_way) == field and @is_ready(farm, :cart(cart)) { kg += load.kg }
   }
 
   kg
+}
+
+// Returns the field that a cart is in, or on the road to.
+fn field_of(cart: Size, farm: Farm, under_way: [Event]) -> Size {
+  for event in under_way {
+    if event.move is :go_to_field(trip) and trip.machine == :cart(cart) { return trip.field }
+  }
+
+  farm.carts[cart].field
 }
 
 pub fn Timekeeper.book(edit self, activities: Map<Machine, Activity>, ms: Int) {
