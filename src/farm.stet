@@ -191,7 +191,7 @@ fn Farm.load_truck(edit self, loading: TruckLoading) {
     fail Breach.not_at_gate
   }
 
-  @grain.cart_to_truck(loading.cart, loading.truck, @fields[place.field].grower, loading.kg)
+  @grain.cart_to_truck(loading.cart, loading.truck, loading.kg)
 }
 
 fn Farm.go_to_field(edit self, trip: RoadTrip) {

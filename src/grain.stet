@@ -77,6 +77,27 @@ pub fn Load.accepts(self, growers: [Grower], grower: Size) -> Bool {
   }
 }
 
+// The same for every grower with grain in `other`.
+pub fn Load.accepts_all(self, growers: [Grower], other: Load) -> Bool {
+  every grower, kg in other.kg_by_grower { kg == 0 or @accepts(growers, grower) }
+}
+
+// Returns each grower's share of `kg` of this load. What's rounded off one share goes to the next.
+fn Load.shares_of(self, kg: Kg) -> List<Kg> {
+  require kg <= @kg
+
+  if kg == @kg { return @kg_by_grower }
+
+  var shares = List<Kg>(), carry = 0
+  for held_kg in @kg_by_grower {
+    due = kg * held_kg + carry
+    shares.push(due / @kg)
+    carry = due % @kg
+  }
+
+  shares
+}
+
 fn Load.check_can_take(self, growers: [Grower], grower: Size, kg: Kg) fails Refusal {
   if kg > @room_kg() { fail :no_room }
   if not @accepts(growers, grower) { fail :not_shared }
@@ -203,15 +224,20 @@ pub fn Ledger.tank_to_cart(edit self, tank: Size, cart: Size, grower: Size, kg: 
   @carts[cart].add(grower, kg)
 }
 
-pub fn Ledger.cart_to_truck(edit self, cart: Size, truck: Size, grower: Size, kg: Kg) {
+// Grain can't be sorted once it's mixed, so the truck gets some of each grower's.
+pub fn Ledger.cart_to_truck(edit self, cart: Size, truck: Size, kg: Kg) {
   claim if succeeds {
-    @stock() == replay.cart_to_truck((old self).stock(), cart, truck, grower, kg)
+    @stock() == replay.cart_to_truck((old self).stock(), cart, truck, kg)
   }
 
-  if kg > @carts[cart].kg_by_grower[grower] { fail Refusal.not_held }
-  @trucks[truck].check_can_take(@growers, grower, kg)
-  @carts[cart].remove(grower, kg)
-  @trucks[truck].add(grower, kg)
+  if kg > @carts[cart].kg { fail Refusal.not_held }
+  if kg > @trucks[truck].room_kg() { fail Refusal.no_room }
+  if not @trucks[truck].accepts_all(@growers, @carts[cart]) { fail Refusal.not_shared }
+
+  for grower, share_kg in @carts[cart].shares_of(kg) {
+    @carts[cart].remove(grower, share_kg)
+    @trucks[truck].add(grower, share_kg)
+  }
 }
 
 // Empties a truck, and credits each grower with their part of its load.

@@ -4,10 +4,14 @@ fn ledger_with(shares_with: [List<Size>]) -> Ledger {
   Ledger.new(Job { ..job_of([]), growers: shares_with.map(list => Grower { shares_with: list }) })
 }
 
-fn Ledger.fill_truck(edit self, grower: Size, kg: Kg) {
+fn Ledger.fill_cart(edit self, grower: Size, kg: Kg) {
   @reap(0, grower, kg)
   @tank_to_cart(0, 0, grower, kg)
-  @cart_to_truck(0, 0, grower, kg)
+}
+
+fn Ledger.fill_truck(edit self, grower: Size, kg: Kg) {
+  @fill_cart(grower, kg)
+  @cart_to_truck(0, 0, kg)
 }
 
 fn Ledger.truck_accepts(self, grower: Size) -> Bool { @trucks[0].accepts(@growers, grower) }
@@ -42,6 +46,30 @@ test "a partner's partner isn't a partner" {
   expect not ledger.truck_accepts(2)
 }
 
+test "part of a mixed load has each grower's grain in proportion, to the kilogram" {
+  var ledger = ledger_with([[1, 2], [0, 2], [0, 1]])
+  held = [each(0, 1, 700), each(0, 2, 333), each(0, 1, 1000)]
+  for grower, kg in held { ledger.fill_cart(grower, kg) }
+
+  kg = held.sum() * each(0..=7) / 7
+  ledger.cart_to_truck(0, 0, kg)
+  expect ledger.trucks[0].kg == kg
+  for grower, share_kg in ledger.trucks[0].kg_by_grower {
+    expect share_kg + ledger.carts[0].kg_by_grower[grower] == held[grower]
+    expect (share_kg * held.sum() - held[grower] * kg).abs() < max(held.sum(), 1)
+  }
+}
+
+test "a truck takes none of a mixed load unless it may share with all of it" {
+  var ledger = ledger_with([[1], [0, 2], [1]])
+  ledger.fill_truck(2, 10)
+  ledger.fill_cart(0, 1)
+  ledger.fill_cart(1, 900)
+  before = copy ledger
+  expect ledger.cart_to_truck(0, 0, each(1, 901)) fails :not_shared
+  expect ledger == before
+}
+
 test "a step that would mix, overfill or invent grain is refused" {
   var ledger = ledger_with([[], []])
   ledger.reap(0, 0, 600)
@@ -50,6 +78,6 @@ test "a step that would mix, overfill or invent grain is refused" {
   expect ledger.reap(0, 0, 401) fails :no_room
   expect ledger.tank_to_cart(0, 0, 0, 601) fails :not_held
   expect ledger.tank_to_cart(0, 0, 1, 1) fails :not_held
-  expect ledger.cart_to_truck(0, 0, 0, 1) fails :not_held
+  expect ledger.cart_to_truck(0, 0, 1) fails :not_held
   expect ledger == before
 }

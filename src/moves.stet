@@ -23,7 +23,7 @@ pub type Move =
   // A harvester advances with a cart alongside, and unloads into it on the way.
   | unload_moving(MovingUnload)
   | unload_standing(StandingUnload)
-  // A cart loads a truck at the gate.
+  // A cart loads a truck at the gate, with each grower's grain in proportion to what it holds.
   | load_truck(TruckLoading)
   // A machine goes by road to a field's gate, and a harvester arrives heading east.
   | go_to_field(RoadTrip)

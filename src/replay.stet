@@ -58,12 +58,9 @@ pub spec fn after(scene: Scene, move: Move) -> Scene {
       unloaded(moved, unload.harvester, unload.cart, unload.kg)
     }
     :unload_standing(unload) => unloaded(scene, unload.harvester, unload.cart, unload.kg)
-    :load_truck(loading) => {
-      grower = grower_at(scene, loading.cart) else return scene
-      Scene {
-        ..scene,
-        grain: cart_to_truck(scene.grain, loading.cart, loading.truck, grower, loading.kg),
-      }
+    :load_truck(loading) => Scene {
+      ..scene,
+      grain: cart_to_truck(scene.grain, loading.cart, loading.truck, loading.kg),
     }
     :go_to_field(trip) => {
       cell = scene.fields.get(trip.field)?.gate else return scene
@@ -152,12 +149,23 @@ pub spec fn tank_to_cart(stock: Stock, tank: Int, cart: Int, grower: Int, kg: In
   }
 }
 
-pub spec fn cart_to_truck(stock: Stock, cart: Int, truck: Int, grower: Int, kg: Int) -> Stock {
+pub spec fn cart_to_truck(stock: Stock, cart: Int, truck: Int, kg: Int) -> Stock {
+  from = stock.carts.get(cart) else return stock
+  to = stock.trucks.get(truck) else return stock
+  left = range_list(0, from.size).map(grower => (from.get(grower) else 0) - share(from, grower, kg))
+  loaded = range_list(0, to.size).map(grower => (to.get(grower) else 0) + share(from, grower, kg))
   Stock {
     ..stock,
-    carts: added(stock.carts, cart, grower, -kg),
-    trucks: added(stock.trucks, truck, grower, kg),
+    carts: stock.carts.with_item_at(cart, left),
+    trucks: stock.trucks.with_item_at(truck, loaded),
   }
+}
+
+// Returns a grower's share of `kg` of a load. It's in proportion, with the running total of the
+// shares rounded down.
+pub spec fn share(load: [Int], grower: Int, kg: Int) -> Int {
+  if load.sum() <= 0 or not (0 <= grower < load.size) { return 0 }
+  kg * load[..grower + 1].sum() / load.sum() - kg * load[..grower].sum() / load.sum()
 }
 
 pub spec fn tipped(stock: Stock, truck: Int) -> Stock {
