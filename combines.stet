@@ -35,7 +35,10 @@ export fn compare(job: Job, cart: Cart, truck: Truck) -> Comparison fails Proble
   claim if find_problem(job) is none and cart.start is none and truck.start is none { succeeds }
 
   // An extra machine brings no grain of its own.
-  claim if succeeds and cart.start is some(start) { start.kg == 0 }
+  claim if succeeds and cart.start is some(start) {
+    start.kg == 0 and every kg in start.carried_kg_by_grower { kg == 0 }
+  }
+
   claim if succeeds and truck.start is some(start) {
     every kg in start.kg_by_grower { kg == 0 }
   }

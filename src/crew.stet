@@ -83,7 +83,7 @@ fn Crew.take_on(edit self, job: Job, machine: Machine) {
     }
     :cart(cart) => {
       start = job.cart_start(job.carts[cart])
-      @fields[start.field].to_haul_kg += start.kg
+      @fields[start.field].to_haul_kg += start.total_kg()
       @fields[start.field].cart_count += 1
       @review_field(start.field)
     }

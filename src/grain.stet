@@ -21,14 +21,18 @@ fn Load.empty(capacity_kg: CapacityKg, grower_count: Size) -> Load {
   Load { capacity_kg, kg_by_grower: List.filled(grower_count, Kg(0)) }
 }
 
-// Returns a tank or a cart as it starts, with grain from the field that it's in.
-fn Load.in_field(job: Job, capacity_kg: CapacityKg, field: Size, kg: Kg) -> Load {
+// Returns a tank or a cart as it starts, with `kg` from the field that it's in on top of what it
+// has carried in.
+fn Load.in_field(job: Job, capacity_kg: CapacityKg, field: Size, kg: Kg, carried: [Kg]) -> Load {
   claim result.capacity_kg == capacity_kg and is_agreed(result, job.growers)
-  claim result.kg_by_grower == replay.field_load(job, field, kg)
+  claim result.kg_by_grower == replay.field_load(job, field, kg, carried)
 
-  var load = Load.empty(capacity_kg, job.growers.size)
+  var load = Load.of_growers(job, capacity_kg, carried)
   if kg == 0 { return load }
-  if kg > capacity_kg { panic("a checked job's loads fit") }
+  load.check_can_take(job.growers, job.fields[field].grower, kg) catch _ {
+    panic("a checked job's loads fit, and are allowed")
+  }
+
   load.add(job.fields[field].grower, kg)
   load
 }
@@ -180,11 +184,13 @@ pub fn Ledger.new(job: Job) -> Ledger {
   claim result.growers == job.growers and result.stock() == replay.first_stock(job)
 
   tanks = job.harvesters.map(
-    one => Load.in_field(job, one.tank_kg, one.start?.field else 0, one.start?.kg else 0)
+    one => Load.in_field(job, one.tank_kg, one.start?.field else 0, one.start?.kg else 0, [])
   )
-  carts = job.carts.map(
-    one => Load.in_field(job, one.capacity_kg, one.start?.field else 0, one.start?.kg else 0)
-  )
+  carts = job.carts.map(one => {
+    carried = one.start?.carried_kg_by_grower else []
+    Load.in_field(job, one.capacity_kg, one.start?.field else 0, one.start?.kg else 0, carried)
+  })
+
   trucks =
     job.trucks.map(one => Load.of_growers(job, one.capacity_kg, job.truck_start(one).kg_by_grower))
   cut_kg = List.filled_by(

@@ -57,7 +57,16 @@ pub data HarvesterStart {
 }
 
 // The same for a cart.
-pub data CartStart { field: Size, cell: Cell, kg: Kg = 0, ready_in_s: LongSeconds = 0 }
+pub data CartStart {
+  field: Size,
+  cell: Cell,
+  kg: Kg = 0,
+  ready_in_s: LongSeconds = 0,
+  // What it has carried in from other growers' fields, on top of `kg`. It's listed as a truck's is.
+  carried_kg_by_grower: List<Kg> = [],
+}
+
+pub fn CartStart.total_kg(self) -> Int { @kg + @carried_kg_by_grower.sum(kg => Int(kg)) }
 
 pub type TruckPlace = gate(Size) | store
 

@@ -1,7 +1,7 @@
 // Finds what's wrong with a job before any of it is planned.
 
 import ./grid { Cell, Heading }
-import ./job { Cart, Field, Harvester, Job, Truck }
+import ./job { Cart, Field, Harvester, Job, Kg, Truck }
 import ./moves { Machine }
 import ./paths
 
@@ -102,7 +102,9 @@ pub fn check(job: Job) fails Problem {
 pub fn check_extras(job: Job, cart: Cart, truck: Truck) fails Problem {
   (new_cart, new_truck) = (Machine.cart(job.carts.size), Machine.truck(job.trucks.size))
   refuse(new_cart, cart_fault(job, cart))
-  if cart.start is some(start) and start.kg > 0 { refuse(new_cart, :not_empty) }
+  if cart.start is some(start) and (start.kg > 0 or start.carried_kg_by_grower.any(kg => kg > 0)) {
+    refuse(new_cart, :not_empty)
+  }
 
   refuse(new_truck, truck_fault(job, truck))
   if truck.start is some(start) and start.kg_by_grower.any(kg => kg > 0) {
@@ -126,7 +128,11 @@ fn harvester_fault(job: Job, harvester: Harvester) -> StartFault? {
 fn cart_fault(job: Job, cart: Cart) -> StartFault? {
   start = try cart.start
   if place_fault(job, start.field, start.cell) is some(fault) { return fault }
-  if start.kg > cart.capacity_kg { :overloaded } else { none }
+  if start.carried_kg_by_grower.size > job.growers.size { return :unknown_grower }
+  if start.total_kg() > cart.capacity_kg { return :overloaded }
+
+  // It will be given this field's grain, even if it has none yet.
+  mixing_fault(job, owners_of(start.carried_kg_by_grower) + [job.fields[start.field].grower])
 }
 
 fn place_fault(job: Job, index: Size, cell: Cell) -> StartFault? {
@@ -140,17 +146,21 @@ fn truck_fault(job: Job, truck: Truck) -> StartFault? {
   if start.place is :gate(field) and field >= job.fields.size { return :unknown_field }
   if start.kg_by_grower.size > job.growers.size { return :unknown_grower }
   if start.kg_by_grower.sum(kg => Int(kg)) > truck.capacity_kg { return :overloaded }
+  mixing_fault(job, owners_of(start.kg_by_grower))
+}
 
-  for grower, kg in start.kg_by_grower {
-    if kg == 0 { continue }
-    for other, other_kg in start.kg_by_grower {
-      if other != grower and other_kg > 0 and not job.growers[grower].shares_with.has(other) {
-        return :not_shared
-      }
-    }
+fn owners_of(kg_by_grower: [Kg]) -> List<Size> {
+  var owners = List<Size>()
+  for grower, kg in kg_by_grower {
+    if kg > 0 { owners.push(grower) }
   }
 
-  none
+  owners
+}
+
+fn mixing_fault(job: Job, owners: [Size]) -> StartFault? {
+  is_agreed = owners.all(a => owners.all(b => a == b or job.growers[a].shares_with.has(b)))
+  if is_agreed { none } else { :not_shared }
 }
 
 // Says for each cell whether a harvester could get there, cutting its way if it has to.

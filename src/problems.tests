@@ -217,7 +217,22 @@ fn all_bad_starts(job: Job) -> List<BadStart> {
   for index, one in job.carts {
     start = one.start else continue
     var faults = all_place_faults(job, start.field, start.cell)
-    if start.kg > one.capacity_kg { faults.push(:overloaded) }
+    var owners = List<Size>(), total_kg: Int = start.kg
+    if job.fields.get(start.field) is some(plot) { owners.push(plot.grower) }
+    for grower, kg in start.carried_kg_by_grower {
+      total_kg += kg
+      if job.growers.get(grower) is none {
+        faults.push(:unknown_grower)
+      } else if kg > 0 {
+        owners.push(grower)
+      }
+    }
+
+    if total_kg > one.capacity_kg { faults.push(:overloaded) }
+    if owners.any(a => owners.any(b => a != b and not job.growers[b].shares_with.has(a))) {
+      faults.push(:not_shared)
+    }
+
     found.extend(faults.map(fault => BadStart { machine: :cart(index), fault }))
   }
 
@@ -265,19 +280,26 @@ fn give_doubtful_start(edit job: Job, edit rng: Rng) {
   (index, at) = (rng.below(job.fields.size + 1), cell(rng.below(3), rng.below(3)))
   amounts = [0, 0, 1, 1000, 1001, 3000, 3001]
   kg = amounts[rng.below(amounts.size)]
-  match rng.below(3) {
+  kg_by_grower = List.filled_by(rng.below(5), _ => Kg(amounts[rng.below(amounts.size)]))
+  match rng.below(4) {
     0 => job.harvesters[0].start = HarvesterStart { field: index, cell: at, heading: :west, kg }
     1 => job.carts[0].start = CartStart { field: index, cell: at, kg }
+    2 => job.carts[0].start = CartStart {
+      field: index,
+      cell: at,
+      kg,
+      carried_kg_by_grower: kg_by_grower,
+    }
     else => job.trucks[0].start = TruckStart {
       place: if rng.below(2) == 0 { :store } else { :gate(index) },
-      kg_by_grower: List.filled_by(rng.below(5), _ => Kg(amounts[rng.below(amounts.size)])),
+      kg_by_grower,
     }
   }
 }
 
 test "a start is refused just when something is wrong with it, and for something that is" {
   var rng = random.new(2), passed = 0, faults = Set<StartFault>()
-  for _ in 0..4000 {
+  for _ in 0..6000 {
     var job = job_of(List.filled_by(2, _ => doubtful_field(edit rng)))
     for edit grower in job.growers { grower.shares_with = List.filled_by(3, _ => rng.below(3)) }
     if not all_problems(job).is_empty() { continue }

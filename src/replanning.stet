@@ -66,7 +66,7 @@ fn job_of(farm: Farm, handover: Handover) -> Job {
       field: pose.field,
       cell: pose.cell,
       heading: pose.heading,
-      kg: field_kg(job, pose.field, farm.grain.tanks[index]),
+      kg: tank_kg(job, pose.field, farm.grain.tanks[index]),
       ready_in_s: handover.wait_s(:harvester(index), harvester.start?.ready_in_s),
     }
 
@@ -75,11 +75,13 @@ fn job_of(farm: Farm, handover: Handover) -> Job {
 
   carts = List.filled_by(job.carts.size, index => {
     (cart, place) = (job.carts[index], farm.carts[index])
+    (kg, carried_kg_by_grower) = cart_load(job, place.field, farm.grain.carts[index])
     start = CartStart {
       field: place.field,
       cell: place.cell,
-      kg: field_kg(job, place.field, farm.grain.carts[index]),
+      kg,
       ready_in_s: handover.wait_s(:cart(index), cart.start?.ready_in_s),
+      carried_kg_by_grower,
     }
 
     Cart { ..cart, start }
@@ -103,15 +105,26 @@ fn job_of(farm: Farm, handover: Handover) -> Job {
   rest
 }
 
-// Returns what a tank or a cart holds, which a start puts down to its field's grower.
-fn field_kg(job: Job, field: Size, load: Load) -> Kg {
+// Returns what a tank holds, which a start puts down to its field's grower.
+fn tank_kg(job: Job, field: Size, load: Load) -> Kg {
   require load.kg_by_grower.size == job.growers.size
-  claim replay.field_load(job, field, result) == load.kg_by_grower
+  claim replay.field_load(job, field, result, []) == load.kg_by_grower
 
   owner = job.fields[field].grower
   if any grower, kg in load.kg_by_grower { kg > 0 and grower != owner } {
-    panic("harvesters and carts leave a field empty")
+    panic("a harvester leaves a field empty")
   }
 
   load.kg_by_grower[owner]
+}
+
+// Returns what a cart holds of its field's grower's grain, and a list of the others' if it has any.
+fn cart_load(job: Job, field: Size, load: Load) -> (Kg, List<Kg>) {
+  require load.kg_by_grower.size == job.growers.size
+  claim replay.field_load(job, field, result.0, result.1) == load.kg_by_grower
+
+  var carried = copy load.kg_by_grower
+  own_kg = replace(edit carried[job.fields[field].grower], 0)
+  if carried.all(kg => kg == 0) { carried.clear() }
+  (own_kg, carried)
 }

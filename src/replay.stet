@@ -120,17 +120,21 @@ spec fn with_place(scene: Scene, cart: Int, place: Place) -> Scene {
 pub spec fn first_stock(job: Job) -> Stock {
   Stock {
     tanks: job.harvesters.map(
-      one => field_load(job, one.start?.field else 0, one.start?.kg else 0)
+      one => field_load(job, one.start?.field else 0, one.start?.kg else 0, [])
     ),
-    carts: job.carts.map(one => field_load(job, one.start?.field else 0, one.start?.kg else 0)),
+    carts: job.carts.map(one => {
+      carried = one.start?.carried_kg_by_grower else []
+      field_load(job, one.start?.field else 0, one.start?.kg else 0, carried)
+    }),
     trucks: job.trucks.map(one => truck_load(job, one.start?.kg_by_grower else [])),
     stored: job.growers.map(_ => 0),
   }
 }
 
-pub spec fn field_load(job: Job, field: Int, kg: Int) -> [Int] {
-  range_list(0, job.growers.size)
-    .map(grower => if job.fields.get(field)?.grower == grower { kg } else { 0 })
+pub spec fn field_load(job: Job, field: Int, kg: Int, carried: [Kg]) -> [Int] {
+  range_list(0, job.growers.size).map(grower => {
+    (carried.get(grower) else 0) + if job.fields.get(field)?.grower == grower { kg } else { 0 }
+  })
 }
 
 pub spec fn truck_load(job: Job, given: [Kg]) -> [Int] {

@@ -10,7 +10,9 @@ fn Crew.load_truck(edit self, farm: Farm, cart: Size) {
   var ready = List<Size>()
   for truck, place in farm.trucks {
     is_there = place == :gate(field) and not @roster.is_busy(:truck(truck))
-    if is_there and room_for(farm, truck, field) > 0 { ready.push(truck) }
+    if is_there and farm.grain.trucks[truck].room_kg() > 0 and may_take(farm, truck, cart) {
+      ready.push(truck)
+    }
   }
 
   truck = ready.min_by(index => farm.grain.trucks[index].room_kg()) else return
@@ -19,10 +21,23 @@ fn Crew.load_truck(edit self, farm: Farm, cart: Size) {
   @roster.begin(:load_truck(TruckLoading { cart, truck, kg }), ms, :working)
 }
 
-// Returns how much of a field's grain a truck could take.
-fn room_for(farm: Farm, truck: Size, field: Size) -> Int {
+fn may_take(farm: Farm, truck: Size, cart: Size) -> Bool {
+  farm.grain.trucks[truck].accepts_all(farm.grain.growers, farm.grain.carts[cart])
+}
+
+// Returns how much of a field's grain a truck could take. That includes what the carts held there
+// have carried in, or it could wait forever for more beside a cart that's waiting for it to empty.
+fn Crew.room_for(self, farm: Farm, truck: Size, field: Size) -> Int {
   load = farm.grain.trucks[truck]
-  if load.accepts(farm.grain.growers, farm.fields[field].grower) { load.room_kg() } else { 0 }
+  if load.kg == 0 { return load.room_kg() }
+  if not load.accepts(farm.grain.growers, farm.fields[field].grower) { return 0 }
+
+  for cart, place in farm.carts {
+    is_held = place.field == field and @is_waiting_to_load(farm, cart)
+    if is_held and not may_take(farm, truck, cart) { return 0 }
+  }
+
+  load.room_kg()
 }
 
 fn Crew.is_waiting_to_load(self, farm: Farm, cart: Size) -> Bool {
@@ -54,7 +69,7 @@ fn Crew.steer_truck_at_store(edit self, farm: Farm, truck: Size) {
 
 fn Crew.steer_truck_at_gate(edit self, farm: Farm, truck: Size, field: Size) {
   is_loaded = farm.grain.trucks[truck].kg > 0
-  if is_loaded and not (room_for(farm, truck, field) > 0 and @can_top_up()) {
+  if is_loaded and not (@room_for(farm, truck, field) > 0 and @can_top_up()) {
     @send_to_store(farm, truck, field)
     return
   }
@@ -84,7 +99,7 @@ fn Crew.steer_truck_at_gate(edit self, farm: Farm, truck: Size, field: Size) {
 
 // A part load only goes on to a field whose grain may join it, and otherwise goes to the store.
 fn Crew.send_to_field(edit self, farm: Farm, truck: Size, from: Size, to: Size) {
-  if room_for(farm, truck, to) == 0 {
+  if @room_for(farm, truck, to) == 0 {
     @send_to_store(farm, truck, from)
     return
   }
@@ -144,12 +159,12 @@ fn Crew.held_kg(self, farm: Farm, field: Size) -> Int {
 fn Crew.truck_room_kg(self, farm: Farm, field: Size) -> Int {
   var kg = 0
   for truck, bound_for in @truck_fields {
-    if bound_for == field { kg += room_for(farm, truck, field) }
+    if bound_for == field { kg += @room_for(farm, truck, field) }
   }
 
   for event in @roster.under_way {
     if event.move is :load_truck(loading) and @truck_fields[loading.truck] == field {
-      kg -= loading.kg
+      kg -= min(loading.kg, @room_for(farm, loading.truck, field))
     }
   }
 

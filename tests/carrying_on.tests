@@ -2,9 +2,10 @@
 // hand.
 
 import /combines
-import /src/job { Cart, CartStart, HarvesterStart, Job, Truck, TruckStart }
+import /src/job { Cart, CartStart, Grower, HarvesterStart, Job, Kg, Truck, TruckStart }
 import /src/moves { Event, RoadTrip }
 import /src/outcome { Outcome }
+import /src/problems { BadStart, StartFault }
 import /src/roster { Cause, TimeSheet }
 import /src/samples { cell, field, short_day }
 import ./referee { moves_of, refereed }
@@ -139,4 +140,55 @@ test "a comparison's extra cart carries on" {
   outcome = combines.compare(job, cart, samples.truck).extra_cart.outcome
   expect outcome == refereed(job.with_cart(cart))
   expect outcome.all_harvesters.idle(:no_truck) == 0 and stored_kg(outcome) == [1300]
+}
+
+// Grower 1 shares with growers 0 and 2, who don't share with each other. The second field is 1's.
+fn neighbors() -> Job {
+  var job = leftover()
+  partners: List<List<Size>> = [[1], [0, 2], [1]]
+  job.growers = partners.map(list => Grower { shares_with: list })
+  job.fields[1].grower = 1
+  job
+}
+
+// The cart starts on the second gate, with grain that it has carried in.
+fn carried_in(kg: Kg, carried_kg_by_grower: [Kg]) -> Job {
+  var job = neighbors()
+  job.carts[0].start = CartStart { field: 1, cell: cell(1, 0), kg, carried_kg_by_grower }
+  job
+}
+
+test "grain that a cart starts with is stored under its own grower's name" {
+  expect stored_kg(refereed(carried_in(100, [700]))) == [700, 900, 0]
+  expect stored_kg(refereed(carried_in(100, [0, 20, 3]))) == [0, 920, 3]
+}
+
+test "a start is refused if the grain that was carried in doesn't fit or may not share" {
+  var lone = carried_in(0, [1])
+  lone.growers[each(0, 1)].shares_with = []
+  cases: List<(Job, StartFault)> = [
+    (carried_in(1, [3000]), :overloaded),
+    (carried_in(0, [0, 0, 0, 0]), :unknown_grower),
+    (carried_in(0, [1, 0, 1]), :not_shared),
+    (lone, :not_shared),
+  ]
+
+  for (job, fault) in cases {
+    expect combines.find_problem(job) == :bad_start(BadStart { machine: :cart(0), fault })
+  }
+}
+
+test "an extra cart can't have carried grain in" {
+  extra = carried_in(0, [1]).carts[0]
+  expect combines.compare(neighbors(), extra, samples.truck) fails :bad_start(BadStart {
+    machine: :cart(1),
+    fault: :not_empty,
+  })
+}
+
+test "a part load that can't share with a held cart's goes to the store, and the truck returns" {
+  var job = carried_in(2000, [1000])
+  job.trucks[0].start = TruckStart { place: :gate(1), kg_by_grower: [0, 0, 500] }
+  expect moves_of(job)[0] == Event { start_ms: 0, end_ms: 60_000, move: :go_to_store(0) }
+  expect stored_kg(refereed(job)) == [1000, 2800, 500]
 }

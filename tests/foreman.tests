@@ -10,7 +10,7 @@ import /src/job { Job }
 import /src/moves { Event, Machine, TruckLoading }
 import /src/roster { Cause }
 import ./lookout { Lookout }
-import ./timekeeper { Timekeeper, is_loaded_at_gate, is_sent, may_join }
+import ./timekeeper { Timekeeper, is_loaded_at_gate, is_sent, may_join, may_load }
 
 // What's at one field or on the road to it, leaving out the machines that aren't ready.
 data Tally {
@@ -122,7 +122,7 @@ fn expect_fair_cart_trip(cart: Size, to: Size, farm: Farm, fields: [Tally]) {
   if farm.grain.carts[cart].kg > 0 {
     expect may_carry_on(cart, farm, fields)
     for truck in fields[from].standing_trucks {
-      expect farm.grain.trucks[truck].room_kg() == 0 or not may_join(farm, truck, from)
+      expect farm.grain.trucks[truck].room_kg() == 0 or not may_load(farm, truck, cart)
     }
   }
 
@@ -159,7 +159,9 @@ fn expect_fair_truck_trip(
   }
 
   if load.kg > 0 {
-    expect load.room_kg() > 0 and may_join(farm, truck, from) and may_join(farm, truck, to)
+    expect load.room_kg() > 0
+      and suits(farm, truck, from, fields)
+      and suits(farm, truck, to, fields)
     expect timekeeper.could_bring_more(farm)
       and next_for_part_load(from, farm, timekeeper, fields) == to
     return
@@ -185,13 +187,18 @@ fn expect_fair_haul(truck: Size, farm: Farm, timekeeper: Timekeeper, fields: [Ta
   :gate(from) = farm.trucks[truck] else panic("it's at the store already")
   expect load.kg > 0
   if load.room_kg() == 0
-      or not may_join(farm, truck, from)
+      or not suits(farm, truck, from, fields)
       or not timekeeper.could_bring_more(farm) {
     return
   }
 
   next = next_for_part_load(from, farm, timekeeper, fields) else return
-  expect not may_join(farm, truck, next)
+  expect not suits(farm, truck, next, fields)
+}
+
+// Says that a truck's load may share with a field's grain, and with that of each cart held there.
+fn suits(farm: Farm, truck: Size, field: Size, fields: [Tally]) -> Bool {
+  may_join(farm, truck, field) and fields[field].held_carts.all(cart => may_load(farm, truck, cart))
 }
 
 // Says that a cart is held, and that every truck has a load and counts on a field without a cart.
@@ -242,7 +249,7 @@ fn expect_fullest_truck(loading: TruckLoading, farm: Farm, fields: [Tally]) {
   for other in fields[farm.carts[loading.cart].field].standing_trucks {
     expect farm.grain.trucks[other].room_kg() >= room_kg
       or farm.grain.trucks[other].room_kg() == 0
-      or not may_join(farm, other, farm.carts[loading.cart].field)
+      or not may_load(farm, other, loading.cart)
   }
 }
 
@@ -268,14 +275,14 @@ fn tally(
   })
 
   // The field that each machine on the road is bound for, or none for the store.
-  var bound_for = Map<Machine, Size?>()
+  var bound_for = Map<Machine, Size?>(), filling_kg = Map<Size, Int>()
   for event in under_way {
     (first, second) = event.move.machines()
     busy.extend([first, second else first])
     match event.move {
       :go_to_field(trip) => bound_for[trip.machine] = trip.field
       :go_to_store(truck) => bound_for[:truck(truck)] = none
-      :load_truck(loading) => fields[farm.carts[loading.cart].field].room_kg -= loading.kg
+      :load_truck(loading) => filling_kg[loading.truck] = loading.kg
       else => {}
     }
   }
@@ -306,7 +313,10 @@ fn tally(
     index = (bound_for.get(:truck(truck)) else last_at) else continue
     fields[index].trucks += 1
     if farm.grain.trucks[truck].kg > 0 { fields[index].loaded_trucks += 1 }
-    if may_join(farm, truck, index) { fields[index].room_kg += farm.grain.trucks[truck].room_kg() }
+    if suits(farm, truck, index, fields) {
+      fields[index].room_kg += farm.grain.trucks[truck].room_kg() - (filling_kg.get(truck) else 0)
+    }
+
     if not busy.has(:truck(truck)) { fields[index].standing_trucks.push(truck) }
   }
 

@@ -180,11 +180,27 @@ pub fn scattered_jobs(seed: u64) -> List<Job> {
   [scattered(random_job(seed), seed), scattered(tight_job(seed), seed)]
 }
 
-// Gives a job's carts carry-on weights, which a load often meets exactly.
+// Gives a job's carts carry-on weights, which a load often meets exactly. More of its growers
+// share, and some carts start with a neighbor's grain.
 fn carrying(take job: Job, seed: u64) -> Job {
   var rng = random.new(seed +% 1)
+  for edit field in job.fields { field.grower = rng.below(3) }
+  for (a, b) in [(0, 1), (1, 2), (0, 2)] {
+    if rng.below(3) == 0 { continue }
+    job.growers[a].shares_with.push(b)
+    job.growers[b].shares_with.push(a)
+  }
+
   for edit cart in job.carts {
     cart.carry_on_kg = pick(edit rng, [0, 1, cart.capacity_kg / 2, cart.capacity_kg, 9000])
+    if edit cart.start is some(start) {
+      start.carried_kg_by_grower = List.filled_by(3, _ => Kg(pick(edit rng, [0, start.kg / 3])))
+      start.kg = pick(edit rng, [0, start.kg - start.carried_kg_by_grower.sum()])
+    }
+  }
+
+  while combines.find_problem(job) is some(:bad_start(bad)) and bad.machine is :cart(index) {
+    if edit job.carts[index].start is some(start) { _ = start.carried_kg_by_grower.pop() }
   }
 
   job

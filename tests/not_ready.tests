@@ -36,6 +36,7 @@ fn delayed(
     :cart => {
       var start = job.cart_start(job.carts[index])
       (start.ready_in_s, start.kg) = (ready_in_s, if keeps_load { start.kg } else { 0 })
+      if not keeps_load { start.carried_kg_by_grower.clear() }
       job.carts[index].start = start
     }
     :truck => {

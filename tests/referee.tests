@@ -49,6 +49,7 @@ pub fn Referee.new(job: Job) -> Referee {
     if one.start is some(start) {
       (cart.field, cart.cell, cart.ready_in_s) = (start.field, start.cell, start.ready_in_s)
       cart.kg_by_grower[job.fields[start.field].grower] = start.kg
+      for grower, kg in start.carried_kg_by_grower { cart.kg_by_grower[grower] += kg }
     }
 
     bodies[:cart(i)] = cart
@@ -223,10 +224,18 @@ fn Referee.unload(edit self, harvester: Size, cart: Size, kg: Int, ms: Int) {
 }
 
 fn Referee.pour(edit self, from: Machine, to: Machine, kg: Int) {
-  grower = @job.fields[@body(from).field].grower
-  expect 0 <= kg <= @body(from).kg_by_grower[grower]
-  @body(from).kg_by_grower[grower] -= kg
-  @fill(to, grower, kg)
+  held = copy @body(from).kg_by_grower
+  expect 0 <= kg <= held.sum()
+
+  // Each grower's grain goes in proportion, with the running total rounded down.
+  var poured_kg = 0
+  for grower, held_kg in held {
+    if held_kg == 0 { continue }
+    share_kg = kg * held[..=grower].sum() / held.sum() - poured_kg
+    poured_kg += share_kg
+    @body(from).kg_by_grower[grower] -= share_kg
+    @fill(to, grower, share_kg)
+  }
 }
 
 fn Referee.fill(edit self, machine: Machine, grower: Size, kg: Int) {
@@ -328,7 +337,16 @@ pub fn Referee.job_left(self, time_s: Int) -> Job {
         kg,
         ready_in_s,
       }
-      :cart(index) => job.carts[index].start = CartStart { field, cell, kg, ready_in_s }
+      :cart(index) => {
+        owner = job.fields[field].grower
+        var start = CartStart { field, cell, kg: body.kg_by_grower[owner], ready_in_s }
+        if start.kg < kg {
+          start.carried_kg_by_grower = body.kg_by_grower.map(part_kg => Kg(part_kg))
+          start.carried_kg_by_grower[owner] = 0
+        }
+
+        job.carts[index].start = start
+      }
       :truck(index) => job.trucks[index].start = TruckStart {
         place: if field == the_store { :store } else { :gate(field) },
         kg_by_grower: body.kg_by_grower.map(part_kg => Kg(part_kg)),

@@ -154,7 +154,9 @@ fn grain_kg(job: Job, grower: Size) -> Int {
   }
 
   for one in job.carts {
-    if one.start is some(start) and job.fields[start.field].grower == grower { kg += start.kg }
+    start = one.start else continue
+    if job.fields[start.field].grower == grower { kg += start.kg }
+    kg += start.carried_kg_by_grower.get(grower) else 0
   }
 
   for one in job.trucks {

@@ -4,6 +4,7 @@
 
 import /src/crew { Crew, cart_sent_to, route_of }
 import /src/farm { Farm }
+import /src/grain { Load }
 import /src/grid { Cell, Heading }
 import /src/job { Job }
 import /src/moves { Event, Machine, Move }
@@ -202,8 +203,19 @@ fn Timekeeper.why_truck_waits(self, farm: Farm, crew: Crew, truck: Size) -> Caus
 
 // Says that each grower with grain in a truck has agreed to share with a field's grower.
 pub fn may_join(farm: Farm, truck: Size, field: Size) -> Bool {
-  (growers, newcomer) = (farm.job.growers, farm.job.fields[field].grower)
-  every owner, kg in farm.grain.trucks[truck].kg_by_grower {
+  may_share(farm, farm.grain.trucks[truck], farm.job.fields[field].grower)
+}
+
+// The same, with each grower who has grain in a cart.
+pub fn may_load(farm: Farm, truck: Size, cart: Size) -> Bool {
+  every owner, kg in farm.grain.carts[cart].kg_by_grower {
+    kg == 0 or may_share(farm, farm.grain.trucks[truck], owner)
+  }
+}
+
+pub fn may_share(farm: Farm, load: Load, newcomer: Size) -> Bool {
+  growers = farm.job.growers
+  every owner, kg in load.kg_by_grower {
     kg == 0
       or owner == newcomer
       or (growers[owner].shares_with.has(newcomer) and growers[newcomer].shares_with.has(owner))
