@@ -52,12 +52,12 @@ fn Crew.next_field_for_cart(self, here: Size) -> Size? {
 // Returns the field that a loaded cart should take its load on to, if any. It has already had its
 // chance to load a truck.
 fn Crew.field_to_carry_on_to(self, farm: Farm, cart: Size) -> Size? {
-  here = farm.carts[cart].field
-  if farm.grain.carts[cart].kg > farm.job.carts[cart].carry_on_kg { return none }
-  if @fields[here].to_collect_kg > 0 { return none }
+  (here, load) = (farm.carts[cart].field, farm.grain.carts[cart])
+  if load.kg > farm.job.carts[cart].carry_on_kg or @fields[here].to_collect_kg > 0 { return none }
 
+  // That field's grain would go in on top of the load.
   next = try @next_field_for_cart(here)
-  if farm.fields[next].grower == farm.fields[here].grower { next } else { none }
+  if load.accepts(farm.grain.growers, farm.fields[next].grower) { next } else { none }
 }
 
 // Sends a cart off from its gate. From now on, it and its load count as the other field's.

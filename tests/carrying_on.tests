@@ -3,11 +3,12 @@
 
 import /combines
 import /src/job { Cart, CartStart, Grower, HarvesterStart, Job, Kg, Truck, TruckStart }
-import /src/moves { Event, RoadTrip }
+import /src/moves { Event, Move, RoadTrip }
 import /src/outcome { Outcome }
 import /src/problems { BadStart, StartFault }
 import /src/roster { Cause, TimeSheet }
 import /src/samples { cell, field, short_day }
+import ./jobs { carrying_jobs }
 import ./referee { moves_of, refereed }
 
 // The cart has a leftover on the first gate, and the harvester waits for it in the second field.
@@ -191,4 +192,58 @@ test "a part load that can't share with a held cart's goes to the store, and the
   job.trucks[0].start = TruckStart { place: :gate(1), kg_by_grower: [0, 0, 500] }
   expect moves_of(job)[0] == Event { start_ms: 0, end_ms: 60_000, move: :go_to_store(0) }
   expect stored_kg(refereed(job)) == [1000, 2800, 500]
+}
+
+test "a leftover goes on to a neighbor who shares, and stays under its own grower's name" {
+  expect moves_of(neighbors()) == moves_of(leftover())
+  expect stored_kg(refereed(neighbors())) == [1000, 800, 0]
+
+  on_the_road = combines.job_at(neighbors(), 10)
+  expect on_the_road.carts[0].start
+    == CartStart { field: 1, cell: cell(1, 0), ready_in_s: 20, carried_kg_by_grower: [1000, 0, 0] }
+  mixed = combines.job_at(neighbors(), 50)
+  expect mixed.carts[0].start
+    == CartStart { field: 1, cell: cell(1, 0), kg: 800, carried_kg_by_grower: [1000, 0, 0] }
+  expect stored_kg(refereed(each(on_the_road, mixed))) == [1000, 800, 0]
+}
+
+test "it waits for the truck unless each of them lists the other" {
+  var job = neighbors()
+  job.growers[each(0, 1)].shares_with = []
+  outcome = refereed(job)
+  expect outcome.harvesters[0].idle(:no_truck) == 260_000 and stored_kg(outcome) == [1000, 800, 0]
+
+  var plain = copy job
+  plain.carts[0].carry_on_kg = 0
+  expect outcome == combines.plan(plain)
+}
+
+test "a mixed leftover only goes on to a grower who shares with all of its owners" {
+  var job = neighbors()
+  job.fields.push(field(["....", "G..4"], grower: 2))
+  job.carts[0].carry_on_kg = 3000
+  third_gate: Move = :go_to_field(RoadTrip { machine: :cart(0), field: 2 })
+  expect moves_of(job).first_where(event => event.move == third_gate)?.start_ms == 269_000
+  expect stored_kg(refereed(job)) == [1000, 800, 400]
+
+  job.growers = List.filled(3, Grower { shares_with: [0, 1, 2] })
+  expect (try moves_of(job).first_where(event => event.move == third_gate)).start_ms < 60_000
+  expect stored_kg(refereed(job)) == [1000, 800, 400]
+}
+
+test "a truck that takes half of a mixed load gets half of each grower's grain" {
+  var job = Job { ..neighbors(), rain_in_s: 300 }
+  job.trucks[0].capacity_kg = 900
+  accounts = refereed(job).growers
+  expect accounts.map(account => account.in_trucks_kg) == [500, 400, 0]
+  expect accounts.map(account => account.in_carts_kg) == [500, 400, 0]
+}
+
+test "growers who all share get the moves that one grower would" (seed: u64) {
+  for job in carrying_jobs(seed) {
+    together = Job { ..job, growers: List.filled(3, Grower { shares_with: [0, 1, 2] }) }
+    var alone = copy together
+    for edit plot in alone.fields { plot.grower = 0 }
+    expect moves_of(together) == moves_of(alone)
+  }
 }

@@ -10,7 +10,7 @@ import /src/job { Job }
 import /src/moves { Event, Machine, TruckLoading }
 import /src/roster { Cause }
 import ./lookout { Lookout }
-import ./timekeeper { Timekeeper, is_loaded_at_gate, is_sent, may_join, may_load }
+import ./timekeeper { Timekeeper, is_loaded_at_gate, is_sent, may_join, may_load, may_share }
 
 // What's at one field or on the road to it, leaving out the machines that aren't ready.
 data Tally {
@@ -137,7 +137,7 @@ fn may_carry_on(cart: Size, farm: Farm, fields: [Tally]) -> Bool {
   fields[from].uncollected_kg == 0
     and farm.grain.carts[cart].kg <= farm.job.carts[cart].carry_on_kg
     and next_for_cart(fields) is some(to)
-    and farm.fields[to].grower == farm.fields[from].grower
+    and may_share(farm, farm.grain.carts[cart], farm.fields[to].grower)
 }
 
 fn next_for_cart(fields: [Tally]) -> Size? {
