@@ -132,13 +132,14 @@ fn Crew.steer_cart(edit self, farm: Farm, cart: Size) {
   field = farm.fields[place.field]
   is_loaded = farm.grain.carts[cart].kg > 0
   if not @carts[cart].is_sent and @carts[cart].way.is_empty() {
-    next = if is_loaded {
-      @field_to_carry_on_to(farm, cart)
-    } else {
-      @next_field_for_cart(place.field)
-    }
+    // A cart that could begin loading a truck has already done so.
+    may_leave = not is_loaded or @has_leftover(farm, cart)
+    next = if may_leave { @next_field_for_cart(place.field) } else { none }
 
-    if next is some(to) and place.cell == field.gate {
+    // The next field's grain would go in on top of the leftover, so the growers have to allow that.
+    if next is some(to)
+        and place.cell == field.gate
+        and farm.grain.carts[cart].accepts(farm.grain.growers, farm.fields[to].grower) {
       @move_cart_on(farm, cart, to)
       return
     }

@@ -49,15 +49,10 @@ fn Crew.next_field_for_cart(self, here: Size) -> Size? {
   @next_field(here, work => work.needs_cart(), field => @fields[field].cart_count)
 }
 
-// Returns the field that a loaded cart should take its load on to, if any. It has already had its
-// chance to load a truck.
-fn Crew.field_to_carry_on_to(self, farm: Farm, cart: Size) -> Size? {
-  (here, load) = (farm.carts[cart].field, farm.grain.carts[cart])
-  if load.kg > farm.job.carts[cart].carry_on_kg or @fields[here].to_collect_kg > 0 { return none }
-
-  // That field's grain would go in on top of the load.
-  next = try @next_field_for_cart(here)
-  if load.accepts(farm.grain.growers, farm.fields[next].grower) { next } else { none }
+// Says that a cart's load is small enough for the road, and that its field has no more to collect.
+fn Crew.has_leftover(self, farm: Farm, cart: Size) -> Bool {
+  farm.grain.carts[cart].kg <= farm.job.carts[cart].carry_on_kg
+    and @fields[farm.carts[cart].field].to_collect_kg == 0
 }
 
 // Sends a cart off from its gate. From now on, it and its load count as the other field's.
