@@ -29,6 +29,8 @@ pub type FieldWork {
   is_begun: Bool = false,
   // The carts that are ready, and in it or on the road to it.
   cart_count: Int = 0,
+  // Whether a cart has ever carried grain into it. Until then, all of its grain is its grower's.
+  has_carried_grain: Bool = false,
 }
 
 fn FieldWork.needs_cart(self) -> Bool { @is_begun and @to_collect_kg > 0 }
@@ -85,6 +87,7 @@ fn Crew.take_on(edit self, job: Job, machine: Machine) {
       start = job.cart_start(job.carts[cart])
       @fields[start.field].to_haul_kg += start.total_kg()
       @fields[start.field].cart_count += 1
+      if start.total_kg() > start.kg { @fields[start.field].has_carried_grain = true }
       @review_field(start.field)
     }
     :truck(truck) => if job.truck_start(job.trucks[truck]).place is :gate(field) {

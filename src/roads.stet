@@ -63,6 +63,7 @@ fn Crew.move_cart_on(edit self, farm: Farm, cart: Size, to: Size) {
   @review_field(from)
   @fields[to].cart_count += 1
   @fields[to].to_haul_kg += kg
+  if kg > 0 { @fields[to].has_carried_grain = true }
   @review_field(to)
   @take_road(farm, :cart(cart), from, to)
 }

@@ -31,6 +31,7 @@ fn Crew.room_for(self, farm: Farm, truck: Size, field: Size) -> Int {
   load = farm.grain.trucks[truck]
   if load.kg == 0 { return load.room_kg() }
   if not load.accepts(farm.grain.growers, farm.fields[field].grower) { return 0 }
+  if not @fields[field].has_carried_grain { return load.room_kg() }
 
   for cart, place in farm.carts {
     is_held = place.field == field and @is_waiting_to_load(farm, cart)
