@@ -133,6 +133,13 @@ pub fn Farm.apply(edit self, move: Move) {
     }
   }
 
+  // **Carry-on.** Whatever the move, no cart turns up in another field with more than it may take.
+  claim every cart in 0..@carts.size {
+    if @carts[cart].field != (old @carts)[cart].field {
+      @grain.carts[cart].kg <= @job.carts[cart].carry_on_kg
+    }
+  }
+
   match move {
     :turn(turn) => @harvesters[turn.harvester].heading = turn.heading
     :advance(advance) => @advance(advance.harvester, advance.to)

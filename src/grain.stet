@@ -71,6 +71,26 @@ fn Load.remove(edit self, grower: Size, kg: Kg) {
   @kg -= kg
 }
 
+fn Load.add_all(edit self, shares: [Kg]) {
+  proved require shares.size == @kg_by_grower.size and shares.sum() <= @room_kg()
+  claim @capacity_kg == old @capacity_kg and @kg_by_grower.size == shares.size
+  claim every grower, kg in @kg_by_grower { kg == (old @kg_by_grower)[grower] + shares[grower] }
+
+  for grower, kg in shares {
+    invariant @kg == old @kg + shares[..grower].sum()
+
+    @add(grower, kg)
+  }
+}
+
+fn Load.remove_all(edit self, shares: [Kg]) {
+  proved require shares.size == @kg_by_grower.size
+  claim @capacity_kg == old @capacity_kg and @kg_by_grower.size == shares.size
+  claim every grower, kg in @kg_by_grower { kg == (old @kg_by_grower)[grower] - shares[grower] }
+
+  for grower, kg in shares { @remove(grower, kg) }
+}
+
 // Says whether every grower with grain in this load and `grower` have agreed to share.
 pub fn Load.accepts(self, growers: [Grower], grower: Size) -> Bool {
   // Grain that's already there has been accepted, which saves a search for each cell that's cut.
@@ -89,12 +109,22 @@ pub fn Load.accepts_all(self, growers: [Grower], other: Load) -> Bool {
 // Returns each grower's share of `kg` of this load. What's rounded off one share goes to the next.
 fn Load.shares_of(self, kg: Kg) -> List<Kg> {
   require kg <= @kg
+  claim result.size == @kg_by_grower.size and result.sum() == kg
+  claim every grower, share_kg in result { share_kg <= @kg_by_grower[grower] }
+  claim every grower, share_kg in result { share_kg == replay.share(@kg_by_grower, grower, kg) }
 
   if kg == @kg { return @kg_by_grower }
 
   var shares = List<Kg>(), carry = 0
-  for held_kg in @kg_by_grower {
+  for grower, held_kg in @kg_by_grower {
+    invariant 0 <= carry < @kg and shares.sum() * @kg + carry == kg * @kg_by_grower[..grower].sum()
+    invariant every done, share_kg in shares { share_kg == replay.share(@kg_by_grower, done, kg) }
+
     due = kg * held_kg + carry
+    prove shares.sum() == kg * @kg_by_grower[..grower].sum() / @kg
+    prove shares.sum() * @kg + due == kg * @kg_by_grower[..grower + 1].sum()
+    prove shares.sum() + due / @kg == kg * @kg_by_grower[..grower + 1].sum() / @kg
+    prove due / @kg == replay.share(@kg_by_grower, grower, kg)
     shares.push(due / @kg)
     carry = due % @kg
   }
@@ -116,6 +146,16 @@ spec fn is_agreed(load: Load, growers: [Grower]) -> Bool {
       }
     }
   }
+}
+
+// Pouring from one load into another that accepts all of it brings no strangers together.
+proof fn mixture_is_agreed(growers: [Grower], from: Load, to: Load, mixed: Load) {
+  require is_agreed(from, growers) and is_agreed(to, growers) and to.accepts_all(growers, from)
+  require mixed.kg_by_grower.size == growers.size and every grower, kg in mixed.kg_by_grower {
+    if kg > 0 { from.kg_by_grower[grower] > 0 or to.kg_by_grower[grower] > 0 }
+  }
+
+  claim is_agreed(mixed, growers)
 }
 
 pub spec fn held_kg(loads: [Load], grower: Int) -> Int {
@@ -240,10 +280,11 @@ pub fn Ledger.cart_to_truck(edit self, cart: Size, truck: Size, kg: Kg) {
   if kg > @trucks[truck].room_kg() { fail Refusal.no_room }
   if not @trucks[truck].accepts_all(@growers, @carts[cart]) { fail Refusal.not_shared }
 
-  for grower, share_kg in @carts[cart].shares_of(kg) {
-    @carts[cart].remove(grower, share_kg)
-    @trucks[truck].add(grower, share_kg)
-  }
+  shares = @carts[cart].shares_of(kg)
+  spec (from, to) = (@carts[cart], @trucks[truck])
+  @carts[cart].remove_all(shares)
+  @trucks[truck].add_all(shares)
+  proof mixture_is_agreed(@growers, from, to, @trucks[truck])
 }
 
 // Empties a truck, and credits each grower with their part of its load.

@@ -2,7 +2,7 @@
 
 import ./farm { Place }
 import ./job { Field, Job }
-import ./moves { Event, Move }
+import ./moves { Event, Machine, Move }
 import ./replay { Scene, Stock, after, replay }
 
 // Says that no move in a list breaks a rule, given those that came before it.
@@ -27,12 +27,20 @@ pub spec fn is_fair_move(job: Job, scene: Scene, move: Move) -> Bool {
   (harvester, cart) = match move {
     :unload_moving(unload) => (unload.harvester, unload.cart)
     :unload_standing(unload) => (unload.harvester, unload.cart)
+    :go_to_field(trip) => return is_fair_driving and is_light_enough(job, scene, trip.machine)
     else => return is_fair_driving
   }
 
   is_fair_driving
     and is_alongside(job, scene, harvester, cart)
     and is_alongside(job, next, harvester, cart)
+}
+
+// **Carry-on.** Says that a machine, if it's a cart, holds no more than it may take on the road.
+spec fn is_light_enough(job: Job, scene: Scene, machine: Machine) -> Bool {
+  :cart(cart) = machine else return true
+  load = scene.grain.carts.get(cart) else return false
+  job.carts.get(cart) is some(given) and load.sum() <= given.carry_on_kg
 }
 
 spec fn is_on_open_ground(fields: [Field], place: Place) -> Bool {
