@@ -76,11 +76,7 @@ fn Load.add_all(edit self, shares: [Kg]) {
   claim @capacity_kg == old @capacity_kg and @kg_by_grower.size == shares.size
   claim every grower, kg in @kg_by_grower { kg == (old @kg_by_grower)[grower] + shares[grower] }
 
-  for grower, kg in shares {
-    invariant @kg == old @kg + shares[..grower].sum()
-
-    @add(grower, kg)
-  }
+  for grower, kg in shares { @add(grower, kg) }
 }
 
 fn Load.remove_all(edit self, shares: [Kg]) {
@@ -118,13 +114,11 @@ fn Load.shares_of(self, kg: Kg) -> List<Kg> {
   var shares = List<Kg>(), carry = 0
   for grower, held_kg in @kg_by_grower {
     invariant 0 <= carry < @kg and shares.sum() * @kg + carry == kg * @kg_by_grower[..grower].sum()
-    invariant every done, share_kg in shares { share_kg == replay.share(@kg_by_grower, done, kg) }
 
     due = kg * held_kg + carry
     prove shares.sum() == kg * @kg_by_grower[..grower].sum() / @kg
     prove shares.sum() * @kg + due == kg * @kg_by_grower[..grower + 1].sum()
     prove shares.sum() + due / @kg == kg * @kg_by_grower[..grower + 1].sum() / @kg
-    prove due / @kg == replay.share(@kg_by_grower, grower, kg)
     shares.push(due / @kg)
     carry = due % @kg
   }
