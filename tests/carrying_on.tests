@@ -3,11 +3,12 @@
 
 import /combines
 import /src/job { Cart, CartStart, Grower, HarvesterStart, Job, Kg, Truck, TruckStart }
-import /src/moves { Event, Move, RoadTrip }
+import /src/moves { Event, Move, RoadTrip, TruckLoading }
 import /src/outcome { Outcome }
 import /src/problems { BadStart, StartFault }
 import /src/roster { Cause, TimeSheet }
 import /src/samples { cell, field, short_day }
+import ./foreman
 import ./jobs { carrying_jobs }
 import ./referee { moves_of, refereed }
 
@@ -192,6 +193,29 @@ test "a part load that can't share with a held cart's goes to the store, and the
   job.trucks[0].start = TruckStart { place: :gate(1), kg_by_grower: [0, 0, 500] }
   expect moves_of(job)[0] == Event { start_ms: 0, end_ms: 60_000, move: :go_to_store(0) }
   expect stored_kg(refereed(job)) == [1000, 2800, 500]
+}
+
+test "it first takes what it may from another cart, which calls no more trucks than are needed" {
+  var job = carried_in(2000, [1000])
+  job.carts.push(Cart { ..samples.cart, start: CartStart { field: 1, cell: cell(1, 0), kg: 400 } })
+  job.trucks[0].start = TruckStart { place: :gate(1), kg_by_grower: [0, 0, 500] }
+  job.trucks.grow_by(2, Truck { ..samples.truck, capacity_kg: 3000 })
+  job.harvesters[0].start = HarvesterStart { field: 0, cell: cell(1, 3), heading: :east, kg: 800 }
+
+  first_moves = moves_of(job).filter(event => event.start_ms == 0).map(event => event.move)
+  expect first_moves == [
+    :load_truck(TruckLoading { cart: 1, truck: 0, kg: 400 }),
+    :go_to_field(RoadTrip { machine: :truck(1), field: 1 }),
+  ]
+
+  foreman.watch(job)
+}
+
+test "a part load also makes way for a leftover that has come by road" {
+  var job = neighbors()
+  job.trucks[0].start = TruckStart { place: :gate(1), kg_by_grower: [0, 0, 500] }
+  expect moves_of(job).first_where(event => event.move is :go_to_store(_))?.start_ms == 46_000
+  expect stored_kg(refereed(job)) == [1000, 800, 500]
 }
 
 test "a leftover goes on to a neighbor who shares, and stays under its own grower's name" {
