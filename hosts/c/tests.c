@@ -118,6 +118,37 @@ static void test_replanning(void) {
   EXPECT(take_text_equal(combines_describe_problem(&later.failed), "that time is after the rain"));
 }
 
+// The cart has a leftover on the first gate, and the harvester waits for it in a neighbor's field.
+static void test_carrying_on(void) {
+  Sample s;
+  set_up(&s);
+  s.ground[4] = s.ground[5] = (combines_Ground)OPEN;
+  int64_t both[] = {0, 1};
+  combines_Grower neighbor = {.shares_with = {.data = both, .size = 2}}, growers[] = {neighbor, neighbor};
+  combines_Field fields[] = {s.field, s.field};
+  fields[1].grower = 1;
+  fields[1].from_previous_s = 30;
+  s.job.growers = (combines_GrowerList){.data = growers, .size = 2};
+  s.job.fields = (combines_FieldList){.data = fields, .size = 2};
+  s.harvester.start.is_some = s.cart.start.is_some = s.truck.start.is_some = true;
+  s.harvester.start.value = (combines_HarvesterStart){.field = 1, .cell = {.row = 1, .column = 2}, .heading = combines_Heading_east, .kg = 800};
+  s.cart.start.value = (combines_CartStart){.cell = {.row = 1}, .kg = 1000};
+  s.truck.start.value = (combines_TruckStart){.place = {.kind = combines_TruckPlace_store}, .ready_in_s = 200};
+  s.cart.carry_on_kg = INT64_MAX;
+
+  combines_JobOrProblem later = combines_job_at(&s.job, 10);
+  EXPECT(later.kind == combines_JobOrProblem_ok && later.ok.carts.data[0].carry_on_kg == INT64_MAX);
+  const combines_CartStart *start = &later.ok.carts.data[0].start.value;
+  EXPECT(start->field == 1 && start->ready_in_s == 20 && start->kg == 0);
+  EXPECT(start->carried_kg_by_grower.size == 2 && start->carried_kg_by_grower.data[0] == 1000);
+
+  combines_OutcomeOrProblem result = combines_plan(&later.ok);
+  EXPECT(result.kind == combines_OutcomeOrProblem_ok && result.ok.ended_ms == 339000);
+  EXPECT(result.ok.growers.data[0].stored_kg == 1000 && result.ok.growers.data[1].stored_kg == 800);
+  combines_drop_Outcome(&result.ok);
+  combines_drop_Job(&later.ok);
+}
+
 static bool is_rejected(const Sample *s) {
   combines_Heap heap = {0};
   combines_OutcomeOrProblem result;
@@ -135,6 +166,10 @@ static void test_numbers_out_of_range(void) {
 
   set_up(&s);
   s.ground[5].crop = -1;
+  EXPECT(is_rejected(&s));
+
+  set_up(&s);
+  s.cart.carry_on_kg = -1;
   EXPECT(is_rejected(&s));
 
   set_up(&s);
@@ -230,6 +265,7 @@ int main(void) {
   test_a_first_truck();
   test_a_problem_is_named();
   test_replanning();
+  test_carrying_on();
   test_numbers_out_of_range();
   test_a_season();
   test_a_strip_cropped_field_is_not_much_slower_to_plan();
