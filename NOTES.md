@@ -47,7 +47,7 @@ They all hold from any start that's accepted.
 - Where no cart can run beside it, a full harvester turns on the spot until its spout is over open ground. A turn that only points the spout counts as `spout_blocked`, even at the end of a field.
 - A harvester never unloads straight into a truck, so with no cart it cuts one tankful.
 - A harvester leaves a field empty, so a tank only holds the grain of its field's grower.
-- A cart that would be held in a field with no grain left to collect leaves at once with its load, for the field that it would go to if it were empty. That takes a load of no more than its carry-on weight, which may share with that field's grain. Otherwise it waits, and leaves as soon as all of that is so.
+- A cart that would be held in a field with no grain left to collect leaves at once with its load, for the field that it would go to if it were empty. The load has to be no more than its carry-on weight, and allowed to share with that field's grain. Otherwise, or if it would go nowhere, it waits, and leaves as soon as it may.
 - It first loads any truck that it can begin on. It doesn't wait for one that's on the road, or that another cart is loading.
 - From the moment that it sets off, its load counts as the next field's, so trucks go there for it.
 - A cart loads the fullest truck at the gate that has room, and may share with all of the grain in the cart.

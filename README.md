@@ -40,6 +40,15 @@ The plan isn't the best possible, and any change can make the strips fall differ
 
 A season of 10,000 acres, with 8 harvesters, 8 carts and 24 trucks, takes about 5 s and 30 MB to plan, and a comparison plans it three times. One huge field is slower than many small ones, and takes about 30 s for the same acres.
 
+## Carrying a leftover on
+A cart's `carry_on_kg` is the most that it may take on the road, in whole kilograms. It's 0 unless you set it, and may be more than the cart holds. A comparison's extra cart may have one too.
+
+    job.carts.data[0].carry_on_kg = 5000;
+
+Once its field has no grain left to collect, a cart with no more than that aboard doesn't wait for a truck. It loads any that's free at the gate, and takes the rest to the field that it would go to if it were empty. **It still waits if that field's grower and the load's don't list each other in `shares_with`,** since their grain would be mixed.
+
+So a cart may hold several growers' grain, which stays under their own names. A truck that takes part of it gets each grower's in proportion, with the running total rounded down in the order of the job's growers.
+
 ## Replanning
 Any machine may have a `start`: its place, its load, and the seconds until it's ready. Left zero, it starts empty at the first gate. `combines_job_at` fills in every start, opens the cut cells and brings the rain nearer, so you only correct what went differently:
 
@@ -47,6 +56,8 @@ Any machine may have a `start`: its place, its load, and the seconds until it's 
     rest.ok.carts.data[0].start.value.ready_in_s = 90 * 60;  // It has broken down.
     combines_OutcomeOrProblem result = combines_plan(&rest.ok);
     combines_drop_Job(&rest.ok);
+
+A cart's `start.value.kg` is the grain of the grower whose field it starts in. Any that it has carried in from other growers is on top of that, in `start.value.carried_kg_by_grower`, so correct that list too if you empty the cart. `combines_job_at` leaves the list empty if there's none, and keeps each cart's `carry_on_kg`.
 
 The new plan's times and acres count from its own start, and its accounts leave out what was stored before. For that, plan the old job with `rain_in_s` set to the same time. For a machine that's out for the day, give a wait that ends after the rain. Its load then stays aboard, and the plan runs to the rain.
 
@@ -66,31 +77,32 @@ These hold for a plan's moves, which are the ones that `plan_moves` passes to `v
 - Every move leaves each cart on open ground, and a cart moves one cell at a time or by road from gate to gate (rule 1).
 - A tank only loses grain, and a cart only gains it, with the cart alongside the spout both before and after the move (rule 2).
 - No load holds two growers' grain unless each has listed the other (rule 4), or holds more than the job says that it can (rule 5).
+- No cart holds more than its carry-on weight on a trip by road (rule 12).
 
 A comparison's three outcomes are the plans for the job, the job with the cart, and the job with the truck. Each number in a change is the difference between two of them. A comparison that succeeds had empty extra machines.
 
-For each grower, the grain in the job that `job_at` returns, and what the plan has stored if the rain comes at that time, add up to the grain in the old job (rule 11). The new job's rain is nearer by that time. That a tank or a cart holds only the grain of its field's grower is *checked on every call*.
+For each grower, the grain in the job that `job_at` returns, and what the plan has stored if the rain comes at that time, add up to the grain in the old job (rule 11). The new job's rain is nearer by that time. That a tank holds only the grain of its field's grower is *checked on every call*.
 
 A call gives `failed` just when `find_problem` finds something, or when `job_at` is given a time after the rain. A comparison may also refuse an extra machine that has a start, and which ones it refuses is only tested.
 
 ### Where the proofs stop
-- **They're about calls that return.** The code that chooses the moves isn't proved. Rules 1, 2, 4 and 5 are *checked on every move* (src/farm.stet and src/grain.stet), and what's proved is that the check lets no breach through. A move that it refused would abort the call. That this never happens, and that a call ends at all, are only tested.
-- **They don't say that anything gets done.** A plan in which no machine moved would meet them all.
+- **They're about calls that return.** The code that chooses the moves isn't proved. Rules 1, 2, 4, 5 and 12 are *checked on every move* (src/farm.stet and src/grain.stet), and what's proved is that the check lets no breach through. A move that it refused would abort the call. That this never happens, and that a call ends at all, are only tested.
+- **They don't say that anything gets done.** A plan in which no machine moved would meet them all. So when a cart carries on, and where to, is only tested.
 - **They take each move at its end, and say nothing of its `start_ms`.** So it's only tested that a cart doesn't set off into a cell that's still being cut, and that no machine makes two moves at once, as by turning away in the middle of an unloading.
 - **They don't know where a truck is.** That it's only loaded at its cart's gate, and only emptied at the store, is checked on every move, but that check is only tested.
-- **They don't know when a machine is ready.** Rule 10 is only tested. So are the places and waits in the job that `job_at` returns, which of its loads and cells the grain is in, and that it's never refused.
+- **They don't know when a machine is ready.** Rule 10 is only tested. So are the places, waits and carry-on weights in the job that `job_at` returns, which of its loads and cells the grain is in, and that it's never refused.
 - **They count cells and milliseconds.** Turning cells into acres, how long each move takes, and the heading that each moment goes under on a sheet are only tested.
 - **They leave some things out.** `cut_by_ms`, `calls`, the ways that harvesters take, and what `find_problem` finds are only tested.
 - **They stop short of C.** The two lines that pass `visit` on and call it, that `plan_moves` gives the same result as `plan`, and the C interface are only tested. The proofs about the moves assume that `visit` doesn't call the library.
 
 ### Only tested
-Four judges in tests/ go over the plans for random jobs, with and without starts, and each works its answers out for itself:
+Four judges in tests/ go over the plans for random jobs, with and without starts and carry-on weights, and each works its answers out for itself:
 
 | Judge | What it tests |
 |-|-|
-| The referee | It replays the moves, and tests rules 1 to 6 again. Each move takes just the time that the job's figures give, no machine does two things at once or moves before it's ready, and no cart enters a cell before its cutting has ended. The acres, the accounts, the finishing times and the job that `job_at` returns agree with the moves. |
+| The referee | It replays the moves, and tests rules 1 to 6 and 12 again. Each move takes just the time that the job's figures give, no machine does two things at once or moves before it's ready, and no cart enters a cell before its cutting has ended. The acres, the accounts, the finishing times and the job that `job_at` returns agree with the moves. |
 | The timekeeper | It keeps a second set of time sheets, by rule 9 and the meaning of each cause, which the plan's must match to the millisecond. |
 | The lookout | It foresees each harvester's stop. The one that would stop first gets the nearest free cart, and no free cart is left standing that could serve one. |
-| The foreman | Rule 8 holds at every moment, and no more trucks go than it asks for, in the right order. A truck leaves when it should, and the fullest is loaded first. A cart or a truck that otherwise changes fields goes to the one that has fewest. |
+| The foreman | Rule 8 holds at every moment, and no more trucks go than it asks for, in the right order. A truck leaves when it should, and the fullest is loaded first. A cart carries its leftover on just when it should. A cart or a truck that otherwise changes fields goes to the one that has fewest. |
 
-Other tests of random jobs show that in dry weather all of the crop and the grain aboard reach the store (rule 7), even after replanning, that a machine that isn't ready changes nothing for the others (rule 10), that rain only cuts a plan short, and that `find_problem` agrees with a plain model. Unloading starts at a meeting's predicted time, unless another harvester is unloaded in the meantime. The choice of strips and of meeting places is tested on small cases, and nothing tests how close a plan is to the best.
+Other tests of random jobs show that in dry weather all of the crop and the grain aboard reach the store (rule 7), even after replanning, that a machine that isn't ready changes nothing for the others (rule 10), that rain only cuts a plan short, that growers who all share get the moves that one grower would, and that `find_problem` agrees with a plain model. Unloading starts at a meeting's predicted time, unless another harvester is unloaded in the meantime. The choice of strips and of meeting places is tested on small cases, and nothing tests how close a plan is to the best.
