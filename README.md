@@ -68,32 +68,33 @@ The rules are numbered as in NOTES.md.
 
 ### Proved
 These hold for every result that `plan`, `plan_moves` or `compare` returns:
-- Each grower's grain that's standing, in tanks, in carts, in trucks and in the store adds up to exactly what their fields' maps yield and the starts have aboard (rule 3).
+- No grain is lost or invented (rule 3). Each grower's grain that's standing, in tanks, in carts, in trucks and in the store adds up to their crop on the maps plus what was aboard at the start.
 - Each machine has a time sheet that adds up to `ended_ms`, with no negative entry, and `ended_ms` isn't after the rain (rule 6). `all_harvesters` is the sum of the harvesters' sheets.
 
 These hold for a plan's moves, which are the ones that `plan_moves` passes to `visit`:
 - They're the moves that were made, each once, in the order that they end, and none ends after `ended_ms`.
 - Replaying them from the job's maps and starts gives the result's acres, cut and standing, for each field and in all. It also gives each grower's grain in each of the five places.
 - Every move leaves each cart on open ground, and a cart moves one cell at a time or by road from gate to gate (rule 1).
-- A tank only loses grain, and a cart only gains it, with the cart alongside the spout both before and after the move (rule 2).
+- Whenever grain leaves a tank or enters a cart, the cart is alongside the spout both before and after the move (rule 2).
 - No load holds two growers' grain unless each has listed the other (rule 4), or holds more than the job says that it can (rule 5).
-- No cart holds more than its carry-on weight on a trip by road (rule 12).
+- No cart ends a trip by road with more than its carry-on weight aboard (rule 12).
 
-A comparison's three outcomes are the plans for the job, the job with the cart, and the job with the truck. Each number in a change is the difference between two of them. A comparison that succeeds had empty extra machines.
+A comparison's three outcomes are the plans for the job, the job with the cart, and the job with the truck. Each number in a change is the difference between two of them. A comparison never accepts an extra machine that's loaded.
 
-For each grower, the grain in the job that `job_at` returns, and what the plan has stored if the rain comes at that time, add up to the grain in the old job (rule 11). The new job's rain is nearer by that time. That a tank holds only the grain of its field's grower is *checked on every call*.
+Replanning loses and invents no grain (rule 11). Each grower's grain in the job that `job_at` returns, plus what the plan had stored by that time, equals their grain in the old job. "By that time" means in the plan whose rain comes then. The new job's rain is nearer by that time. That a tank holds only the grain of its field's grower is *checked on every call* of `job_at`.
 
 A call gives `failed` just when `find_problem` finds something, or when `job_at` is given a time after the rain. A comparison may also refuse an extra machine that has a start, and which ones it refuses is only tested.
 
 ### Where the proofs stop
 - **They're about calls that return.** The code that chooses the moves isn't proved. Rules 1, 2, 4, 5 and 12 are *checked on every move* (src/farm.stet and src/grain.stet), and what's proved is that the check lets no breach through. A move that it refused would abort the call. That this never happens, and that a call ends at all, are only tested.
-- **They don't say that anything gets done.** A plan in which no machine moved would meet them all. So when a cart carries on, and where to, is only tested.
-- **They take each move at its end, and say nothing of its `start_ms`.** So it's only tested that a cart doesn't set off into a cell that's still being cut, and that no machine makes two moves at once, as by turning away in the middle of an unloading.
+- **They don't say that anything gets done, or done well.** A plan in which no machine moved would meet them all. So rules 7 and 8, and when and where a cart carries on, are only tested. A comparison is the true difference between two plans, but either may be poor. Where some harvesters' fields have no cart, an extra truck can show a loss of a third of the acres (see REVIEWS.md).
+- **They take each move at its end, and say nothing of its `start_ms`.** So it's only tested that a cart doesn't set off into a cell that's still being cut, or onto the road with too much aboard, and that no machine makes two moves at once. A move that the rain cuts short isn't covered.
 - **They don't know where a truck is.** That it's only loaded at its cart's gate, and only emptied at the store, is checked on every move, but that check is only tested.
-- **They don't know when a machine is ready.** Rule 10 is only tested. So are the places, waits and carry-on weights in the job that `job_at` returns, which of its loads and cells the grain is in, and that it's never refused.
-- **They count cells and milliseconds.** Turning cells into acres, how long each move takes, and the heading that each moment goes under on a sheet are only tested.
+- **They don't know when a machine is ready.** Rule 10 is only tested.
+- **Of the job that `job_at` returns, they only cover each grower's total and the rain.** It's only tested that each machine has the right place, load and wait, that the right cells are open, that carry-on weights and other figures are kept, and that the job is never refused.
+- **They count cells and milliseconds.** Turning cells into acres, how long each move takes, and which cause or kind of work each moment goes under on a time sheet (rule 9) are only tested.
 - **They leave some things out.** `cut_by_ms`, `calls`, the ways that harvesters take, and what `find_problem` finds are only tested.
-- **They stop short of C.** The two lines that pass `visit` on and call it, that `plan_moves` gives the same result as `plan`, and the C interface are only tested. The proofs about the moves assume that `visit` doesn't call the library.
+- **They stop short of C.** The C interface is only tested, as is the last step of handing each move to your `visit`, and that `plan_moves` gives the same result as `plan`. The proofs about the moves assume that `visit` doesn't call the library.
 
 ### Only tested
 Four judges in tests/ go over the plans for random jobs, with and without starts and carry-on weights, and each works its answers out for itself:
