@@ -1,4 +1,28 @@
 # Reviews
+## 2027-01-09, a second look: strips, short waits and large fleets
+### What I tried
+Everything went through the release's C interface. I left alone what the review below found.
+- About 2,300 plans for plain rectangles, whose best time is easy to work out, with one to four harvesters, either spout, and with and without a headland. That found the bug.
+- 1,500 random days, each with 17 single changes that should help, such as a larger tank, a faster machine, a nearer store or an extra machine of another size.
+- Replanning 16 days at each minute of three hours, a harvester that's briefly not ready, and fleets of up to 50 harvesters.
+- Round and slanted fields with strips down to 200 cm, and fleets that lack a kind of machine. I found nothing new.
+- `job_at` of a `job_at`, correcting its lists with the caller's own memory, and heaps that run out, under valgrind. Nothing was shared, leaked or misread.
+
+Unless a case says otherwise, strips are 900 cm and there's one grower. A field is 600 s from the store, with its gate at row 0, column 0 and 100 kg in every other cell. The machines are those of hosts/c/planner.c, with no starts.
+
+### Bug
+**A long, narrow field is cut crosswise, with an empty drive back after each strip, which loses 40% of the acres.**
+- *Input:* one field of 12 rows and 120 columns (108 m by 1,080 m), with one harvester, one cart and two trucks. The rain comes in 7,200 s.
+- *Right answer:* about 25.7 acres, by cutting it lengthwise. That's what it plans if the same harvester only drives *slower*, at 10,000 m/h in place of 14,000. With 13 rows it plans 25.8.
+- *What it did:* **15.2 acres,** with 3,334 s of driving against 242 s. After row 0, the harvester cuts 11 cells south, turns about, drives back over them, moves over one column, and does it again. The time goes under driving, so the idle chart shows only 91 s, and nothing warns the user.
+- *It isn't chance.* It happens with 10 to 12 rows, and the same with rows and columns exchanged. At 20,000 m/h it's 9 to 18 rows, and with 5 s turns as well it's 6 to 24. Four such fields of 12 rows, 300 s apart, get 57.6 acres in 28,800 s, and 99.7 with the slower harvester. README.md says that plans are poorest in a triangle, with 25% of the time spent driving and turning. Here it's 47%.
+- *Several harvesters do it inside a headland too,* where one alone didn't. Take a field of 20 rows and 180 columns whose edge cells are open, with 4 carts and 12 trucks. Four harvesters with right spouts cut it crosswise and finish at **7,638 s**. Three of them finish at 5,964 s, and four with left spouts at 4,690 s.
+
+### For the owner to decide
+- **Should carts and trucks leave a harvester that's about to be ready?** Rule 10 has them do so, however short its wait, and replanning after a small breakdown is just that case. Take two fields of 60 by 60 cells, 1,800 s apart, with a harvester, a cart and two trucks starting on each gate, and the rain in 14,400 s. That plans 104.0 acres and 450 t stored. If field 1's harvester is ready in **1 s**, it plans **92.6 acres and 350 t**. Field 1's cart and trucks set off for field 0, and a second later field 0's set off for field 1, so they pass on the road and neither field has a cart for half an hour. A wait of 60 s gives 89.7 acres.
+- **Should a truck that's all but full go on to the next field?** NOTES.md says that a part load does. Take a field of 10 by 25 cells, and one of 60 by 60 that's 1,200 s on, with one machine of each kind and the rain in 14,400 s. The truck takes 24,900 kg to the second field for its last 100 kg, and sets off for the store 45 minutes late. That plans 26.7 acres and 75 t stored. With 100 kg more in the first field, it's 31.2 acres and 125 t.
+- **How large a fleet has to plan quickly?** I gave each harvester its own field of 80 by 80 cells, a cart and three trucks, with slightly different speeds, for ten hours. 8 harvesters took 0.14 s, 16 took 1.2 s, 32 took 13 s and **50 took 73 s**, and a comparison makes three plans. README.md only gives times for 8.
+
 ## 2027-01-09, after carrying a leftover on
 ### What I tried
 Everything went through the release's C interface.
