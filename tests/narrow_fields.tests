@@ -1,10 +1,11 @@
 // Long, narrow fields, which have to be cut lengthwise.
 
+import random { Rng }
 import /combines
-import /src/grid { Side }
+import /src/grid { Cell, Side }
 import /src/job { Harvester, Job }
 import ./days { day, rectangle }
-import ./referee { refereed }
+import ./referee { moves_of, refereed }
 
 test "a harvester cuts over 24.5 acres of a narrow field in two hours" {
   job = Job { ..day([each(rectangle(12, 120), rectangle(120, 12))]), rain_in_s: 7200 }
@@ -35,4 +36,63 @@ test "four harvesters inside a headland finish by 6,500 s" {
   })
 
   expect outcome.cut_by_ms is some(ms) and ms <= 6_500_000
+}
+
+// The field is over four times as long as it's wide, and has its gate anywhere on its edge.
+fn random_narrow_day(edit rng: Rng) -> Job {
+  width = 4 + rng.below(27)
+  length = 4 * width + 10 + rng.below(100)
+  (rows, columns) = if rng.below(2) == 0 { (width, length) } else { (length, width) }
+  var gate = Cell { row: rng.below(2) * (rows - 1), column: rng.below(2) * (columns - 1) }
+  match rng.below(3) {
+    0 => gate.row = rng.below(rows)
+    1 => gate.column = rng.below(columns)
+    else => {}
+  }
+
+  (count, driving_m_per_h, turn_s) = (1 + rng.below(4), 8000 + 2000 * rng.below(10), rng.below(20))
+  Job {
+    ..day([rectangle(rows, columns, has_headland: rng.below(2) == 0, gate: gate)]),
+    rain_in_s: 1_000_000,
+    harvesters: List.filled_by(count, _ => Harvester {
+      ..days.harvester,
+      spout: Side.all[rng.below(2)],
+      driving_m_per_h,
+      turn_s,
+    }),
+    carts: List.filled(count, days.cart),
+    trucks: List.filled(3 * count, days.truck),
+  }
+}
+
+fn expect_mostly_lengthwise(seed: u64) {
+  var rng = random.new(seed)
+  job = random_narrow_day(edit rng)
+  field = job.fields[0]
+  var cells = List.filled(job.harvesters.size, field.gate), cut = Set<Cell>(), lengthwise = 0
+  for event in moves_of(job) {
+    (harvester, to) = match event.move {
+      :advance(advance) => (advance.harvester, advance.to)
+      :unload_moving(unload) => (unload.harvester, unload.to)
+      else => continue
+    }
+
+    from = replace(edit cells[harvester], to)
+    is_lengthwise = (from.row == to.row) == (field.columns > field.rows)
+    if field.at(to) is :crop(_) and cut.add(to) and is_lengthwise { lengthwise += 1 }
+  }
+
+  expect cut.size == field.crop_cells() and lengthwise * 2 > cut.size
+}
+
+test "most of any narrow field is cut lengthwise, whatever its gate and its harvesters" (
+  seed: u64,
+) {
+  set_time_limit(120s)
+  expect_mostly_lengthwise(seed)
+}
+
+test "the same holds for a fixed run of fields" {
+  set_time_limit(120s)
+  expect_mostly_lengthwise(u64(each(0..100)))
 }
