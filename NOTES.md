@@ -34,6 +34,7 @@ They all hold from any start that's accepted.
 - A job has one kind of grain and one store, where trucks never queue.
 - Time is working time. Nights, breaks and refueling aren't modeled, and a breakdown only as a start that isn't ready.
 - Every harvester cuts one cell wide. A strip runs in any of the four directions, whichever way the crop was sown.
+- A long, narrow field is cut lengthwise, apart from a few strips across it, mostly at its ends.
 - Machines don't block each other, and several may be in one cell. A cart turns in no time.
 - A move only counts once it has ended. Grain that's being transferred when the rain comes is where it was before.
 - The job at a given time drops unfinished moves in the same way. But a machine that's partway along a road starts at its destination, ready when it would arrive, rounded up to a second. One that isn't ready keeps the rest of its wait.

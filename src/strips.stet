@@ -3,8 +3,12 @@
 // A harvester takes the strip that loses the least time for each cell that it cuts, and a cell with
 // crop under the spout counts as a loss, since no cart can run beside it. On a plain field, that
 // takes it round and round with the spout outward, so the crop shrinks toward the middle.
+//
+// That choice can't tell a long strip from a very long one, and one harvester's strip bars the
+// others from the corner at its end. So a harvester also takes a much longer strip that begins
+// round that corner, or a narrow field could be cut crosswise from end to end.
 
-import ./grid { Cell, Heading, Side }
+import ./grid { Cell, Heading, Side, turned }
 import ./job { Field, Job, Kg }
 
 // How one harvester moves.
@@ -61,8 +65,8 @@ data Strip { from: Size, heading: Heading, length: Int, loss_ms_per_cell: Int }
 // Strips longer than this are all equally good, which limits how far the search has to look.
 const long_strip = 10
 
-// Gives a harvester its next strip, and returns the steps that take it there and cut it. Returns
-// none if no free crop can be reached yet.
+// Gives a harvester its next strip, and any that goes with it round the corner. Returns the steps
+// that take it there and cut them, or none if no free crop can be reached yet.
 pub fn Shares.take_strip(edit self, field: Field, seeker: Seeker) -> List<Step>? {
   if @shut_out.has(seeker.harvester) { return none }
   (reached, found) = @search(field, seeker)
@@ -71,15 +75,54 @@ pub fn Shares.take_strip(edit self, field: Field, seeker: Seeker) -> List<Step>?
     return none
   }
 
-  var steps = approach(reached, strip.from), cell = reached[strip.from].cell
-  for _ in 0..strip.length {
-    cell = cell.next(strip.heading)
-    steps.push(Step { cell, heading: strip.heading, crop_kg: field.at(cell).yield_kg() })
-    @owners[field.index_of(cell)] = seeker.harvester
+  var steps = approach(reached, strip.from)
+  steps.append(@assign(field, seeker.harvester, reached[strip.from].cell, strip.heading))
+  end = steps[steps.size - 1].cell
+  if @way_round_corner(field, strip, end, seeker.gait.spout) is some(heading) {
+    steps.append(@assign(field, seeker.harvester, end, heading))
   }
 
-  @free_cells -= strip.length
   steps
+}
+
+// Gives a harvester the free crop that's straight ahead of a cell, and returns the steps that cut
+// it.
+fn Shares.assign(
+  edit self,
+  field: Field,
+  harvester: Size,
+  from: Cell,
+  heading: Heading,
+) -> List<Step> {
+  var steps = List<Step>(), cell = from.next(heading)
+  while @is_free(field, cell) {
+    steps.push(Step { cell, heading, crop_kg: field.at(cell).yield_kg() })
+    @owners[field.index_of(cell)] = harvester
+    cell = cell.next(heading)
+  }
+
+  @free_cells -= steps.size
+  steps
+}
+
+// Returns the way to turn at the end of a strip for one that's over twice as long, if there is one.
+fn Shares.way_round_corner(self, field: Field, strip: Strip, end: Cell, spout: Side) -> Heading? {
+  // A single cell is only a way through a row, and the rest of the row would wall the others off.
+  if strip.length == 1 { return none }
+
+  for side in Side.all {
+    heading = turned(strip.heading, side)
+    first = end.next(heading)
+    (length, blind_cells) = @measure(field, first, heading, spout)
+
+    // It mustn't be blind, unless it's along the field's edge, where it would be either way.
+    is_on_edge = field.at(first.next(strip.heading)) is :blocked
+    if length > max(2 * strip.length, long_strip) and (blind_cells == 0 or is_on_edge) {
+      return heading
+    }
+  }
+
+  none
 }
 
 // Notes that a cell has been cut, which may let a harvester through to free crop, either at once or

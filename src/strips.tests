@@ -38,6 +38,35 @@ test "a right spout goes the other way" {
   expect spell(route(with_headland, :right)).ends_with("NNNWWWSSEENW")
 }
 
+// Returns the first route that a harvester is given.
+fn first_route(lines: [Text], spout: Side) -> Text {
+  map = field(lines.map(line => line[..]))
+  var shares = Shares.new(map)
+  spell(shares.take_strip(map, seeker_at_gate(map, spout: spout)) else [])
+}
+
+test "a strip comes with one round its corner that's over twice as long, and over ten cells" {
+  (down, across) = (each(3, 6), each(10, 11, 12, 13))
+  var lines: List<Text> = ["G" + "#".repeat(across)]
+  lines.grow_by(down, "1".repeat(across + 1))
+  lines.push(".".repeat(across + 1))
+  onward = if across > 2 * down and across > 10 { "E".repeat(across) } else { "" }
+  expect first_route(lines, :right) == "S".repeat(down) + onward
+}
+
+test "one with crop under the spout only does along the field's edge" {
+  var lines: List<Text> = ["G" + "#".repeat(12)]
+  lines.grow_by(3, "1".repeat(13))
+  expect first_route(lines, :left) == "SSS" + "E".repeat(12)
+
+  lines.push(".".repeat(13))
+  expect first_route(lines, :left) == "SSS"
+}
+
+test "a harvester that cuts through a single row leaves the rest of it to the others" {
+  expect first_route(["G" + "#".repeat(12), "1".repeat(13), ".".repeat(13)], :right) == "S"
+}
+
 test "a harvester can't count on crossing another's strip" {
   map = field(["G11", "#1#"])
   var shares = Shares.new(map)
