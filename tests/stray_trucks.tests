@@ -1,0 +1,78 @@
+// Trucks in jobs with several fields, of which some have no cart.
+
+import /combines
+import /src/job { CartStart, Field, Harvester, HarvesterStart, Job, TruckStart }
+import /src/moves { Event, RoadTrip }
+import /src/samples { cell, field, short_day }
+import ./days { day, rectangle }
+import ./foreman
+import ./referee { moves_of, refereed }
+
+// Has a harvester starting on each field's gate, and the only cart in the first.
+fn harvester_in_each(fields: [Field]) -> Job {
+  Job {
+    ..day(fields),
+    harvesters: List.filled_by(fields.size, index => Harvester {
+      ..days.harvester,
+      start: HarvesterStart { field: index, cell: cell(0, 0), heading: :east },
+    }),
+  }
+}
+
+// The only cart is on the second of two gates, and a harvester there has 800 kg for it.
+fn cart_in_second(truck_start: TruckStart) -> Job {
+  var job = short_day(List.filled(2, field(["....", "G..."])))
+  job.harvesters[0].start = HarvesterStart { field: 1, cell: cell(1, 3), heading: :east, kg: 800 }
+  job.carts[0].start = CartStart { field: 1, cell: cell(1, 0) }
+  job.trucks[0].start = truck_start
+  job
+}
+
+// The same, with another harvester waiting in the first field.
+fn grain_in_both(truck_start: TruckStart) -> Job {
+  var job = cart_in_second(truck_start)
+  start = HarvesterStart { field: 0, cell: cell(1, 3), heading: :east, kg: 800 }
+  job.harvesters.push(Harvester { ..samples.harvester, start })
+  job
+}
+
+// Returns the trucks' trips to the gates and to the store.
+fn truck_trips(job: Job) -> List<Event> {
+  moves_of(job).filter(
+    event => event.move is :go_to_field(RoadTrip { machine: :truck(_), .. }) | :go_to_store(_)
+  )
+}
+
+fn to_gate(index: Size, start_s: Int, end_s: Int, truck: Size = 0) -> Event {
+  trip = RoadTrip { machine: :truck(truck), field: index }
+  Event { start_ms: start_s * 1000, end_ms: end_s * 1000, move: :go_to_field(trip) }
+}
+
+fn expect_end(job: Job, ended_s: Int, stored_kg: Int) {
+  outcome = refereed(job)
+  expect outcome.ended_ms == ended_s * 1000 and outcome.growers[0].stored_kg == stored_kg
+  foreman.watch(job)
+}
+
+test "with three fields and one cart, the trucks keep to its field, and a third gains acres" {
+  job = harvester_in_each(List.filled(3, Field { ..rectangle(60, 60), from_previous_s: 1200 }))
+  comparison = combines.compare(job, days.cart, days.truck)
+  expect comparison.as_it_is.acres_cut > 100.0 and comparison.extra_truck.acres_cut > 0.0
+  foreman.watch(each(job, job.with_truck(days.truck)))
+}
+
+test "a truck goes from the store to the field that has the cart, and not to an earlier one" {
+  job = grain_in_both(TruckStart { place: :store })
+  expect truck_trips(job)[0] == to_gate(1, start_s: 0, end_s: 60)
+  expect_end(job, ended_s: 194, stored_kg: 1600)
+}
+
+test "trucks that wait in a field without a cart don't leave just to even them out" {
+  var job = grain_in_both(TruckStart { place: :gate(0) })
+  job.trucks = List.filled(3, job.trucks[0])
+
+  // The cart is held at 16 s, and one truck has room for its load.
+  expect truck_trips(job).filter(event => event.start_ms <= 16_000)
+    == [to_gate(1, start_s: 16, end_s: 46)]
+  foreman.watch(job)
+}
