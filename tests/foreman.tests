@@ -39,6 +39,9 @@ fn Tally.for_carts_kg(self) -> Int {
 
 fn Tally.for_trucks_kg(self) -> Int { @for_carts_kg() + @unhauled_kg - @uncollected_kg }
 
+// Says that a field has grain for a truck, and a cart to load it with.
+fn Tally.can_load(self) -> Bool { @for_trucks_kg() > 0 and @carts > 0 }
+
 // Plays a job out, and looks round each time that the clock is about to run.
 pub fn watch(job: Job) {
   outcome = combines.plan(job)
@@ -152,6 +155,9 @@ fn expect_fair_truck_trip(
   timekeeper: Timekeeper,
   fields: [Tally],
 ) {
+  // Whatever sends it, it doesn't go where nothing can load it while it could be loaded elsewhere.
+  expect fields[to].carts > 0 or not fields.any(field => field.can_load())
+
   load = farm.grain.trucks[truck]
   :gate(from) = farm.trucks[truck] else {
     expect load.kg == 0 and next_for_truck(fields) == to
@@ -177,7 +183,9 @@ fn expect_fair_truck_trip(
     // Nothing else takes it from grain, unless the crew has moved on and it evens out the trucks.
     expect next_for_truck(fields) == to
     expect not is_needed(from, fields, field => field.for_trucks_kg())
-      or (fields[from].is_passed and fields[from].trucks > fields[to].trucks + 1)
+      or (fields[from].is_passed
+        and fields[from].trucks > fields[to].trucks + 1
+        and (fields[from].carts > 0 or fields[to].carts == 0))
   }
 }
 
@@ -222,6 +230,10 @@ fn next_for_part_load(from: Size, farm: Farm, timekeeper: Timekeeper, fields: [T
 }
 
 fn next_for_truck(fields: [Tally]) -> Size? {
+  if fields.any(field => field.can_load()) {
+    return fields.find_min_by(field => (not field.can_load(), field.trucks))
+  }
+
   least_served(fields, field => field.for_trucks_kg(), field => field.trucks)
 }
 
