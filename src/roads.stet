@@ -1,10 +1,9 @@
 // Moves the crew from field to field.
 //
-// Carts and trucks spread evenly over the fields that need them, and a tie goes to the earliest. So
-// in a crew that starts together, the earliest of those always gets both. Otherwise one field's
-// carts could wait forever for a truck that's waiting for a cart in another. A crew can start like
-// that, so a truck may also be called away from a field without a cart (trucking.stet), but only to
-// carts that have grain for it.
+// Carts and trucks spread evenly over the fields that need them, and a tie goes to the earliest.
+// Only a cart can load a truck, so the trucks keep to those of the fields that have one, if any do.
+// A truck that's left in a field without a cart waits there for one, until it's called away to
+// carts that have grain for it (trucking.stet).
 
 part of crew
 
@@ -70,12 +69,17 @@ fn Crew.move_cart_on(edit self, farm: Farm, cart: Size, to: Size) {
 
 // Returns the field that a truck should leave this one for, if any. `here` is none at the store.
 fn Crew.next_field_for_truck(self, here: Size?) -> Size? {
-  // The furthest field's trucks only come back by way of the store, or when they're called away.
-  if here is some(field) and field >= @lead_field and @fields[field].needs_truck() { return none }
+  is_any_served = @active_fields.any(field => @has_cart(field))
+
+  // The trucks of the furthest field, or of one that's left out for want of a cart, only leave it
+  // by way of the store, or when they're called away.
+  if here is some(field) and @fields[field].needs_truck() {
+    if field >= @lead_field or (is_any_served and not @has_cart(field)) { return none }
+  }
 
   @next_field(
     here,
-    work => work.needs_truck(),
+    work => work.needs_truck() and (work.cart_count > 0 or not is_any_served),
     field => @truck_fields.count(other => other == field),
   )
 }
