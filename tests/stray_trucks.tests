@@ -1,4 +1,4 @@
-// Trucks in jobs with several fields, of which some have no cart.
+// Where the trucks go in jobs with several fields, of which some have no cart.
 
 import /combines
 import /src/job { CartStart, Field, Harvester, HarvesterStart, Job, TruckStart }
@@ -48,6 +48,10 @@ fn to_gate(index: Size, start_s: Int, end_s: Int, truck: Size = 0) -> Event {
   Event { start_ms: start_s * 1000, end_ms: end_s * 1000, move: :go_to_field(trip) }
 }
 
+fn to_store(start_s: Int, end_s: Int, truck: Size = 0) -> Event {
+  Event { start_ms: start_s * 1000, end_ms: end_s * 1000, move: :go_to_store(truck) }
+}
+
 fn expect_end(job: Job, ended_s: Int, stored_kg: Int) {
   outcome = refereed(job)
   expect outcome.ended_ms == ended_s * 1000 and outcome.growers[0].stored_kg == stored_kg
@@ -75,4 +79,29 @@ test "trucks that wait in a field without a cart don't leave just to even them o
   expect truck_trips(job).filter(event => event.start_ms <= 16_000)
     == [to_gate(1, start_s: 16, end_s: 46)]
   foreman.watch(job)
+}
+
+test "a truck that's 100 kg short of full takes a finished field's grain straight to the store" {
+  job = Job {
+    ..day([rectangle(10, 25), Field { ..rectangle(60, 60), from_previous_s: 1200 }]),
+    rain_in_s: 14_400,
+    trucks: [days.truck],
+  }
+
+  trip = truck_trips(job)[0]
+  expect trip.move == :go_to_store(0)
+  expect refereed(job.until(trip.end_ms / 1000 + 601)).growers[0].stored_kg == 24_900
+  expect refereed(job).acres_cut > 30.0
+}
+
+test "a truck that's exactly half full goes on to the next field" {
+  job = cart_in_second(TruckStart { place: :gate(0), kg_by_grower: [2500] })
+  expect truck_trips(job)[0] == to_gate(1, start_s: 0, end_s: 30)
+  expect_end(job, ended_s: 114, stored_kg: 3300)
+}
+
+test "with a kilogram more, it goes to the store first" {
+  job = cart_in_second(TruckStart { place: :gate(0), kg_by_grower: [2501] })
+  expect truck_trips(job)[0] == to_store(start_s: 0, end_s: 60)
+  expect_end(job, ended_s: 224, stored_kg: 3301)
 }
