@@ -165,9 +165,8 @@ fn expect_fair_truck_trip(
   }
 
   if load.kg > 0 {
-    expect load.room_kg() > 0
-      and suits(farm, truck, from, fields)
-      and suits(farm, truck, to, fields)
+    expect not is_over_half_full(farm, truck)
+    expect suits(farm, truck, from, fields) and suits(farm, truck, to, fields)
     expect timekeeper.could_bring_more(farm)
       and next_for_part_load(from, farm, timekeeper, fields) == to
     return
@@ -201,7 +200,11 @@ fn expect_fair_haul(truck: Size, farm: Farm, timekeeper: Timekeeper, fields: [Ta
   }
 
   next = next_for_part_load(from, farm, timekeeper, fields) else return
-  expect not suits(farm, truck, next, fields)
+  expect is_over_half_full(farm, truck) or not suits(farm, truck, next, fields)
+}
+
+fn is_over_half_full(farm: Farm, truck: Size) -> Bool {
+  2 * farm.grain.trucks[truck].kg > farm.job.trucks[truck].capacity_kg
 }
 
 // Says that a truck's load may share with a field's grain, and with that of each cart held there.
