@@ -56,9 +56,9 @@ They all hold from any start that's accepted.
 - A field's only cart stays while that field has grain to collect, even if an earlier field has none.
 - Carts and trucks spread evenly over the fields with grain that the harvesters have started in or set out for, and a tie goes to the earliest. Trucks also go to any field with a loaded cart. But a truck that's needed in the furthest field that the harvesters have got to, or beyond it, doesn't leave just to even them out.
 - While some field that needs trucks has a cart, in it or on the road to it, the trucks spread over just those fields, and none sets off for a field without a cart. One that's waiting in a field that needs trucks but has no cart doesn't leave just to even them out.
-- A truck leaves when it's full or its field is cleared. It takes a part load on to the next field if the growers allow it. One whose load can't share with its field's grain, or with that of a cart that's held there, goes to the store.
+- A truck leaves when it's full or its field is cleared. It takes a part load on to the next field if the growers allow it. But whenever one that's more than half full would go from one field to another, it goes to the store instead, and exactly half goes on. One whose load can't share with its field's grain, or with that of a cart that's held there, goes to the store.
 - A part load also goes to the store when no more can come, as there's no cart, or no harvester and no loaded cart. It doesn't wait for a cart that isn't ready.
-- If every truck waits with a part load in a field without a cart while a cart is held elsewhere, the first of them goes to that cart, or to the store if the two can't share.
+- If every truck waits with a part load in a field without a cart while a cart is held elsewhere, the first of them goes to that cart, or to the store if it's more than half full or the two can't share.
 - A cart or a truck that's needed nowhere yet waits in its field if that has crop, and otherwise goes to the earliest that has.
 - Under rule 8, trucks go in the job's order, to the earliest field that's short of room, until it has enough. Room that a cart is filling at that moment doesn't count, nor does that of a truck whose load can't share with the field's grain or a held cart's. Other room counts in full, even for two held carts whose loads can't share with each other.
 - A harvester's wait is `cart_on_its_way` once a cart has been sent to it, as on the drive back from the gate. A cart that's still on the road to the field hasn't been sent.

@@ -98,9 +98,11 @@ fn Crew.steer_truck_at_gate(edit self, farm: Farm, truck: Size, field: Size) {
   }
 }
 
-// A part load only goes on to a field whose grain may join it, and otherwise goes to the store.
+// A part load only goes on if it's no more than half a truck, and to a field whose grain may join
+// it. Otherwise it goes to the store.
 fn Crew.send_to_field(edit self, farm: Farm, truck: Size, from: Size, to: Size) {
-  if @room_for(farm, truck, to) == 0 {
+  load = farm.grain.trucks[truck]
+  if load.kg > load.room_kg() or @room_for(farm, truck, to) == 0 {
     @send_to_store(farm, truck, from)
     return
   }
