@@ -1,7 +1,7 @@
 // Where the trucks go in jobs with several fields, of which some have no cart.
 
 import /combines
-import /src/job { CartStart, Field, Harvester, HarvesterStart, Job, TruckStart }
+import /src/job { CartStart, Field, Grower, Harvester, HarvesterStart, Job, Kg, Truck, TruckStart }
 import /src/moves { Event, RoadTrip }
 import /src/samples { cell, field, short_day }
 import ./days { day, rectangle }
@@ -43,6 +43,11 @@ fn truck_trips(job: Job) -> List<Event> {
   )
 }
 
+// Returns those that have begun by 16 s, which is when the cart in the second field is held.
+fn trips_until_held(job: Job) -> List<Event> {
+  truck_trips(job).filter(event => event.start_ms <= 16_000)
+}
+
 fn to_gate(index: Size, start_s: Int, end_s: Int, truck: Size = 0) -> Event {
   trip = RoadTrip { machine: :truck(truck), field: index }
   Event { start_ms: start_s * 1000, end_ms: end_s * 1000, move: :go_to_field(trip) }
@@ -74,10 +79,7 @@ test "a truck goes from the store to the field that has the cart, and not to an 
 test "trucks that wait in a field without a cart don't leave just to even them out" {
   var job = grain_in_both(TruckStart { place: :gate(0) })
   job.trucks = List.filled(3, job.trucks[0])
-
-  // The cart is held at 16 s, and one truck has room for its load.
-  expect truck_trips(job).filter(event => event.start_ms <= 16_000)
-    == [to_gate(1, start_s: 16, end_s: 46)]
+  expect trips_until_held(job) == [to_gate(1, start_s: 16, end_s: 46)]
   foreman.watch(job)
 }
 
@@ -104,4 +106,41 @@ test "with a kilogram more, it goes to the store first" {
   job = cart_in_second(TruckStart { place: :gate(0), kg_by_grower: [2501] })
   expect truck_trips(job)[0] == to_store(start_s: 0, end_s: 60)
   expect_end(job, ended_s: 224, stored_kg: 3301)
+}
+
+test "a truck with 500 kg doesn't stand all day in a field without a cart" {
+  var job = harvester_in_each(List.filled(2, Field { ..rectangle(60, 60), to_store_s: 1200 }))
+  job.trucks[1].start = TruckStart { place: :gate(1), kg_by_grower: [500] }
+  expect refereed(job).acres_cut > 70.0
+  foreman.watch(job)
+}
+
+test "one that's over half full leaves for the store when a cart is held elsewhere" {
+  job = grain_in_both(TruckStart { place: :gate(0), kg_by_grower: [2501] })
+  expect truck_trips(job)[0] == to_store(start_s: 16, end_s: 76)
+  expect_end(job, ended_s: 290, stored_kg: 4101)
+}
+
+// Has a truck with this load at the first gate, and an empty one after it in the job's order.
+fn part_load_then_empty(kg: Kg) -> Job {
+  var job = grain_in_both(TruckStart { place: :gate(0), kg_by_grower: [kg] })
+  job.trucks.push(Truck { ..job.trucks[0], start: none })
+  job
+}
+
+test "a part load is called before an empty truck that comes after it" {
+  job = part_load_then_empty(2500)
+  expect trips_until_held(job) == [to_gate(1, start_s: 16, end_s: 46)]
+  foreman.watch(job)
+}
+
+test "if it's over half full or can't share, it goes to the store, and the next is called too" {
+  var strangers = part_load_then_empty(1)
+  strangers.growers.push(Grower { shares_with: [] })
+  strangers.fields[1].grower = 1
+
+  job = each(part_load_then_empty(2501), strangers)
+  expect trips_until_held(job)
+    == [to_gate(1, start_s: 16, end_s: 46, truck: 1), to_store(start_s: 16, end_s: 76)]
+  foreman.watch(job)
 }
