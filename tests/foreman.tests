@@ -19,7 +19,6 @@ data Tally {
   is_passed: Bool = false,
   carts: Int = 0,
   trucks: Int = 0,
-  loaded_trucks: Int = 0,
   // The trucks that stand at its gate, and aren't being loaded.
   standing_trucks: List<Size> = [],
   // Its grain that hasn't reached a cart, and that hasn't reached a truck, including the crop.
@@ -55,10 +54,8 @@ pub fn watch(job: Job) {
     crew.dispatch(farm)
     lookout.look(farm, crew, timekeeper, sent)
     fields = tally(farm, crew, timekeeper, crew.roster.under_way, furthest)
-    expect_no_truck_wasted(farm, fields)
+    expect_no_truck_wasted(fields)
     expect fields.all(field => field.held_carts.all(cart => not may_carry_on(cart, farm, fields)))
-    expect not is_stalemate(farm, timekeeper, fields)
-      or fields.all(field => field.standing_trucks.is_empty())
 
     for index in move_count..crew.roster.under_way.size {
       before = tally(farm, crew, timekeeper, crew.roster.under_way[..index], furthest)
@@ -99,19 +96,19 @@ fn sent_carts(farm: Farm, crew: Crew) -> List<Bool> {
   List.filled_by(farm.carts.size, cart => is_sent(farm, crew, cart))
 }
 
-fn expect_no_truck_wasted(farm: Farm, fields: [Tally]) {
+fn expect_no_truck_wasted(fields: [Tally]) {
   for field in fields {
     expect field.held_kg == 0 or field.standing_trucks.is_empty()
   }
 
-  if fields.any(field => not spare_trucks(farm, field).is_empty()) {
+  if not spare_trucks(fields).is_empty() {
     for field in fields { expect field.held_kg <= field.room_kg }
   }
 }
 
-// Returns the trucks that rule 8 could call away from a field.
-fn spare_trucks(farm: Farm, field: Tally) -> List<Size> {
-  field.standing_trucks.filter(truck => field.carts == 0 and farm.grain.trucks[truck].kg == 0)
+// Returns the trucks that rule 8 could call away, whatever they have aboard.
+fn spare_trucks(fields: [Tally]) -> List<Size> {
+  fields.filter(field => field.carts == 0).flat_map(field => field.standing_trucks)
 }
 
 // Judges a harvester that sets off for another field.
@@ -168,24 +165,30 @@ fn expect_fair_truck_trip(
     expect not is_over_half_full(farm, truck)
     expect suits(farm, truck, from, fields) and suits(farm, truck, to, fields)
     expect timekeeper.could_bring_more(farm)
-      and next_for_part_load(from, farm, timekeeper, fields) == to
-    return
   }
 
+  expect judge_leaving(truck, from, farm, fields) == to
+}
+
+// Judges a truck that leaves a gate though it could be loaded more, and returns where it's wanted.
+fn judge_leaving(truck: Size, from: Size, farm: Farm, fields: [Tally]) -> Size? {
   if fields[from].carts == 0
       and fields.find_where(field => field.held_kg > field.room_kg) is some(earliest_short) {
-    expect to == earliest_short
-    for field in fields {
-      expect spare_trucks(farm, field).all(other => other >= truck)
-    }
-  } else {
-    // Nothing else takes it from grain, unless the crew has moved on and it evens out the trucks.
-    expect next_for_truck(fields) == to
-    expect not is_needed(from, fields, field => field.for_trucks_kg())
-      or (fields[from].is_passed
-        and fields[from].trucks > fields[to].trucks + 1
-        and (fields[from].carts > 0 or fields[to].carts == 0))
+    expect spare_trucks(fields).all(other => other >= truck)
+    return earliest_short
   }
+
+  next = next_for_truck(fields)
+  if is_needed(from, fields, field => field.for_trucks_kg()) {
+    // Nothing else takes it from grain, unless it's empty, the crew has moved on and it evens out
+    // the trucks. A field without a cart only counts for that if no other has one.
+    expect farm.grain.trucks[truck].kg == 0 and fields[from].is_passed
+    expect next is some(to)
+      and fields[from].trucks > fields[to].trucks + 1
+      and (fields[from].carts > 0 or fields[to].carts == 0)
+  }
+
+  next
 }
 
 // Judges a truck that sets off for the store.
@@ -199,7 +202,7 @@ fn expect_fair_haul(truck: Size, farm: Farm, timekeeper: Timekeeper, fields: [Ta
     return
   }
 
-  next = next_for_part_load(from, farm, timekeeper, fields) else return
+  next = judge_leaving(truck, from, farm, fields) else return
   expect is_over_half_full(farm, truck) or not suits(farm, truck, next, fields)
 }
 
@@ -210,26 +213,6 @@ fn is_over_half_full(farm: Farm, truck: Size) -> Bool {
 // Says that a truck's load may share with a field's grain, and with that of each cart held there.
 fn suits(farm: Farm, truck: Size, field: Size, fields: [Tally]) -> Bool {
   may_join(farm, truck, field) and fields[field].held_carts.all(cart => may_load(farm, truck, cart))
-}
-
-// Says that a cart is held, and that every truck has a load and counts on a field without a cart.
-fn is_stalemate(farm: Farm, timekeeper: Timekeeper, fields: [Tally]) -> Bool {
-  var trucks = 0
-  for truck in 0..farm.trucks.size {
-    if timekeeper.is_ready(farm, :truck(truck)) { trucks += 1 }
-  }
-
-  stranded = fields.filter(field => field.carts == 0 and field.for_trucks_kg() > 0)
-  fields.any(field => field.held_kg > 0) and stranded.sum(field => field.loaded_trucks) == trucks
-}
-
-// Returns the field that a part load should go to. Only a stalemate takes it from one that needs
-// it.
-fn next_for_part_load(from: Size, farm: Farm, timekeeper: Timekeeper, fields: [Tally]) -> Size? {
-  if is_stalemate(farm, timekeeper, fields) { return fields.find_where(field => field.held_kg > 0) }
-
-  expect not is_needed(from, fields, field => field.for_trucks_kg())
-  next_for_truck(fields)
 }
 
 fn next_for_truck(fields: [Tally]) -> Size? {
@@ -327,7 +310,6 @@ fn tally(
     last_at: Size? = if place is :gate(index) { index } else { none }
     index = (bound_for.get(:truck(truck)) else last_at) else continue
     fields[index].trucks += 1
-    if farm.grain.trucks[truck].kg > 0 { fields[index].loaded_trucks += 1 }
     if suits(farm, truck, index, fields) {
       fields[index].room_kg += farm.grain.trucks[truck].room_kg() - (filling_kg.get(truck) else 0)
     }
