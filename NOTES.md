@@ -10,7 +10,7 @@
 5. No tank, cart or truck holds more than it can.
 6. Nothing is counted after the rain, and every moment of every machine before it is counted once.
 7. With a harvester, a cart, a truck and enough dry weather, all of the crop reaches the store. So does the grain aboard at the start, for which a tank needs a cart and a truck, and a cart needs a truck.
-8. An empty truck never stands at the gate of a field without a cart while the carts held at another gate hold more grain than there's room for in the trucks at that gate or on the road to it. A cart is *held* when it stands loaded at a gate, waiting for a truck. A field is *without a cart* when no cart is in it or on the road to it.
+8. A truck, empty or loaded, never stands at the gate of a field without a cart while the carts held at another gate hold more grain than there's room for in the trucks at that gate or on the road to it. A cart is *held* when it stands loaded at a gate, waiting for a truck. A field is *without a cart* when no cart is in it or on the road to it.
 9. When a harvester has to be emptied and no cart has been sent to it, its time goes to `no_truck` while a cart is held at its own field's gate, or while its field is without a cart and a cart is held at any other gate. Otherwise it goes to `no_cart`.
 10. Until a machine is ready it does nothing, and the others work as if it and its load weren't there. So it isn't held, isn't a field's cart and offers no room. An empty one that isn't ready until after the rain changes nothing for the others.
 11. Replanning loses and invents nothing. For each grower, the grain stored by a time and the grain in the job at that time add up to the old job's. That job is never refused.
@@ -58,8 +58,7 @@ They all hold from any start that's accepted.
 - While some field that needs trucks has a cart, in it or on the road to it, the trucks spread over just those fields, and none sets off for a field without a cart. One that's waiting in a field that needs trucks but has no cart doesn't leave just to even them out.
 - A truck leaves when it's full or its field is cleared. It takes a part load on to the next field if the growers allow it. But whenever one that's more than half full would go from one field to another, it goes to the store instead, and exactly half goes on. One whose load can't share with its field's grain, or with that of a cart that's held there, goes to the store.
 - A part load also goes to the store when no more can come, as there's no cart, or no harvester and no loaded cart. It doesn't wait for a cart that isn't ready.
-- If every truck waits with a part load in a field without a cart while a cart is held elsewhere, the first of them goes to that cart, or to the store if it's more than half full or the two can't share.
 - A cart or a truck that's needed nowhere yet waits in its field if that has crop, and otherwise goes to the earliest that has.
-- Under rule 8, trucks go in the job's order, to the earliest field that's short of room, until it has enough. Room that a cart is filling at that moment doesn't count, nor does that of a truck whose load can't share with the field's grain or a held cart's. Other room counts in full, even for two held carts whose loads can't share with each other.
+- Under rule 8, trucks go in the job's order, loaded or not, to the earliest field that's short of room, until it has enough. One that's more than half full, or whose load can't share there, goes to the store instead, and the next is called too. Room that a cart is filling at that moment doesn't count, nor does that of a truck whose load can't share with the field's grain or a held cart's. Other room counts in full, even for two held carts whose loads can't share with each other.
 - A harvester's wait is `cart_on_its_way` once a cart has been sent to it, as on the drive back from the gate. A cart that's still on the road to the field hasn't been sent.
 - A harvester that can't reach any free crop waits under `no_way_in`, whatever its tank holds. Once the last strip has been taken, it waits to be emptied, or leaves if it's empty.

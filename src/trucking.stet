@@ -75,11 +75,8 @@ fn Crew.steer_truck_at_gate(edit self, farm: Farm, truck: Size, field: Size) {
     return
   }
 
-  // No grain can reach a truck where there's no cart, so an empty one goes where it's waited for.
-  // A part load only does if no other truck ever would.
-  if not @has_cart(field)
-      and (not is_loaded or @is_every_truck_stranded(farm))
-      and @gate_short_of_trucks(farm) is some(short) {
+  // No grain can reach a truck where there's no cart, so it goes where it's waited for.
+  if not @has_cart(field) and @gate_short_of_trucks(farm) is some(short) {
     @send_to_field(farm, truck, field, short)
     return
   }
@@ -122,17 +119,6 @@ fn Crew.can_top_up(self) -> Bool {
   (any cart in 0..@carts.size { @roster.is_ready(:cart(cart)) })
     and (not @active_fields.is_empty()
       or any harvester in 0..@harvesters.size { @roster.is_ready(:harvester(harvester)) })
-}
-
-// Says that each truck that's ready has a load, and is waiting for more in a field without a cart.
-fn Crew.is_every_truck_stranded(self, farm: Farm) -> Bool {
-  every truck, bound_for in @truck_fields {
-    not @roster.is_ready(:truck(truck))
-      or (farm.grain.trucks[truck].kg > 0
-        and bound_for is some(field)
-        and @fields[field].needs_truck()
-        and not @has_cart(field))
-  }
 }
 
 // Returns the earliest field whose held carts have more grain than its trucks have room for.
