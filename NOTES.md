@@ -13,7 +13,7 @@
 8. A truck, empty or loaded, never stands at the gate of a field without a cart while the carts held at another gate hold more grain than there's room for in the trucks at that gate or on the road to it. A cart is *held* when it stands loaded at a gate, waiting for a truck. A field is *without a cart* when no cart is in it or on the road to it.
 9. When a harvester has to be emptied and no cart has been sent to it, its time goes to `no_truck` while a cart is held at its own field's gate, or while its field is without a cart and a cart is held at any other gate. Otherwise it goes to `no_cart`.
 10. Until a machine is ready it does nothing, and the others work as if it and its load weren't there. So it isn't held, isn't a field's cart and offers no room. An empty one that isn't ready until after the rain changes nothing for the others.
-11. Replanning loses and invents nothing. For each grower, the grain stored by a time and the grain in the job at that time add up to the old job's. That job is never refused.
+11. Replanning keeps the tipping that's done, and loses and invents nothing. For each grower, the grain stored by a time and the grain in the job at that time add up to the old job's. That job is never refused.
 12. No cart takes more than its carry-on weight on the road.
 
 They all hold from any start that's accepted.
@@ -27,6 +27,7 @@ They all hold from any start that's accepted.
 - A cell may yield more than the tank of a harvester that isn't ready until after the rain, since that one changes nothing.
 - A cart's start is also refused if the grain that it has carried in may not share a load with its field's grower's, even if it has none of that yet.
 - A truck's start lists its grain in the order of the job's growers, as a cart's does the grain that it has carried in. The list may stop short, but one that's too long is refused, even if it ends in zeros.
+- A truck's start may give the whole seconds of its tip that are done. If it starts loaded at the store, its first tip is that much shorter, and otherwise the figure is ignored. More than its tip time is refused, wherever it starts and whatever it holds.
 - A comparison's extra cart or truck may have a start, which is checked the same way, and has to be empty. A problem names it as the last of its kind.
 - A comparison makes one plan for each fleet, and doesn't count `not_ready` as halted.
 - Each field has a road time from the one before it, and further fields are reached by adding those up.
@@ -38,6 +39,7 @@ They all hold from any start that's accepted.
 - Machines don't block each other, and several may be in one cell. A cart turns in no time.
 - A move only counts once it has ended. Grain that's being transferred when the rain comes is where it was before.
 - The job at a given time drops unfinished moves in the same way. But a machine that's partway along a road starts at its destination, ready when it would arrive, rounded up to a second. One that isn't ready keeps the rest of its wait.
+- A truck that's tipping at that time still has all of its grain aboard, and has the seconds that are done, rounded down, including any from its old start. One that isn't ready yet keeps its figure, and any other has 0.
 - A machine that would set off at that very time isn't on the road yet.
 - A time after the plan's end gives the finished state, and a time after the rain is refused. An empty machine that was on the road as the plan ended is at its destination, with whatever is left of its trip as a wait.
 - A tank is full when the next cell's yield wouldn't fit.

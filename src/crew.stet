@@ -56,6 +56,8 @@ pub type Crew {
   carts: List<CartWork>,
   // The field that each truck is at or bound for. It's none for the store, or until it's ready.
   truck_fields: List<Size?>,
+  // The seconds of each truck's next tip that were done before the start.
+  tips_done_s: List<Int>,
   // The fields that need a truck, in the job's order. They include all that need a cart.
   active_fields: List<Size> = [],
   // The furthest field that has been begun.
@@ -71,6 +73,7 @@ pub fn Crew.new(job: Job) -> Crew {
     }),
     carts: job.carts.map(cart => CartWork { step_ms: job.step_ms(cart.driving_m_per_h) }),
     truck_fields: List<Size?>.filled(job.trucks.size, none),
+    tips_done_s: job.trucks.map(truck => Int(job.truck_start(truck).saved_s())),
   }
 }
 

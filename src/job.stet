@@ -75,6 +75,14 @@ pub data TruckStart {
   // In the order of the job's growers. Those after the end of the list have nothing aboard.
   kg_by_grower: List<Kg> = [],
   ready_in_s: LongSeconds = 0,
+  // The whole seconds of its tip that are done, which can't be more than its `tip_s`. If it starts
+  // loaded at the store, its first tip is that much shorter. Otherwise this changes nothing.
+  tip_done_s: LongSeconds = 0,
+}
+
+// Returns the seconds that come off the truck's first tip.
+pub fn TruckStart.saved_s(self) -> LongSeconds {
+  if @place is :store and @kg_by_grower.any(kg => kg > 0) { @tip_done_s } else { 0 }
 }
 
 pub data Harvester {

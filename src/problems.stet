@@ -17,6 +17,7 @@ pub table StartFault | words: Str {
   not_shared         | "mixes grain that its growers don't allow to share a load"
   hemmed_in          | "is loaded, and has no open cell beside it for a cart"
   not_empty          | "is loaded, though an extra machine has to be empty"
+  over_tip_time      | "has more seconds of its tip done than the tip takes"
 }
 
 pub data BadStart { machine: Machine, fault: StartFault }
@@ -146,6 +147,7 @@ fn truck_fault(job: Job, truck: Truck) -> StartFault? {
   if start.place is :gate(field) and field >= job.fields.size { return :unknown_field }
   if start.kg_by_grower.size > job.growers.size { return :unknown_grower }
   if start.kg_by_grower.sum(kg => Int(kg)) > truck.capacity_kg { return :overloaded }
+  if start.tip_done_s > truck.tip_s { return :over_tip_time }
   mixing_fault(job, owners_of(start.kg_by_grower))
 }
 

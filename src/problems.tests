@@ -240,6 +240,7 @@ fn all_bad_starts(job: Job) -> List<BadStart> {
     start = one.start else continue
     var faults = List<StartFault>(), owners = List<Size>(), total_kg = 0
     if start.place is :gate(at) and job.fields.get(at) is none { faults.push(:unknown_field) }
+    if start.tip_done_s > one.tip_s { faults.push(:over_tip_time) }
     for grower, kg in start.kg_by_grower {
       total_kg += kg
       if job.growers.get(grower) is none {
@@ -293,6 +294,7 @@ fn give_doubtful_start(edit job: Job, edit rng: Rng) {
     else => job.trucks[0].start = TruckStart {
       place: if rng.below(2) == 0 { :store } else { :gate(index) },
       kg_by_grower,
+      tip_done_s: [0, 0, 20, 21][rng.below(4)],
     }
   }
 }
@@ -317,5 +319,5 @@ test "a start is refused just when something is wrong with it, and for something
     passed += 1
   }
 
-  expect passed > 200 and faults.size == 7
+  expect passed > 200 and faults.size == 8
 }

@@ -27,7 +27,8 @@ pub fn job_at(job: Job, time_s: Seconds) -> Job {
   (played, crew) = harvest.end_of(job.until(time_s))
   var farm = played
   arrivals = finish_road_trips(edit farm, crew.roster)
-  Job { ..job_of(farm, Handover { time_s, arrivals }), rain_in_s: job.rain_in_s - time_s }
+  handover = Handover { time_s, arrivals, tips_left_s: tips_left_s(crew.roster) }
+  Job { ..job_of(farm, handover), rain_in_s: job.rain_in_s - time_s }
 }
 
 // Puts each machine that's partway along a road at its destination, and returns the second by which
@@ -46,13 +47,35 @@ fn finish_road_trips(edit farm: Farm, roster: Roster) -> Map<Machine, Int> {
   arrivals
 }
 
-// When the new job begins, and when those on the road arrive, in seconds from the old job's start.
-data Handover { time_s: Seconds, arrivals: Map<Machine, Int> }
+// Returns the seconds that each truck that's tipping still needs, rounded up.
+fn tips_left_s(roster: Roster) -> Map<Size, Int> {
+  var left_s = Map<Size, Int>()
+  for event in roster.under_way {
+    if event.move is :tip(truck) {
+      left_s[truck] = (event.end_ms - roster.now_ms).ceil_div(1000)
+    }
+  }
+
+  left_s
+}
+
+data Handover {
+  // When the new job begins, and when those on the road arrive, from the old job's start.
+  time_s: Seconds,
+  arrivals: Map<Machine, Int>,
+  tips_left_s: Map<Size, Int>,
+}
 
 // `old_wait_s` is from the machine's start in the old job, if it had one.
 fn Handover.wait_s(self, machine: Machine, old_wait_s: LongSeconds?) -> LongSeconds {
   ready_at_s = @arrivals.get(machine) else old_wait_s else 0
   max(ready_at_s - @time_s, 0)
+}
+
+// A truck that's tipping has done all but what's left, and one that isn't ready keeps its figure.
+fn Handover.tip_done_s(self, index: Size, truck: Truck) -> LongSeconds {
+  if @tips_left_s.get(index) is some(left_s) { return truck.tip_s - left_s }
+  if truck.start is some(start) and start.ready_in_s > @time_s { start.tip_done_s } else { 0 }
 }
 
 // Returns a farm's job with the maps as they are now, and each machine starting where it is.
@@ -93,6 +116,7 @@ fn job_of(farm: Farm, handover: Handover) -> Job {
       place: farm.trucks[index],
       kg_by_grower: farm.grain.trucks[index].kg_by_grower,
       ready_in_s: handover.wait_s(:truck(index), truck.start?.ready_in_s),
+      tip_done_s: handover.tip_done_s(index, truck),
     }
 
     Truck { ..truck, start }

@@ -58,7 +58,8 @@ fn Crew.steer_truck(edit self, farm: Farm, truck: Size) {
 
 fn Crew.steer_truck_at_store(edit self, farm: Farm, truck: Size) {
   if farm.grain.trucks[truck].kg > 0 {
-    @roster.begin(:tip(truck), farm.job.trucks[truck].tip_s * 1000, :working)
+    done_s = replace(edit @tips_done_s[truck], 0)
+    @roster.begin(:tip(truck), (farm.job.trucks[truck].tip_s - done_s) * 1000, :working)
   } else if @next_field_for_truck(none) is some(field) {
     @truck_fields[truck] = field
     trip = RoadTrip { machine: :truck(truck), field }

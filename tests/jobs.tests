@@ -162,6 +162,11 @@ pub fn scattered(take job: Job, seed: u64) -> Job {
     if rng.below(5) > 0 { truck.start = start }
   }
 
+  for edit truck in job.trucks {
+    done_s = pick(edit rng, [0, truck.tip_s / 4, truck.tip_s])
+    if edit truck.start is some(start) { start.tip_done_s = done_s }
+  }
+
   while combines.find_problem(job) is some(:bad_start(bad)) {
     match bad.machine {
       :harvester(index) => job.harvesters[index].start = none

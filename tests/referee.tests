@@ -17,6 +17,8 @@ type Body {
   capacity_kg: Int,
   kg_by_grower: List<Int>,
   ready_in_s: Int = 0,
+  // The seconds of a truck's next tip that were done before the start.
+  tip_done_s: Int = 0,
   free_ms: Int = 0,
   busy_ms: Int = 0,
 }
@@ -61,6 +63,9 @@ pub fn Referee.new(job: Job) -> Referee {
       truck.field = if start.place is :gate(field) { field } else { the_store }
       truck.ready_in_s = start.ready_in_s
       for grower, kg in start.kg_by_grower { truck.kg_by_grower[grower] = kg }
+      if truck.field == the_store and truck.kg_by_grower.sum() > 0 {
+        truck.tip_done_s = start.tip_done_s
+      }
     }
 
     bodies[:truck(i)] = truck
@@ -134,7 +139,9 @@ pub fn Referee.watch(edit self, event: Event) {
     :go_to_store(truck) => @travel(:truck(truck), the_store, event)
     :tip(truck) => {
       @occupy(:truck(truck), event)
-      expect @body(:truck(truck)).field == the_store and ms == @job.trucks[truck].tip_s * 1000
+      done_s = replace(edit @body(:truck(truck)).tip_done_s, 0)
+      expect @body(:truck(truck)).field == the_store
+      expect done_s * 1000 + ms == @job.trucks[truck].tip_s * 1000
       for grower in 0..@job.growers.size {
         kg = replace(edit @body(:truck(truck)).kg_by_grower[grower], 0)
         @stored_kg[grower] += kg
@@ -319,7 +326,8 @@ pub fn Referee.expect_outcome(self, outcome: Outcome) {
 }
 
 // Returns the job that's left after the moves that it has seen, if that's to begin at `time_s`.
-pub fn Referee.job_left(self, time_s: Int) -> Job {
+// `under_way` has the moves that have begun by then, and not ended.
+pub fn Referee.job_left(self, time_s: Int, under_way: [Event]) -> Job {
   var job = Job { ..@job, rain_in_s: @job.rain_in_s - time_s }
   for (index, cell), _ in @cut_at_ms {
     edit field = job.fields[index]
@@ -351,6 +359,11 @@ pub fn Referee.job_left(self, time_s: Int) -> Job {
         place: if field == the_store { :store } else { :gate(field) },
         kg_by_grower: body.kg_by_grower.map(part_kg => Kg(part_kg)),
         ready_in_s,
+        tip_done_s: match under_way.first_where(event => event.move == :tip(index)) {
+          some(tip) => body.tip_done_s + (time_s * 1000 - tip.start_ms) / 1000
+          none if body.ready_in_s > time_s => @job.truck_start(@job.trucks[index]).tip_done_s
+          none => 0
+        },
       }
     }
   }

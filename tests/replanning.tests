@@ -19,8 +19,10 @@ test "the job at a time has each machine where it is, and a truck on the road at
   expect outcome.ended_ms == 119_000 and outcome.growers[0].stored_kg == 1800
 }
 
-test "a transfer that hasn't ended is dropped" {
-  expect job_at(last_loads(), 5) == Job { ..last_loads(), rain_in_s: 995 }
+test "a transfer that hasn't ended is dropped, but a tip's seconds are kept" {
+  var expected = Job { ..last_loads(), rain_in_s: 995 }
+  expected.trucks[0].start = TruckStart { place: :store, kg_by_grower: [2000], tip_done_s: 5 }
+  expect job_at(last_loads(), 5) == expected
 }
 
 test "a time after the plan's end gives the finished state" {
@@ -119,8 +121,8 @@ fn all_kinds_of_job(seed: u64) -> List<Job> {
 // Works out the job at a time from the plan's moves.
 fn job_by_referee(job: Job, time_s: Int) -> Job {
   var referee = Referee.new(job)
-  made = moves_of(job).filter(event => event.end_ms <= time_s * 1000)
-  for event in made { referee.watch(event) }
+  begun = moves_of(job).filter(event => event.start_ms <= time_s * 1000)
+  for event in begun.filter(event => event.end_ms <= time_s * 1000) { referee.watch(event) }
 
   // A load that's never ready keeps the plan going, so that every road trip is seen to end.
   start = TruckStart { place: :store, kg_by_grower: [1], ready_in_s: Int.max_value() }
@@ -131,7 +133,7 @@ fn job_by_referee(job: Job, time_s: Int) -> Job {
     }
   }
 
-  referee.job_left(time_s)
+  referee.job_left(time_s, begun.filter(event => event.end_ms > time_s * 1000))
 }
 
 // The time is close to the end of one of the moves, and is often its very moment.

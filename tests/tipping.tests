@@ -2,10 +2,73 @@
 
 import random
 import /combines { job_at }
-import /src/job { Job }
+import /src/job { Cart, CartStart, Job, LongSeconds, TruckPlace, TruckStart }
+import /src/samples { cell, field, short_day }
 import ./days { day, rectangle }
 import ./jobs { carrying_jobs, scattered_jobs }
-import ./referee { moves_of }
+import ./referee { moves_of, refereed }
+
+fn at_store(tip_done_s: LongSeconds, ready_in_s: LongSeconds = 0) -> TruckStart {
+  TruckStart { place: :store, kg_by_grower: [2000], ready_in_s, tip_done_s }
+}
+
+// Has no machine but a truck, which tips in 20 s.
+fn lone_truck(start: TruckStart) -> Job {
+  var job = Job { ..short_day([field(["....", "G..."])]), harvesters: [], carts: [] }
+  job.trucks[0].start = start
+  job
+}
+
+fn expect_end(job: Job, ended_s: Int, stored_kg: Int) {
+  outcome = refereed(job)
+  expect outcome.ended_ms == ended_s * 1000 and outcome.growers[0].stored_kg == stored_kg
+}
+
+test "the job during a tip has the grain aboard, and the seconds that are done" {
+  later = job_at(lone_truck(at_store(0)), 15)
+  expect later.trucks[0].start == at_store(15)
+  expect_end(later, ended_s: 5, stored_kg: 2000)
+  expect job_at(later, 3).trucks[0].start == at_store(18)
+  expect job_at(later, 5).trucks[0].start == TruckStart { place: :store, kg_by_grower: [0] }
+}
+
+test "a whole tip may be done, but no more" {
+  expect_end(lone_truck(at_store(20)), ended_s: 0, stored_kg: 2000)
+
+  place = each(TruckPlace.store, TruckPlace.gate(0))
+  problem =
+    combines.find_problem(lone_truck(TruckStart { ..at_store(each(21, Int.max_value())), place }))
+  expect "{try problem}"
+    == "the start of truck 0 has more seconds of its tip done than the tip takes"
+}
+
+test "the seconds are ignored at a gate" {
+  job = lone_truck(TruckStart { ..at_store(15), place: :gate(0) })
+  expect_end(job, ended_s: 80, stored_kg: 2000)
+  expect job_at(job, each(0, 30, 60)).trucks[0].start?.tip_done_s == 0
+}
+
+test "they only shorten the first tip, and not that of a truck that starts empty" {
+  var job = lone_truck(at_store(15))
+  job.carts = [Cart { ..samples.cart, start: CartStart { field: 0, cell: cell(1, 0), kg: 1000 } }]
+  expect_end(job, ended_s: 150, stored_kg: 3000)
+
+  job.trucks[0].start = TruckStart { ..at_store(15), kg_by_grower: [0] }
+  expect_end(job, ended_s: 145, stored_kg: 1000)
+}
+
+test "a truck that isn't ready keeps its seconds, and adds to them once it is" {
+  job = lone_truck(at_store(15, ready_in_s: 100))
+  expect job_at(job, 99).trucks[0].start == at_store(15, ready_in_s: 1)
+  expect job_at(job, 100).trucks[0].start == at_store(15)
+  expect job_at(job, 102).trucks[0].start == at_store(17)
+}
+
+test "an empty one keeps them until it's ready, though the plan has ended" {
+  job = lone_truck(TruckStart { place: :gate(0), ready_in_s: 100, tip_done_s: 15 })
+  expect job_at(job, 99).trucks[0].start?.tip_done_s == 15
+  expect job_at(job, 100).trucks[0].start?.tip_done_s == 0
+}
 
 test "a day that's replanned every five minutes stores its grain, though a tip takes ten" {
   set_time_limit(120s)
