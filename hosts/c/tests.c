@@ -149,6 +149,30 @@ static void test_carrying_on(void) {
   combines_drop_Job(&later.ok);
 }
 
+// The truck starts loaded at the store, and takes 20 s to tip.
+static void test_replanning_during_a_tip(void) {
+  Sample s;
+  set_up(&s);
+  int64_t truck_kg = 2000;
+  s.ground[4] = s.ground[5] = (combines_Ground)OPEN;
+  s.truck.start.is_some = true;
+  s.truck.start.value = (combines_TruckStart){.place = {.kind = combines_TruckPlace_store}, .kg_by_grower = {.data = &truck_kg, .size = 1}};
+
+  combines_JobOrProblem later = combines_job_at(&s.job, 15);
+  EXPECT(later.kind == combines_JobOrProblem_ok && later.ok.trucks.data[0].start.value.tip_done_s == 15);
+  combines_OutcomeOrProblem result = combines_plan(&later.ok);
+  EXPECT(result.kind == combines_OutcomeOrProblem_ok && result.ok.ended_ms == 5000);
+  EXPECT(result.ok.growers.data[0].stored_kg == 2000);
+  combines_drop_Outcome(&result.ok);
+
+  later.ok.trucks.data[0].start.value.tip_done_s = INT64_MAX;
+  result = combines_plan(&later.ok);
+  EXPECT(result.kind == combines_OutcomeOrProblem_failed && result.failed.kind == combines_Problem_bad_start);
+  EXPECT(result.failed.bad_start.machine.kind == combines_Machine_truck);
+  EXPECT(result.failed.bad_start.fault == combines_StartFault_over_tip_time);
+  combines_drop_Job(&later.ok);
+}
+
 static bool is_rejected(const Sample *s) {
   combines_Heap heap = {0};
   combines_OutcomeOrProblem result;
@@ -266,6 +290,7 @@ int main(void) {
   test_a_problem_is_named();
   test_replanning();
   test_carrying_on();
+  test_replanning_during_a_tip();
   test_numbers_out_of_range();
   test_a_season();
   test_a_strip_cropped_field_is_not_much_slower_to_plan();
