@@ -1,6 +1,7 @@
 # Notes
 ## Open questions
-- **Should a cart carry its leftover into the field of a grower who doesn't share with its owner?** The ticket on carrying on doesn't mention growers. Working there would break rule 4, so the cart waits for a truck, as one with too much aboard does. It could instead go and wait at that field's gate, or go to another field whose grower does share.
+- **Should too many seconds of a tip be refused where the figure is ignored anyway?** The ticket on lost tips says both. It's refused wherever the truck starts and whatever it holds, since `job_at` never gives such a figure. It could be accepted for a truck that's empty or at a gate.
+- **Should an empty truck's room count for two held carts whose loads can't share with each other?** Under rule 8 it does, so a second truck is only called once the first has loaded from one of them.
 
 ## Rules that must always hold
 1. A cart never drives through standing crop.

@@ -10,17 +10,17 @@ You give it field maps with yields, the machines and the road times. It cuts eac
 
 hosts/c/planner.c is a small caller to start from. It prints this, then a map of the field at the rain, and then a new plan after the cart breaks down:
 
-    Cut before the rain: 80.5 acres, with 21.6 left standing
+    Cut before the rain: 82.1 acres, with 20.0 left standing
       Alvarez  241.0 t stored,   0.0 t on the way,   0.0 t standing
-      Brandt    59.0 t stored,  73.2 t on the way, 102.0 t standing
+      Brandt    75.0 t stored,  65.1 t on the way,  94.1 t standing
     Harvesters' idle time:
       no cart            52 min ***********
       cart on its way    24 min *****
-      no truck          119 min ************************
-      spout blocked      15 min ****
-      unloading           1 min *
-    An extra cart  +15.1 acres, +50.0 t stored,  -82 min idle
-    An extra truck +20.1 acres, +100.0 t stored, -112 min idle
+      no truck          103 min *********************
+      spout blocked      18 min ****
+      unloading           3 min *
+    An extra cart  +15.3 acres, +50.0 t stored,  -89 min idle
+    An extra truck +18.3 acres, +50.0 t stored,  -97 min idle
 
 ## The calls
 out/combines.h describes every struct and field. Each name of a quantity ends with its unit.
@@ -36,9 +36,21 @@ out/combines.h describes every struct and field. Each name of a quantity ends wi
 
 A job that makes no sense gives a `failed` result. A number outside its range, such as a speed of 0, aborts a plain call, so use the `combines_try_` forms for input that you haven't checked. Free those results with `combines_free_heap`, and a plain call's with the `combines_drop_` function for its type. A `try_` call that stops also frees every earlier result in its heap, so give each plan that you keep a heap of its own.
 
-The plan isn't the best possible, and any change can make the strips fall differently. So a small gain or loss from an extra machine may be chance. Of 3,000 random jobs of a real size, 11 lost over 3% of their acres to one more cart of the same kind, and the worst lost 11%. Plans are poorest along slanted edges: one harvester spends 4% of its time driving and turning in a square field, and 25% in a triangle.
+The plan isn't the best possible, and any change can make the strips fall differently. So a small gain or loss from an extra machine may be chance. Of 3,000 random jobs of a real size, 20 lost over 3% of their acres to one more cart of the same kind, and 11 to one more truck. The worst lost 11%.
 
-A season of 10,000 acres, with 8 harvesters, 8 carts and 24 trucks, takes about 5 s and 30 MB to plan, and a comparison plans it three times. One huge field is slower than many small ones, and takes about 30 s for the same acres.
+**Plans are poorest along slanted edges and among scattered obstacles,** and poorer where harvesters share a field. The lost time counts as driving, so look at `driving_ms` as well as the idle time. This is the share of their time that the sample's harvesters spend driving and turning:
+
+| Field, in cells | One harvester | Four |
+|-|-:|-:|
+| Long and narrow, 12 by 120 | 3% | 14% |
+| Square, 90 by 90 | 4% | 12% |
+| That square, with every other row already cut | 5% | 28% |
+| That square, with a pole in one cell of 200 | 17% | 21% |
+| That square, with a tree every five cells each way | 22% | 31% |
+| A triangle, 90 by 90 | 23% | 33% |
+| A triangle, 60 by 60 | 37% | 37% |
+
+A season of 10,000 acres, with 8 harvesters, 8 carts and 24 trucks, takes about 5 s and 30 MB to plan, and a comparison plans it three times. One huge field is slower than many small ones, and can take 100 s for the same acres.
 
 ## Carrying a leftover on
 A cart's `carry_on_kg` is the most that it may take on the road, in whole kilograms. It's 0 unless you set it, and may be more than the cart holds. A comparison's extra cart may have one too.
@@ -59,9 +71,13 @@ Any machine may have a `start`: its place, its load, and the seconds until it's 
 
 A cart's `start.value.kg` is the grain of the grower whose field it starts in. Any that it has carried in from other growers is on top of that, in `start.value.carried_kg_by_grower`, so correct that list too if you empty the cart. `combines_job_at` leaves the list empty if there's none, and keeps each cart's `carry_on_kg`.
 
+A truck that's tipping still has its grain aboard, and `start.value.tip_done_s` has the whole seconds that are done. If it starts loaded at the store, its first tip is that much shorter. Otherwise the figure is ignored, so you can move the truck or empty it without clearing that. More than its `tip_s` is refused wherever it starts, so lower the figure if you shorten its tip.
+
+**Replanning in steps that are shorter than a transfer can stall.** Only tips and road trips keep their progress, and any other unfinished move begins again in the new job. The sample's cart takes 100 s to fill a truck, so a job that's taken forward 60 s at a time never gets that done.
+
 The new plan's times and acres count from its own start, and its accounts leave out what was stored before. For that, plan the old job with `rain_in_s` set to the same time. For a machine that's out for the day, give a wait that ends after the rain. Its load then stays aboard, and the plan runs to the rain.
 
-Even with nothing corrected, the new plan isn't just the rest of the old one, as unfinished moves are dropped and the strips are chosen afresh. For the last two hours of 1,000 random days, its acres were 0.5% lower on average. They were over 20% higher on 9 days, and over 20% lower on 7.
+Even with nothing corrected, the new plan isn't just the rest of the old one, as unfinished moves are dropped and the strips are chosen afresh. For the last two hours of 1,000 random days, its acres were the same on average. They were over 20% higher on 3 days, and over 20% lower on 3.
 
 ## What's proved, checked and tested
 The rules are numbered as in NOTES.md.
@@ -87,11 +103,11 @@ A call gives `failed` just when `find_problem` finds something, or when `job_at`
 
 ### Where the proofs stop
 - **They're about calls that return.** The code that chooses the moves isn't proved. Rules 1, 2, 4, 5 and 12 are *checked on every move* (src/farm.stet and src/grain.stet), and what's proved is that the check lets no breach through. A move that it refused would abort the call. That this never happens, and that a call ends at all, are only tested.
-- **They don't say that anything gets done, or done well.** A plan in which no machine moved would meet them all. So rules 7 and 8, and when and where a cart carries on, are only tested. A comparison is the true difference between two plans, but either may be poor. Where some harvesters' fields have no cart, an extra truck can show a loss of a third of the acres (see REVIEWS.md).
+- **They don't say that anything gets done, or done well.** A plan in which no machine moved would meet them all. So rules 7 and 8, which way a field is cut, where the trucks go, and when and where a cart carries on, are only tested. A comparison is the true difference between two plans, but either may be poor.
 - **They take each move at its end, and say nothing of its `start_ms`.** So it's only tested that a cart doesn't set off into a cell that's still being cut, or onto the road with too much aboard, and that no machine makes two moves at once. A move that the rain cuts short isn't covered.
 - **They don't know where a truck is.** That it's only loaded at its cart's gate, and only emptied at the store, is checked on every move, but that check is only tested.
 - **They don't know when a machine is ready.** Rule 10 is only tested.
-- **Of the job that `job_at` returns, they only cover each grower's total and the rain.** It's only tested that each machine has the right place, load and wait, that the right cells are open, that carry-on weights and other figures are kept, and that the job is never refused.
+- **Of the job that `job_at` returns, they only cover each grower's total and the rain.** It's only tested that each machine has the right place, load and wait, that a truck keeps the tipping that's done, that the right cells are open, that carry-on weights and other figures are kept, and that the job is never refused.
 - **They count cells and milliseconds.** Turning cells into acres, how long each move takes, and which cause or kind of work each moment goes under on a time sheet (rule 9) are only tested.
 - **They leave some things out.** `cut_by_ms`, `calls`, the ways that harvesters take, and what `find_problem` finds are only tested.
 - **They stop short of C.** The C interface is only tested, as is the last step of handing each move to your `visit`, and that `plan_moves` gives the same result as `plan`. The proofs about the moves assume that `visit` doesn't call the library.
@@ -104,6 +120,6 @@ Four judges in tests/ go over the plans for random jobs, with and without starts
 | The referee | It replays the moves, and tests rules 1 to 6 and 12 again. Each move takes just the time that the job's figures give, no machine does two things at once or moves before it's ready, and no cart enters a cell before its cutting has ended. The acres, the accounts, the finishing times and the job that `job_at` returns agree with the moves. |
 | The timekeeper | It keeps a second set of time sheets, by rule 9 and the meaning of each cause, which the plan's must match to the millisecond. |
 | The lookout | It foresees each harvester's stop. The one that would stop first gets the nearest free cart, and no free cart is left standing that could serve one. |
-| The foreman | Rule 8 holds at every moment, and no more trucks go than it asks for, in the right order. A truck leaves when it should, and the fullest is loaded first. A cart carries its leftover on just when it should. A cart or a truck that otherwise changes fields goes to the one that has fewest. |
+| The foreman | Rule 8 holds at every moment, and no more trucks go than it asks for, in the right order. No truck sets off for a field without a cart while one that needs trucks has a cart, or goes between fields more than half full. A truck leaves when it should, and the fullest is loaded first. A cart carries its leftover on just when it should. A cart or a truck that otherwise changes fields goes to the one that has fewest. |
 
-Other tests of random jobs show that in dry weather all of the crop and the grain aboard reach the store (rule 7), even after replanning, that a machine that isn't ready changes nothing for the others (rule 10), that rain only cuts a plan short, that growers who all share get the moves that one grower would, and that `find_problem` agrees with a plain model. Unloading starts at a meeting's predicted time, unless another harvester is unloaded in the meantime. The choice of strips and of meeting places is tested on small cases, and nothing tests how close a plan is to the best.
+Other tests of random jobs show that in dry weather all of the crop and the grain aboard reach the store (rule 7), even after replanning, that replanning sets a tip back by less than a second, that most of a long, narrow field is cut lengthwise, that a machine that isn't ready changes nothing for the others (rule 10), that rain only cuts a plan short, that growers who all share get the moves that one grower would, and that `find_problem` agrees with a plain model. Unloading starts at a meeting's predicted time, unless another harvester is unloaded in the meantime. The choice of strips and of meeting places is tested on small cases, and nothing tests how close a plan is to the best.
