@@ -1,16 +1,14 @@
 import ./job { Cart }
 import ./outcome { Account }
-import ./roster { Cause, TimeSheet }
+import ./readings { idle_ms, stored_by_grower }
 import ./samples { field, job_of }
-
-fn TimeSheet.idle(self, cause: Cause) -> Int { @idle_ms[Int(cause)] }
 
 test "with no cart, a harvester cuts until its tank is full, and then waits for the rain" {
   outcome = outcome_of(Job { ..job_of([field(["G33333"])]), carts: [], rain_in_s: 100 })
   expect outcome.growers[0]
     == Account { standing_kg: 600, in_tanks_kg: 900, in_carts_kg: 0, in_trucks_kg: 0, stored_kg: 0 }
   expect outcome.all_harvesters.working_ms == 15_000
-    and outcome.all_harvesters.idle(:no_cart) == 85_000
+    and idle_ms(outcome.all_harvesters, :no_cart) == 85_000
   expect outcome.cut_by_ms is none and outcome.ended_ms == 100_000
 
   // Three cells are 300 square meters.
@@ -28,7 +26,7 @@ test "a cell only counts if it's finished by the rain" {
 test "a second harvester waits for the first to cut a way in" {
   job = job_of([field(["G000", "#0##", "#0##"])])
   outcome = outcome_of(Job { ..job, harvesters: List.filled(2, samples.harvester) })
-  expect outcome.acres_standing == 0.0 and outcome.harvesters[1].idle(:no_way_in) == 5000
+  expect outcome.acres_standing == 0.0 and idle_ms(outcome.harvesters[1], :no_way_in) == 5000
 }
 
 test "a job with no crop is over at once" {
@@ -58,7 +56,7 @@ test "a cart on the other side can't, so the harvester turns to unload behind it
 
   // It loses 3 s to turn, 10 s to unload and 3 s to turn back.
   expect outcome.cut_by_ms == 15 * 5000 + 16_000 and outcome.growers[0].in_carts_kg == 1500
-  expect outcome.all_harvesters.idle(:spout_blocked) >= 13_000
+  expect idle_ms(outcome.all_harvesters, :spout_blocked) >= 13_000
 }
 
 test "a cart that's smaller than the tank takes what it can" {
@@ -85,8 +83,8 @@ test "a harvest that can be followed by hand" {
   // last 300 kg take 3 s, the gate 3 s, the truck 4 s, the road 60 s and the tipping 20 s.
   expect outcome.cut_by_ms == 10_000 and outcome.ended_ms == 100_000
   expect outcome.growers[0].stored_kg == 800
-  expect outcome.trucks[0].driving_ms == 60_000 and outcome.trucks[0].idle(:no_grain) == 16_000
-  expect outcome.all_harvesters.idle(:unloading) == 3000
+  expect outcome.trucks[0].driving_ms == 60_000 and idle_ms(outcome.trucks[0], :no_grain) == 16_000
+  expect idle_ms(outcome.all_harvesters, :unloading) == 3000
 }
 
 test "when the store is far away, the idle time is put down to the truck" {
@@ -94,8 +92,8 @@ test "when the store is far away, the idle time is put down to the truck" {
   job.fields[0].to_store_s = 3600
   outcome = outcome_of(job)
   expect outcome.growers[0].stored_kg == 20_000
-  expect outcome.all_harvesters.idle(:no_truck) > 2 * 7000 * 1000
-  expect outcome.all_harvesters.idle(:no_cart) < 600 * 1000
+  expect idle_ms(outcome.all_harvesters, :no_truck) > 2 * 7000 * 1000
+  expect idle_ms(outcome.all_harvesters, :no_cart) < 600 * 1000
 }
 
 fn two_neighbors() -> Job {
@@ -112,14 +110,14 @@ test "a truck takes a part load to the store before it takes another grower's gr
   var job = two_neighbors()
   job.growers[each(0, 1)].shares_with = [0, 1]
   expect trips_to_store(job) == 2
-  expect outcome_of(job).growers.map(account => account.stored_kg) == [800, 600, 0]
+  expect stored_by_grower(outcome_of(job)) == [800, 600, 0]
 }
 
 test "growers who both allow it share a truck, and each gets their own grain" {
   var job = two_neighbors()
   (job.growers[0].shares_with, job.growers[1].shares_with) = ([1], [0])
   expect trips_to_store(job) == 1
-  expect outcome_of(job).growers.map(account => account.stored_kg) == [800, 600, 0]
+  expect stored_by_grower(outcome_of(job)) == [800, 600, 0]
 }
 
 test "the crew drives past a field that has no crop" {
@@ -131,7 +129,7 @@ test "a harvester with no strip left moves on while another finishes" {
   job = job_of([field([".".repeat(21), "G" + "1".repeat(20)]), field(["..", "G1"], grower: 1)])
   outcome = outcome_of(Job { ..job, harvesters: List.filled(2, samples.harvester) })
   expect outcome.fields.map(field => field.cut_by_ms) == [100_000, 35_000]
-  expect outcome.growers.map(account => account.stored_kg) == [2000, 100, 0]
+  expect stored_by_grower(outcome) == [2000, 100, 0]
 }
 
 test "a harvester that gets to a small block first doesn't keep it all" {
@@ -142,7 +140,7 @@ test "a harvester that gets to a small block first doesn't keep it all" {
   // The first field holds one of the two back.
   job = job_of([field(["G" + "0".repeat(22)]), field(map.map(line => line[..]))])
   outcome = outcome_of(Job { ..job, harvesters: List.filled(2, samples.harvester) })
-  expect outcome.all_harvesters.idle(:no_way_in) == 0
+  expect idle_ms(outcome.all_harvesters, :no_way_in) == 0
 }
 
 // The harvester fills up in the second field, and there's no truck.
@@ -152,15 +150,15 @@ fn without_trucks(first_map: [Str]) -> Job {
 
 test "waiting for a cart that's held at the last field's gate is put down to the truck" {
   outcome = outcome_of(without_trucks(["...", "G44"]))
-  expect outcome.carts[0].idle(:no_truck) == 284_000
-  expect outcome.all_harvesters.idle(:no_truck) == 240_000
-  expect outcome.all_harvesters.idle(:no_cart) == 0
+  expect idle_ms(outcome.carts[0], :no_truck) == 284_000
+  expect idle_ms(outcome.all_harvesters, :no_truck) == 240_000
+  expect idle_ms(outcome.all_harvesters, :no_cart) == 0
 }
 
 test "with no cart to be held, it's put down to the cart, though there's no truck either" {
   outcome = outcome_of(Job { ..without_trucks(["...", "G.."]), carts: [] })
-  expect outcome.all_harvesters.idle(:no_cart) == 260_000
-  expect outcome.all_harvesters.idle(:no_truck) == 0
+  expect idle_ms(outcome.all_harvesters, :no_cart) == 260_000
+  expect idle_ms(outcome.all_harvesters, :no_truck) == 0
 }
 
 test "a cart that another harvester fills on the gate is held from that moment" {
@@ -173,9 +171,9 @@ test "a cart that another harvester fills on the gate is held from that moment" 
   })
 
   // The first harvester stops at 10 s, and the second has filled the cart by 15 s.
-  expect outcome.carts[0].idle(:no_truck) == 85_000
-  expect outcome.harvesters[0].idle(:no_truck) == 85_000
-  expect outcome.harvesters[0].idle(:no_cart) == 5000
+  expect idle_ms(outcome.carts[0], :no_truck) == 85_000
+  expect idle_ms(outcome.harvesters[0], :no_truck) == 85_000
+  expect idle_ms(outcome.harvesters[0], :no_cart) == 5000
 }
 
 // The first harvester is shut out from 10 s. At 13 s the second takes the last strip, but is too
@@ -191,7 +189,7 @@ fn last_strip_taken_by_a_full_harvester(bottom_row: Str) -> Job {
 
 test "a harvester that's shut out waits for a cart as soon as the last strip is taken" {
   sheet = outcome_of(last_strip_taken_by_a_full_harvester("G55")).harvesters[0]
-  expect sheet.idle(:no_way_in) == 3000 and sheet.idle(:no_cart) == 87_000
+  expect idle_ms(sheet, :no_way_in) == 3000 and idle_ms(sheet, :no_cart) == 87_000
 }
 
 test "if it's empty, it leaves for the next field then" {

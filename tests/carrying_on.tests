@@ -6,11 +6,11 @@ import /src/job { Cart, CartStart, Grower, HarvesterStart, Job, Kg, Truck, Truck
 import /src/moves { Event, Move, RoadTrip, TruckLoading }
 import /src/outcome { Outcome }
 import /src/problems { BadStart, StartFault }
-import /src/roster { Cause, TimeSheet }
+import /src/readings { first_move, idle_ms, moves_of, stored_by_grower }
 import /src/samples { cell, field, short_day }
 import ./foreman
 import ./jobs { carrying_jobs }
-import ./referee { moves_of, refereed }
+import ./referee { refereed }
 
 // The cart has a leftover on the first gate, and the harvester waits for it in the second field.
 fn leftover() -> Job {
@@ -22,16 +22,9 @@ fn leftover() -> Job {
   job
 }
 
-fn stored_kg(outcome: Outcome) -> List<Int> { outcome.growers.map(account => account.stored_kg) }
-
-fn TimeSheet.idle(self, cause: Cause) -> Int { @idle_ms[Int(cause)] }
-
 // Returns when a cart first sets off by road.
 fn leaves_ms(job: Job, cart: Size = 0) -> Int? {
-  moves_of(job)
-    .first_where(
-      event => event.move is :go_to_field(trip) and trip.machine == :cart(cart)
-    )?.start_ms
+  first_move(job, move => move is :go_to_field(trip) and trip.machine == :cart(cart))?.start_ms
 }
 
 test "a cart takes its leftover on at once, and works in the next field" {
@@ -44,9 +37,9 @@ test "a cart takes its leftover on at once, and works in the next field" {
   expect moves.last_where(event => event.move is :drive(_))?.end_ms == 46_000
 
   outcome = refereed(job)
-  expect outcome.harvesters[0].idle(:no_cart) == 30_000
-  expect outcome.harvesters[0].idle(:no_truck) == 0 and outcome.carts[0].driving_ms == 38_000
-  expect outcome.ended_ms == 349_000 and stored_kg(outcome) == [1800]
+  expect idle_ms(outcome.harvesters[0], :no_cart) == 30_000
+  expect idle_ms(outcome.harvesters[0], :no_truck) == 0 and outcome.carts[0].driving_ms == 38_000
+  expect outcome.ended_ms == 349_000 and stored_by_grower(outcome) == [1800]
   expect outcome == combines.plan(leftover())
 }
 
@@ -55,8 +48,8 @@ test "with a kilogram too much, or no carry-on weight, it waits for the truck" {
   plain = Cart { ..samples.cart, start: job.carts[0].start }
   job.carts[0] = each(plain, Cart { ..plain, carry_on_kg: 999 })
   outcome = refereed(job)
-  expect outcome.harvesters[0].idle(:no_truck) == 260_000
-  expect outcome.ended_ms == 395_000 and stored_kg(outcome) == [1800]
+  expect idle_ms(outcome.harvesters[0], :no_truck) == 260_000
+  expect outcome.ended_ms == 395_000 and stored_by_grower(outcome) == [1800]
 }
 
 test "it loads a truck that's at the gate first" {
@@ -73,7 +66,7 @@ test "it takes what that truck has no room for" {
   expect leaves_ms(job) == 3000 and combines.job_at(job, 4).carts[0].start?.kg == 400
 
   outcome = refereed(job)
-  expect outcome.ended_ms == 229_000 and stored_kg(outcome) == [6200]
+  expect outcome.ended_ms == 229_000 and stored_by_grower(outcome) == [6200]
 }
 
 test "it doesn't wait for a truck that's on the road" {
@@ -85,22 +78,22 @@ test "it doesn't wait for a truck that's on the road" {
   expect leaves_ms(job) == 3000
 
   outcome = refereed(job)
-  expect outcome.ended_ms == 179_000 and stored_kg(outcome) == [1800]
+  expect outcome.ended_ms == 179_000 and stored_by_grower(outcome) == [1800]
 }
 
 test "nor for one that another cart is loading" {
   var job = leftover()
   job.carts = job.carts + job.carts
   job.trucks[0].start = TruckStart { place: :gate(0) }
-  expect leaves_ms(job, cart: 1) == 0 and stored_kg(refereed(job)) == [2800]
+  expect leaves_ms(job, cart: 1) == 0 and stored_by_grower(refereed(job)) == [2800]
 }
 
 test "it stays if it would go nowhere when empty" {
   var job = leftover()
   job.harvesters[0].start = HarvesterStart { field: 1, cell: cell(1, 3), heading: :east }
   outcome = refereed(job)
-  expect leaves_ms(job) is none and outcome.carts[0].idle(:no_truck) == 260_000
-  expect outcome.ended_ms == 345_000 and stored_kg(outcome) == [1000]
+  expect leaves_ms(job) is none and idle_ms(outcome.carts[0], :no_truck) == 260_000
+  expect outcome.ended_ms == 345_000 and stored_by_grower(outcome) == [1000]
 }
 
 test "a held cart leaves as soon as it has somewhere to go" {
@@ -113,7 +106,7 @@ test "a held cart leaves as soon as it has somewhere to go" {
     ready_in_s: 50,
   }
 
-  expect leaves_ms(job) == 50_000 and stored_kg(refereed(job)) == [1800]
+  expect leaves_ms(job) == 50_000 and stored_by_grower(refereed(job)) == [1800]
 }
 
 test "it stays while its own field has grain to collect" {
@@ -121,8 +114,8 @@ test "it stays while its own field has grain to collect" {
   job.fields[0] = field(["....", "G..4"])
   outcome = refereed(job)
   expect moves_of(job).is_empty() and outcome.carts[0].driving_ms == 0
-  expect outcome.carts[0].idle(:no_truck) == 100_000
-  expect outcome.harvesters[0].idle(:no_truck) == 100_000
+  expect idle_ms(outcome.carts[0], :no_truck) == 100_000
+  expect idle_ms(outcome.harvesters[0], :no_truck) == 100_000
 }
 
 test "the job at a time keeps the load and the carry-on weight of a cart on the road" {
@@ -131,7 +124,7 @@ test "the job at a time keeps the load and the carry-on weight of a cart on the 
   expect later.carts[0].carry_on_kg == 1000
 
   outcome = refereed(later)
-  expect outcome.ended_ms == 339_000 and stored_kg(outcome) == [1800]
+  expect outcome.ended_ms == 339_000 and stored_by_grower(outcome) == [1800]
 }
 
 test "a comparison's extra cart carries on" {
@@ -141,7 +134,7 @@ test "a comparison's extra cart carries on" {
   cart = Cart { ..samples.cart, carry_on_kg: 500 }
   outcome = combines.compare(job, cart, samples.truck).extra_cart.outcome
   expect outcome == refereed(job.with_cart(cart))
-  expect outcome.all_harvesters.idle(:no_truck) == 0 and stored_kg(outcome) == [1300]
+  expect idle_ms(outcome.all_harvesters, :no_truck) == 0 and stored_by_grower(outcome) == [1300]
 }
 
 // Grower 1 shares with growers 0 and 2, who don't share with each other. The second field is 1's.
@@ -161,8 +154,8 @@ fn carried_in(kg: Kg, carried_kg_by_grower: [Kg]) -> Job {
 }
 
 test "grain that a cart starts with is stored under its own grower's name" {
-  expect stored_kg(refereed(carried_in(100, [700]))) == [700, 900, 0]
-  expect stored_kg(refereed(carried_in(100, [0, 20, 3]))) == [0, 920, 3]
+  expect stored_by_grower(refereed(carried_in(100, [700]))) == [700, 900, 0]
+  expect stored_by_grower(refereed(carried_in(100, [0, 20, 3]))) == [0, 920, 3]
 }
 
 test "a start is refused if the grain that was carried in doesn't fit or may not share" {
@@ -192,7 +185,7 @@ test "a part load that can't share with a held cart's goes to the store, and the
   var job = carried_in(2000, [1000])
   job.trucks[0].start = TruckStart { place: :gate(1), kg_by_grower: [0, 0, 500] }
   expect moves_of(job)[0] == Event { start_ms: 0, end_ms: 60_000, move: :go_to_store(0) }
-  expect stored_kg(refereed(job)) == [1000, 2800, 500]
+  expect stored_by_grower(refereed(job)) == [1000, 2800, 500]
 }
 
 test "it first takes what it may from another cart, which calls no more trucks than are needed" {
@@ -214,13 +207,13 @@ test "it first takes what it may from another cart, which calls no more trucks t
 test "a part load also makes way for a leftover that has come by road" {
   var job = neighbors()
   job.trucks[0].start = TruckStart { place: :gate(1), kg_by_grower: [0, 0, 500] }
-  expect moves_of(job).first_where(event => event.move is :go_to_store(_))?.start_ms == 46_000
-  expect stored_kg(refereed(job)) == [1000, 800, 500]
+  expect first_move(job, move => move is :go_to_store(_))?.start_ms == 46_000
+  expect stored_by_grower(refereed(job)) == [1000, 800, 500]
 }
 
 test "a leftover goes on to a neighbor who shares, and stays under its own grower's name" {
   expect moves_of(neighbors()) == moves_of(leftover())
-  expect stored_kg(refereed(neighbors())) == [1000, 800, 0]
+  expect stored_by_grower(refereed(neighbors())) == [1000, 800, 0]
 
   on_the_road = combines.job_at(neighbors(), 10)
   expect on_the_road.carts[0].start
@@ -228,14 +221,15 @@ test "a leftover goes on to a neighbor who shares, and stays under its own growe
   mixed = combines.job_at(neighbors(), 50)
   expect mixed.carts[0].start
     == CartStart { field: 1, cell: cell(1, 0), kg: 800, carried_kg_by_grower: [1000, 0, 0] }
-  expect stored_kg(refereed(each(on_the_road, mixed))) == [1000, 800, 0]
+  expect stored_by_grower(refereed(each(on_the_road, mixed))) == [1000, 800, 0]
 }
 
 test "it waits for the truck unless each of them lists the other" {
   var job = neighbors()
   job.growers[each(0, 1)].shares_with = []
   outcome = refereed(job)
-  expect outcome.harvesters[0].idle(:no_truck) == 260_000 and stored_kg(outcome) == [1000, 800, 0]
+  expect idle_ms(outcome.harvesters[0], :no_truck) == 260_000
+    and stored_by_grower(outcome) == [1000, 800, 0]
 
   var plain = copy job
   plain.carts[0].carry_on_kg = 0
@@ -247,12 +241,12 @@ test "a mixed leftover only goes on to a grower who shares with all of its owner
   job.fields.push(field(["....", "G..4"], grower: 2))
   job.carts[0].carry_on_kg = 3000
   third_gate: Move = :go_to_field(RoadTrip { machine: :cart(0), field: 2 })
-  expect moves_of(job).first_where(event => event.move == third_gate)?.start_ms == 269_000
-  expect stored_kg(refereed(job)) == [1000, 800, 400]
+  expect first_move(job, move => move == third_gate)?.start_ms == 269_000
+  expect stored_by_grower(refereed(job)) == [1000, 800, 400]
 
   job.growers = List.filled(3, Grower { shares_with: [0, 1, 2] })
-  expect (try moves_of(job).first_where(event => event.move == third_gate)).start_ms < 60_000
-  expect stored_kg(refereed(job)) == [1000, 800, 400]
+  expect (try first_move(job, move => move == third_gate)).start_ms < 60_000
+  expect stored_by_grower(refereed(job)) == [1000, 800, 400]
 }
 
 test "a truck that takes half of a mixed load gets half of each grower's grain" {

@@ -215,3 +215,7 @@ fn carrying(take job: Job, seed: u64) -> Job {
 pub fn carrying_jobs(seed: u64) -> List<Job> {
   ([random_job(seed), tight_job(seed)] + scattered_jobs(seed)).map(job => carrying(job, seed))
 }
+
+pub fn all_kinds_of_job(seed: u64) -> List<Job> {
+  [random_job(seed), tight_job(seed)] + scattered_jobs(seed) + carrying_jobs(seed)
+}

@@ -4,8 +4,9 @@ import random { Rng }
 import /combines
 import /src/grid { Cell, Side }
 import /src/job { Harvester, Job }
+import /src/readings { moves_of }
 import ./days { day, rectangle }
-import ./referee { moves_of, refereed }
+import ./referee { refereed }
 
 test "a harvester cuts over 24.5 acres of a narrow field in two hours" {
   job = Job { ..day([each(rectangle(12, 120), rectangle(120, 12))]), rain_in_s: 7200 }

@@ -3,8 +3,8 @@
 import /combines
 import /src/job { Job, LongSeconds }
 import /src/outcome { Outcome }
+import /src/readings { moves_of }
 import ./jobs { carrying_jobs, random_job, scattered_jobs }
-import ./referee { moves_of }
 
 type Kind = harvester | cart | truck
 

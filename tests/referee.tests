@@ -82,12 +82,6 @@ pub fn refereed(job: Job) -> Outcome {
   outcome
 }
 
-pub fn moves_of(job: Job) -> List<Event> {
-  var moves = List<Event>()
-  _ = combines.plan_moves(job, event => moves.push(event))
-  moves
-}
-
 fn Referee.body(self, machine: Machine) -> edit Body {
   @bodies.get(machine) else panic("no such machine")
 }

@@ -3,10 +3,11 @@
 import random
 import /combines { job_at }
 import /src/job { CartStart, Grower, Ground, Field, HarvesterStart, Job, Truck, TruckStart }
+import /src/readings { moves_of }
 import /src/samples { cell, field, last_loads, second_field_first, short_day }
 import ./foreman
-import ./jobs { carrying_jobs, random_job, scattered_jobs, tight_job }
-import ./referee { Referee, moves_of, refereed }
+import ./jobs { all_kinds_of_job }
+import ./referee { Referee, refereed }
 
 test "the job at a time has each machine where it is, and a truck on the road at its destination" {
   var expected = Job { ..last_loads(), rain_in_s: 950 }
@@ -112,10 +113,6 @@ test "a job that's replanned every five minutes stores all of each grower's grai
   }
 
   expect stored_kg == [39_900, 39_900]
-}
-
-fn all_kinds_of_job(seed: u64) -> List<Job> {
-  [random_job(seed), tight_job(seed)] + scattered_jobs(seed) + carrying_jobs(seed)
 }
 
 // Works out the job at a time from the plan's moves.

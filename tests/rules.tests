@@ -7,11 +7,12 @@ import /src/grid { Cell }
 import /src/job { Cart, Field, Ground, Grower, Harvester, Job, Truck }
 import /src/moves { Event }
 import /src/outcome { Outcome }
+import /src/readings { moves_of, stored_by_grower }
 import /src/roster { Cause }
 import /src/samples
 import ./foreman
-import ./jobs { carrying_jobs, random_job, scattered, scattered_jobs, tight_job }
-import ./referee { moves_of, refereed }
+import ./jobs { all_kinds_of_job, carrying_jobs, random_job, scattered, scattered_jobs, tight_job }
+import ./referee { refereed }
 
 fn expect_all_stored(job: Job) {
   outcome = refereed(job)
@@ -110,7 +111,7 @@ test "the rain only cuts a plan short, and keeps a move that ends as it comes" (
   position: u16,
 ) {
   set_time_limit(120s)
-  for dry in [random_job(seed), tight_job(seed)] + scattered_jobs(seed) + carrying_jobs(seed) {
+  for dry in all_kinds_of_job(seed) {
     moves = moves_of(dry)
     if moves.is_empty() { continue }
     wet = Job { ..dry, rain_in_s: moves[Int(position) % moves.size].end_ms / 1000 }
@@ -146,12 +147,10 @@ test "with no harvester, or no cart, the grain aboard the rest is still stored" 
 fn expect_change(change: Change, before: Outcome, after: Outcome) {
   expect change.outcome == after
   expect change.acres_cut == after.acres_cut - before.acres_cut
-  expect change.stored_kg == stored_kg(after) - stored_kg(before)
+  expect change.stored_kg == stored_by_grower(after).sum() - stored_by_grower(before).sum()
   expect change.halted_ms == halted_ms(after) - halted_ms(before)
   expect change.cut_by_ms == later_by_ms(before, after)
 }
-
-fn stored_kg(outcome: Outcome) -> Int { outcome.growers.sum(account => account.stored_kg) }
 
 // Returns the time that the harvesters had work to do, but weren't cutting or driving.
 fn halted_ms(outcome: Outcome) -> Int {

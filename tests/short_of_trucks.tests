@@ -3,6 +3,7 @@
 import /combines
 import /src/grid { Cell }
 import /src/job { Cart, Field, Ground, Grower, Harvester, Job, Truck }
+import /src/readings { stored_by_grower }
 import ./foreman
 import ./referee { Referee }
 
@@ -67,6 +68,6 @@ test "the trucks go between growers who don't share, even with no road, and mix 
   var referee = Referee.new(job)
   outcome = combines.plan_moves(job, event => referee.watch(event))
   referee.expect_outcome(outcome)
-  expect outcome.growers.map(account => account.stored_kg) == [179_900, 639_900]
+  expect stored_by_grower(outcome) == [179_900, 639_900]
   foreman.watch(job)
 }

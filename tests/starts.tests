@@ -4,18 +4,9 @@ import /combines
 import /src/job { Cart, CartStart, Grower, HarvesterStart, Job, Truck, TruckStart }
 import /src/moves { Event, Move, RoadTrip }
 import /src/outcome { Account, Outcome }
-import /src/roster { Cause, TimeSheet }
+import /src/readings { first_move, idle_ms, stored_by_grower }
 import /src/samples { cell, field, last_loads, second_field_first, short_day }
-import ./referee { moves_of, refereed }
-
-fn stored_kg(outcome: Outcome) -> List<Int> { outcome.growers.map(account => account.stored_kg) }
-
-fn TimeSheet.idle(self, cause: Cause) -> Int { @idle_ms[Int(cause)] }
-
-// Returns the first of a plan's moves that passes a test.
-fn first_move(job: Job, is_wanted: fn(Move) -> Bool) -> Event? {
-  moves_of(job).first_where(event => is_wanted(event.move))
-}
+import ./referee { refereed }
 
 test "the grain aboard is stored, and counts for no acres" {
   job = last_loads()
@@ -24,7 +15,9 @@ test "the grain aboard is stored, and counts for no acres" {
   expect first_move(job, move => move is :go_to_field(_))?.end_ms == 80_000
 
   outcome = refereed(job)
-  expect outcome.ended_ms == 169_000 and outcome.acres_cut == 0.0 and stored_kg(outcome) == [3800]
+  expect outcome.ended_ms == 169_000
+    and outcome.acres_cut == 0.0
+    and stored_by_grower(outcome) == [3800]
 }
 
 // A cart of one grower's grain and a truck with another's are at the first one's gate.
@@ -41,26 +34,26 @@ test "a truck whose load can't share with its field's grain leaves at once, and 
   expect first_move(job, _ => true) == Event { start_ms: 0, end_ms: 60_000, move: :go_to_store(0) }
 
   outcome = refereed(job)
-  expect outcome.ended_ms == 225_000 and stored_kg(outcome) == [1000, 2000]
+  expect outcome.ended_ms == 225_000 and stored_by_grower(outcome) == [1000, 2000]
 }
 
 test "if each grower lists the other, it's topped up first" {
   var job = two_growers_at_the_gate()
   (job.growers[0].shares_with, job.growers[1].shares_with) = ([1], [0])
   outcome = refereed(job)
-  expect outcome.ended_ms == 85_000 and stored_kg(outcome) == [1000, 2000]
+  expect outcome.ended_ms == 85_000 and stored_by_grower(outcome) == [1000, 2000]
 }
 
 test "a harvester works the field that it starts in, and the crew then goes back up the list" {
   outcome = refereed(second_field_first())
   expect (try outcome.fields[1].cut_by_ms) < (try outcome.fields[0].cut_by_ms)
-  expect stored_kg(outcome) == [2400]
+  expect stored_by_grower(outcome) == [2400]
 }
 
 test "a harvester may start full" {
   var job = second_field_first()
   job.harvesters[0].start = HarvesterStart { field: 1, cell: cell(1, 0), heading: :east, kg: 1000 }
-  expect stored_kg(refereed(job)) == [3400]
+  expect stored_by_grower(refereed(job)) == [3400]
 }
 
 test "a cart and a truck leave crop that nobody is cutting, and go to the harvester" {
@@ -73,7 +66,7 @@ test "a cart and a truck leave crop that nobody is cutting, and go to the harves
     expect first_move(job, move => move == :go_to_field(trip))?.start_ms == 0
   }
 
-  expect stored_kg(refereed(job)) == [2400]
+  expect stored_by_grower(refereed(job)) == [2400]
 }
 
 test "a spare cart goes back to a harvester that has none" {
@@ -88,7 +81,7 @@ test "a loaded cart gets a truck, even in a field that no harvester has come to"
   var job = second_field_first()
   job.harvesters[0].start = none
   job.carts[0].start = CartStart { field: 1, cell: cell(0, 3), kg: 3000 }
-  expect stored_kg(refereed(job)) == [5400]
+  expect stored_by_grower(refereed(job)) == [5400]
 }
 
 test "a part load doesn't wait for crop that no machine could bring it" {
@@ -105,7 +98,7 @@ test "with no harvester, a cart's load is stored though crop still stands" {
   var job = Job { ..short_day([field(["....", "G444"])]), harvesters: [] }
   job.carts[0].start = CartStart { field: 0, cell: cell(0, 3), kg: 1000 }
   outcome = refereed(job)
-  expect stored_kg(outcome) == [1000] and outcome.ended_ms == 1_000_000
+  expect stored_by_grower(outcome) == [1000] and outcome.ended_ms == 1_000_000
 }
 
 // Each field has a harvester. The only cart is full in the second, and the only truck has a part
@@ -121,7 +114,7 @@ fn cart_and_truck_apart() -> Job {
 test "a part load and a held cart don't wait for each other in different fields" {
   job = cart_and_truck_apart()
   expect first_move(job, move => move is :load_truck(_))?.start_ms == 30_000
-  expect stored_kg(refereed(job)) == [5500]
+  expect stored_by_grower(refereed(job)) == [5500]
 }
 
 test "if they can't share, the truck comes by way of the store" {
@@ -129,16 +122,16 @@ test "if they can't share, the truck comes by way of the store" {
   job.growers.push(Grower { shares_with: [] })
   job.fields[1].grower = 1
   expect first_move(job, move => move is :go_to_store(_))?.start_ms == 0
-  expect stored_kg(refereed(job)) == [1300, 4200]
+  expect stored_by_grower(refereed(job)) == [1300, 4200]
 }
 
 test "a harvester has no cart until its cart is ready" {
   var job = last_loads()
   job.carts[0].start = CartStart { field: 0, cell: cell(0, 3), kg: 1000, ready_in_s: 100 }
   outcome = refereed(job)
-  expect outcome.carts[0].idle(:not_ready) == 100_000
-  expect outcome.harvesters[0].idle(:no_cart) == 100_000
-  expect outcome.ended_ms == 201_000 and stored_kg(outcome) == [3800]
+  expect idle_ms(outcome.carts[0], :not_ready) == 100_000
+  expect idle_ms(outcome.harvesters[0], :no_cart) == 100_000
+  expect outcome.ended_ms == 201_000 and stored_by_grower(outcome) == [3800]
 }
 
 test "a loaded cart on the gate isn't held until it's ready" {
@@ -151,8 +144,8 @@ test "a loaded cart on the gate isn't held until it's ready" {
   }
 
   outcome = refereed(job)
-  expect outcome.harvesters[0].idle(:no_cart) == 90_000
-  expect outcome.harvesters[0].idle(:no_truck) == 0
+  expect idle_ms(outcome.harvesters[0], :no_cart) == 90_000
+  expect idle_ms(outcome.harvesters[0], :no_truck) == 0
   expect outcome.growers[0] == Account {
     standing_kg: 0,
     in_tanks_kg: 800,
@@ -174,7 +167,7 @@ test "the plan goes on for a load that isn't ready, and the crew comes back for 
   }
 
   outcome = refereed(job)
-  expect outcome.calls.last()?.sent_ms == 530_000 and stored_kg(outcome) == [2000]
+  expect outcome.calls.last()?.sent_ms == 530_000 and stored_by_grower(outcome) == [2000]
 }
 
 test "a part load doesn't wait for a harvester that has broken down" {

@@ -3,10 +3,11 @@
 import /combines
 import /src/job { CartStart, Field, Grower, Harvester, HarvesterStart, Job, Kg, Truck, TruckStart }
 import /src/moves { Event, RoadTrip }
+import /src/readings { moves_of }
 import /src/samples { cell, field, short_day }
 import ./days { day, rectangle }
 import ./foreman
-import ./referee { moves_of, refereed }
+import ./referee { refereed }
 
 // Has a harvester starting on each field's gate, and the only cart in the first.
 fn harvester_in_each(fields: [Field]) -> Job {

@@ -3,10 +3,11 @@
 import random
 import /combines { job_at }
 import /src/job { Cart, CartStart, Job, LongSeconds, TruckPlace, TruckStart }
+import /src/readings { first_move, moves_of }
 import /src/samples { cell, field, short_day }
 import ./days { day, rectangle }
 import ./jobs { carrying_jobs, scattered_jobs }
-import ./referee { moves_of, refereed }
+import ./referee { refereed }
 
 fn at_store(tip_done_s: LongSeconds, ready_in_s: LongSeconds = 0) -> TruckStart {
   TruckStart { place: :store, kg_by_grower: [2000], ready_in_s, tip_done_s }
@@ -90,7 +91,7 @@ test "however often a tip is replanned, it ends within a second of when it would
     var job = copy first, passed_s = 0, time_s = tip.start_ms.ceil_div(1000) + rng.below(20)
     while time_s * 1000 < tip.end_ms {
       job = job_at(job, time_s - passed_s)
-      rest = try moves_of(job).first_where(event => event.move == tip.move)
+      rest = try first_move(job, move => move == tip.move)
       expect rest.start_ms == 0 and tip.end_ms <= time_s * 1000 + rest.end_ms < tip.end_ms + 1000
       (passed_s, time_s) = (time_s, time_s + rng.below(40))
     }
