@@ -8,8 +8,8 @@ import /src/outcome { Outcome }
 import /src/problems { BadStart, StartFault }
 import /src/readings { first_move, idle_ms, moves_of, stored_by_grower }
 import /src/samples { cell, field, short_day }
-import ./foreman
 import ./jobs { carrying_jobs }
+import ./judges { watch_dispatcher }
 import ./referee { refereed }
 
 // The cart has a leftover on the first gate, and the harvester waits for it in the second field.
@@ -201,7 +201,7 @@ test "it first takes what it may from another cart, which calls no more trucks t
     :go_to_field(RoadTrip { machine: :truck(1), field: 1 }),
   ]
 
-  foreman.watch(job)
+  watch_dispatcher(job)
 }
 
 test "a part load also makes way for a leftover that has come by road" {

@@ -4,7 +4,7 @@ import /src/crew { Call, Crew, cart_sent_to, route_of }
 import /src/farm { Farm }
 import /src/grid { Cell }
 import /src/moves { Machine }
-import ./timekeeper { Timekeeper, is_sent }
+import ./survey { Survey, is_sent }
 
 // Where and when a harvester will have to stop without a cart, and what it will hold.
 data Stop { field: Size, cell: Cell, at_ms: Int, kg: Int }
@@ -18,15 +18,15 @@ pub type Lookout {
 pub fn Lookout.new() -> Lookout { Lookout {} }
 
 // `was_sent` says which carts had been sent before this moment.
-pub fn Lookout.look(edit self, farm: Farm, crew: Crew, timekeeper: Timekeeper, was_sent: [Bool]) {
+pub fn Lookout.look(edit self, farm: Farm, crew: Crew, survey: Survey, was_sent: [Bool]) {
   calls = crew.calls[@calls_seen..]
   @calls_seen = crew.calls.size
 
   for index, call in calls {
     stop =
-      stop_ahead(farm, crew, timekeeper, call.harvester) else panic("a cart is only sent to a stop")
+      stop_ahead(farm, crew, survey, call.harvester) else panic("a cart is only sent to a stop")
     expect (call.sent_ms, call.field, call.stop_kg) == (crew.roster.now_ms, stop.field, stop.kg)
-    expect could_serve(farm, call.cart, stop) and timekeeper.is_ready(farm, :cart(call.cart))
+    expect could_serve(farm, call.cart, stop) and survey.is_ready(farm, :cart(call.cart))
 
     // A harvester that has already stopped keeps its place in the queue.
     due_ms = @unserved.get(call.harvester)?.at_ms else call.stop_ms
@@ -38,8 +38,7 @@ pub fn Lookout.look(edit self, farm: Farm, crew: Crew, timekeeper: Timekeeper, w
 
     for cart in 0..farm.carts.size {
       is_left = not was_sent[cart] and not calls[..=index].any(earlier => earlier.cart == cart)
-      if is_left
-          and (is_free(farm, crew, timekeeper, cart) or calls.any(later => later.cart == cart)) {
+      if is_left and (is_free(farm, crew, survey, cart) or calls.any(later => later.cart == cart)) {
         expect drive_ms(farm, call.cart, stop) <= drive_ms(farm, cart, stop)
           or not could_serve(farm, cart, stop)
       }
@@ -48,10 +47,10 @@ pub fn Lookout.look(edit self, farm: Farm, crew: Crew, timekeeper: Timekeeper, w
 
   for harvester in 0..farm.harvesters.size {
     if cart_sent_to(crew, harvester) is not none { continue }
-    stop = stop_ahead(farm, crew, timekeeper, harvester) else continue
+    stop = stop_ahead(farm, crew, survey, harvester) else continue
     _ = @unserved.get_or_insert(harvester, stop)
     for cart in 0..farm.carts.size {
-      expect not is_free(farm, crew, timekeeper, cart)
+      expect not is_free(farm, crew, survey, cart)
         or is_sent(farm, crew, cart)
         or not could_serve(farm, cart, stop)
     }
@@ -59,8 +58,8 @@ pub fn Lookout.look(edit self, farm: Farm, crew: Crew, timekeeper: Timekeeper, w
 }
 
 // Says that a cart is ready, and isn't making a move.
-fn is_free(farm: Farm, crew: Crew, timekeeper: Timekeeper, cart: Size) -> Bool {
-  timekeeper.is_ready(farm, :cart(cart)) and crew.roster.under_way.all(event => {
+fn is_free(farm: Farm, crew: Crew, survey: Survey, cart: Size) -> Bool {
+  survey.is_ready(farm, :cart(cart)) and crew.roster.under_way.all(event => {
     (first, second) = event.move.machines()
     first != :cart(cart) and second != Machine.cart(cart)
   })
@@ -79,8 +78,8 @@ fn drive_ms(farm: Farm, cart: Size, stop: Stop) -> Int {
 }
 
 // Walks a harvester's route to the cell that wouldn't fit, or to the end of its work in the field.
-fn stop_ahead(farm: Farm, crew: Crew, timekeeper: Timekeeper, harvester: Size) -> Stop? {
-  if not timekeeper.is_ready(farm, :harvester(harvester)) { return none }
+fn stop_ahead(farm: Farm, crew: Crew, survey: Survey, harvester: Size) -> Stop? {
+  if not survey.is_ready(farm, :harvester(harvester)) { return none }
 
   (pose, machine) = (farm.harvesters[harvester], farm.job.harvesters[harvester])
   own_move =
@@ -103,5 +102,5 @@ fn stop_ahead(farm: Farm, crew: Crew, timekeeper: Timekeeper, harvester: Size) -
     (stop.cell, heading) = (step.cell, step.heading)
   }
 
-  if stop.kg > 0 and not timekeeper.has_free_crop(farm, crew, pose.field) { stop } else { none }
+  if stop.kg > 0 and not survey.has_free_crop(farm, crew, pose.field) { stop } else { none }
 }

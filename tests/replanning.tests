@@ -5,8 +5,8 @@ import /combines { job_at }
 import /src/job { CartStart, Grower, Ground, Field, HarvesterStart, Job, Truck, TruckStart }
 import /src/readings { moves_of }
 import /src/samples { cell, field, last_loads, second_field_first, short_day }
-import ./foreman
 import ./jobs { all_kinds_of_job }
+import ./judges { watch_dispatcher }
 import ./referee { Referee, refereed }
 
 test "the job at a time has each machine where it is, and a truck on the road at its destination" {
@@ -180,7 +180,7 @@ fn expect_replanning_to_lose_nothing(seed: u64) {
       job = later
     }
 
-    foreman.watch(job)
+    watch_dispatcher(job)
     for grower, account in refereed(job).growers {
       expect account.stored_kg == grain_kg(job, grower)
     }

@@ -10,8 +10,8 @@ import /src/outcome { Outcome }
 import /src/readings { moves_of, stored_by_grower }
 import /src/roster { Cause }
 import /src/samples
-import ./foreman
 import ./jobs { all_kinds_of_job, carrying_jobs, random_job, scattered, scattered_jobs, tight_job }
+import ./judges { watch_dispatcher }
 import ./referee { refereed }
 
 fn expect_all_stored(job: Job) {
@@ -33,28 +33,28 @@ test "the same holds for a fixed run of jobs" {
 }
 
 test "no truck stands in vain, and every moment is put under the right cause" (seed: u64) {
-  foreman.watch(random_job(seed))
+  watch_dispatcher(random_job(seed))
 }
 
 test "the foreman finds no fault with a fixed run of jobs" {
   set_time_limit(120s)
-  for seed in 0..400 { foreman.watch(random_job(u64(seed))) }
+  for seed in 0..400 { watch_dispatcher(random_job(u64(seed))) }
 }
 
 test "the same goes for jobs that are short of carts and trucks" (seed: u64) {
-  foreman.watch(tight_job(seed))
+  watch_dispatcher(tight_job(seed))
   expect_all_stored(tight_job(seed))
 }
 
 test "the foreman finds no fault with a fixed run of those" {
   set_time_limit(120s)
-  for seed in 0..1000 { foreman.watch(tight_job(u64(seed))) }
+  for seed in 0..1000 { watch_dispatcher(tight_job(u64(seed))) }
 }
 
 test "from any start, everything is stored, and the foreman finds no fault" (seed: u64) {
   for job in scattered_jobs(seed) {
     expect_all_stored(job)
-    foreman.watch(job)
+    watch_dispatcher(job)
   }
 }
 
@@ -63,7 +63,7 @@ test "the same holds for a fixed run of starts" {
   for seed in 0..600 {
     for job in scattered_jobs(u64(seed)) {
       expect_all_stored(job)
-      foreman.watch(job)
+      watch_dispatcher(job)
     }
   }
 }
@@ -72,7 +72,7 @@ test "the same holds when carts carry their leftovers on" (seed: u64) {
   set_time_limit(120s)
   for job in carrying_jobs(seed) {
     expect_all_stored(job)
-    foreman.watch(job)
+    watch_dispatcher(job)
   }
 }
 
@@ -81,7 +81,7 @@ test "the same holds for a fixed run of carry-on weights" {
   for seed in 0..400 {
     for job in carrying_jobs(u64(seed)) {
       expect_all_stored(job)
-      foreman.watch(job)
+      watch_dispatcher(job)
     }
   }
 }
@@ -89,7 +89,7 @@ test "the same holds for a fixed run of carry-on weights" {
 // Random jobs seldom fill a cart on the gate itself, where it's held without making another move.
 test "the foreman finds no fault where all of the crop is next to the gate" {
   row = "4".repeat(each(0..3)) + "G" + "4".repeat(each(0..3))
-  foreman.watch(Job {
+  watch_dispatcher(Job {
     ..samples.job_of(List.filled(each(1, 2), samples.field([row]))),
     harvesters: List.filled(each(2, 3), samples.harvester),
     carts: List.filled(each(1, 2), Cart { ..samples.cart, capacity_kg: each(400, 3000) }),
@@ -117,7 +117,7 @@ test "the rain only cuts a plan short, and keeps a move that ends as it comes" (
     wet = Job { ..dry, rain_in_s: moves[Int(position) % moves.size].end_ms / 1000 }
     expect moves_of(wet) == moves.filter(event => event.end_ms <= wet.rain_in_s * 1000)
     _ = refereed(wet)
-    foreman.watch(wet)
+    watch_dispatcher(wet)
   }
 }
 
@@ -139,8 +139,8 @@ test "with no harvester, or no cart, the grain aboard the rest is still stored" 
     }
 
     expect refereed(Job { ..job, carts: [] }).growers.all(account => account.in_trucks_kg == 0)
-    foreman.watch(Job { ..job, harvesters: [] })
-    foreman.watch(Job { ..job, carts: [] })
+    watch_dispatcher(Job { ..job, harvesters: [] })
+    watch_dispatcher(Job { ..job, carts: [] })
   }
 }
 

@@ -4,7 +4,7 @@ import /combines
 import /src/grid { Cell }
 import /src/job { Cart, Field, Ground, Grower, Harvester, Job, Truck }
 import /src/readings { stored_by_grower }
-import ./foreman
+import ./judges { watch_dispatcher }
 import ./referee { Referee }
 
 const harvester = Harvester {
@@ -44,7 +44,7 @@ test "a second cart gains acres for one harvester" {
   job = two_fields(first_columns: 50, harvesters: 1, rain_in_s: 18_000)
   expect combines.plan(job).acres_cut > 53.3
   expect combines.compare(Job { ..job, carts: [cart] }, cart, truck).extra_cart.acres_cut > 0.0
-  foreman.watch(job)
+  watch_dispatcher(job)
 }
 
 test "a third cart gains acres for two harvesters" {
@@ -55,7 +55,7 @@ test "a third cart gains acres for two harvesters" {
 test "three harvesters aren't halted for hours by a truck that's in the wrong field" {
   job = two_fields(first_columns: 60, harvesters: 3, rain_in_s: 18_000)
   expect combines.plan(job).acres_cut > 60.0
-  foreman.watch(job)
+  watch_dispatcher(job)
 }
 
 test "the trucks go between growers who don't share, even with no road, and mix nothing" {
@@ -69,5 +69,5 @@ test "the trucks go between growers who don't share, even with no road, and mix 
   outcome = combines.plan_moves(job, event => referee.watch(event))
   referee.expect_outcome(outcome)
   expect stored_by_grower(outcome) == [179_900, 639_900]
-  foreman.watch(job)
+  watch_dispatcher(job)
 }

@@ -6,7 +6,7 @@ import /src/moves { Event, RoadTrip }
 import /src/readings { moves_of }
 import /src/samples { cell, field, short_day }
 import ./days { day, rectangle }
-import ./foreman
+import ./judges { watch_dispatcher }
 import ./referee { refereed }
 
 // Has a harvester starting on each field's gate, and the only cart in the first.
@@ -61,14 +61,14 @@ fn to_store(start_s: Int, end_s: Int, truck: Size = 0) -> Event {
 fn expect_end(job: Job, ended_s: Int, stored_kg: Int) {
   outcome = refereed(job)
   expect outcome.ended_ms == ended_s * 1000 and outcome.growers[0].stored_kg == stored_kg
-  foreman.watch(job)
+  watch_dispatcher(job)
 }
 
 test "with three fields and one cart, the trucks keep to its field, and a third gains acres" {
   job = harvester_in_each(List.filled(3, Field { ..rectangle(60, 60), from_previous_s: 1200 }))
   comparison = combines.compare(job, days.cart, days.truck)
   expect comparison.as_it_is.acres_cut > 100.0 and comparison.extra_truck.acres_cut > 0.0
-  foreman.watch(each(job, job.with_truck(days.truck)))
+  watch_dispatcher(each(job, job.with_truck(days.truck)))
 }
 
 test "a truck goes from the store to the field that has the cart, and not to an earlier one" {
@@ -81,7 +81,7 @@ test "trucks that wait in a field without a cart don't leave just to even them o
   var job = grain_in_both(TruckStart { place: :gate(0) })
   job.trucks = List.filled(3, job.trucks[0])
   expect trips_until_held(job) == [to_gate(1, start_s: 16, end_s: 46)]
-  foreman.watch(job)
+  watch_dispatcher(job)
 }
 
 test "a truck that's 100 kg short of full takes a finished field's grain straight to the store" {
@@ -113,7 +113,7 @@ test "a truck with 500 kg doesn't stand all day in a field without a cart" {
   var job = harvester_in_each(List.filled(2, Field { ..rectangle(60, 60), to_store_s: 1200 }))
   job.trucks[1].start = TruckStart { place: :gate(1), kg_by_grower: [500] }
   expect refereed(job).acres_cut > 70.0
-  foreman.watch(job)
+  watch_dispatcher(job)
 }
 
 test "one that's over half full leaves for the store when a cart is held elsewhere" {
@@ -132,7 +132,7 @@ fn part_load_then_empty(kg: Kg) -> Job {
 test "a part load is called before an empty truck that comes after it" {
   job = part_load_then_empty(2500)
   expect trips_until_held(job) == [to_gate(1, start_s: 16, end_s: 46)]
-  foreman.watch(job)
+  watch_dispatcher(job)
 }
 
 test "if it's over half full or can't share, it goes to the store, and the next is called too" {
@@ -143,5 +143,5 @@ test "if it's over half full or can't share, it goes to the store, and the next 
   job = each(part_load_then_empty(2501), strangers)
   expect trips_until_held(job)
     == [to_gate(1, start_s: 16, end_s: 46, truck: 1), to_store(start_s: 16, end_s: 76)]
-  foreman.watch(job)
+  watch_dispatcher(job)
 }
