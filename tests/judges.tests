@@ -7,6 +7,7 @@ import /src/farm { Farm }
 import /src/job { Job }
 import ./foreman
 import ./lookout { Lookout }
+import ./referee { refereed }
 import ./survey { Survey, is_sent }
 import ./timekeeper { Timekeeper }
 
@@ -41,4 +42,11 @@ pub fn watch_dispatcher(job: Job) {
   }
 
   timekeeper.expect_sheets(outcome)
+}
+
+// Checks when a plan ends and what its first grower has stored, with all four judges watching.
+pub fn expect_end(job: Job, ended_s: Int, stored_kg: Int) {
+  outcome = refereed(job)
+  expect outcome.ended_ms == ended_s * 1000 and outcome.growers[0].stored_kg == stored_kg
+  watch_dispatcher(job)
 }

@@ -1,11 +1,11 @@
 // A crew that changes fields with too few trucks, on jobs of a real size.
 
 import /combines
-import /src/grid { Cell }
-import /src/job { Cart, Field, Ground, Grower, Harvester, Job, Truck }
+import /src/job { Cart, Field, Grower, Harvester, Job }
 import /src/readings { stored_by_grower }
+import ./days { rectangle, truck }
 import ./judges { watch_dispatcher }
-import ./referee { Referee }
+import ./referee { refereed }
 
 const harvester = Harvester {
   tank_kg: 10_500,
@@ -17,15 +17,6 @@ const harvester = Harvester {
 }
 
 const cart = Cart { capacity_kg: 27_000, unload_kg_per_s: 250, driving_m_per_h: 18_000 }
-const truck = Truck { capacity_kg: 25_000, tip_s: 600 }
-
-// Has crop everywhere but at its gate.
-fn full_field(rows: Int, columns: Int, to_store_s: Int) -> Field {
-  var ground = List.filled(rows * columns, Ground.crop(100))
-  ground[0] = :open
-  gate = Cell { row: 0, column: 0 }
-  Field { grower: 0, rows, columns, ground, gate, to_store_s, from_previous_s: 600 }
-}
 
 // Has two carts and two trucks, and a small field far from the store before a large one near it.
 fn two_fields(first_columns: Int, harvesters: Size, rain_in_s: Int) -> Job {
@@ -33,7 +24,7 @@ fn two_fields(first_columns: Int, harvesters: Size, rain_in_s: Int) -> Job {
     strip_cm: 914,
     rain_in_s,
     growers: [Grower { shares_with: [] }],
-    fields: [full_field(30, first_columns, to_store_s: 1800), full_field(80, 80, to_store_s: 600)],
+    fields: [Field { ..rectangle(30, first_columns), to_store_s: 1800 }, rectangle(80, 80)],
     harvesters: List.filled(harvesters, harvester),
     carts: [cart, cart],
     trucks: [truck, truck],
@@ -65,9 +56,6 @@ test "the trucks go between growers who don't share, even with no road, and mix 
   job.fields[1].grower = 1
   job.fields[1].from_previous_s = each(600, 0)
 
-  var referee = Referee.new(job)
-  outcome = combines.plan_moves(job, event => referee.watch(event))
-  referee.expect_outcome(outcome)
-  expect stored_by_grower(outcome) == [179_900, 639_900]
+  expect stored_by_grower(refereed(job)) == [179_900, 639_900]
   watch_dispatcher(job)
 }

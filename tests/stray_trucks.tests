@@ -6,7 +6,7 @@ import /src/moves { Event, RoadTrip }
 import /src/readings { moves_of }
 import /src/samples { cell, field, short_day }
 import ./days { day, rectangle }
-import ./judges { watch_dispatcher }
+import ./judges { expect_end, watch_dispatcher }
 import ./referee { refereed }
 
 // Has a harvester starting on each field's gate, and the only cart in the first.
@@ -56,12 +56,6 @@ fn to_gate(index: Size, start_s: Int, end_s: Int, truck: Size = 0) -> Event {
 
 fn to_store(start_s: Int, end_s: Int, truck: Size = 0) -> Event {
   Event { start_ms: start_s * 1000, end_ms: end_s * 1000, move: :go_to_store(truck) }
-}
-
-fn expect_end(job: Job, ended_s: Int, stored_kg: Int) {
-  outcome = refereed(job)
-  expect outcome.ended_ms == ended_s * 1000 and outcome.growers[0].stored_kg == stored_kg
-  watch_dispatcher(job)
 }
 
 test "with three fields and one cart, the trucks keep to its field, and a third gains acres" {

@@ -7,7 +7,7 @@ import /src/readings { first_move, moves_of }
 import /src/samples { cell, field, short_day }
 import ./days { day, rectangle }
 import ./jobs { carrying_jobs, scattered_jobs }
-import ./referee { refereed }
+import ./judges { expect_end }
 
 fn at_store(tip_done_s: LongSeconds, ready_in_s: LongSeconds = 0) -> TruckStart {
   TruckStart { place: :store, kg_by_grower: [2000], ready_in_s, tip_done_s }
@@ -18,11 +18,6 @@ fn lone_truck(start: TruckStart) -> Job {
   var job = Job { ..short_day([field(["....", "G..."])]), harvesters: [], carts: [] }
   job.trucks[0].start = start
   job
-}
-
-fn expect_end(job: Job, ended_s: Int, stored_kg: Int) {
-  outcome = refereed(job)
-  expect outcome.ended_ms == ended_s * 1000 and outcome.growers[0].stored_kg == stored_kg
 }
 
 test "the job during a tip has the grain aboard, and the seconds that are done" {
