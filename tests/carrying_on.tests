@@ -4,7 +4,6 @@
 import /combines
 import /src/job { Cart, CartStart, Grower, HarvesterStart, Job, Kg, Truck, TruckStart }
 import /src/moves { Event, Move, RoadTrip, TruckLoading }
-import /src/outcome { Outcome }
 import /src/problems { BadStart, StartFault }
 import /src/readings { first_move, idle_ms, moves_of, stored_by_grower }
 import /src/samples { cell, field, short_day }

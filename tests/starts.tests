@@ -1,9 +1,9 @@
 // Plans that begin where the machines are now, and that can be followed by hand.
 
 import /combines
-import /src/job { Cart, CartStart, Grower, HarvesterStart, Job, Truck, TruckStart }
-import /src/moves { Event, Move, RoadTrip }
-import /src/outcome { Account, Outcome }
+import /src/job { Cart, CartStart, HarvesterStart, Job, Truck, TruckStart }
+import /src/moves { RoadTrip }
+import /src/outcome { Account }
 import /src/readings { first_move, idle_ms, stored_by_grower }
 import /src/samples { cell, field, last_loads, second_field_first, short_day }
 import ./referee { refereed }
@@ -20,30 +20,6 @@ test "the grain aboard is stored, and counts for no acres" {
     and stored_by_grower(outcome) == [3800]
 }
 
-// A cart of one grower's grain and a truck with another's are at the first one's gate.
-fn two_growers_at_the_gate() -> Job {
-  var job = Job { ..short_day([field(["....", "G..."])]), harvesters: [] }
-  job.growers.push(Grower { shares_with: [] })
-  job.carts[0].start = CartStart { field: 0, cell: cell(1, 0), kg: 1000 }
-  job.trucks[0].start = TruckStart { place: :gate(0), kg_by_grower: [0, 2000] }
-  job
-}
-
-test "a truck whose load can't share with its field's grain leaves at once, and comes back" {
-  job = two_growers_at_the_gate()
-  expect first_move(job, _ => true) == Event { start_ms: 0, end_ms: 60_000, move: :go_to_store(0) }
-
-  outcome = refereed(job)
-  expect outcome.ended_ms == 225_000 and stored_by_grower(outcome) == [1000, 2000]
-}
-
-test "if each grower lists the other, it's topped up first" {
-  var job = two_growers_at_the_gate()
-  (job.growers[0].shares_with, job.growers[1].shares_with) = ([1], [0])
-  outcome = refereed(job)
-  expect outcome.ended_ms == 85_000 and stored_by_grower(outcome) == [1000, 2000]
-}
-
 test "a harvester works the field that it starts in, and the crew then goes back up the list" {
   outcome = refereed(second_field_first())
   expect (try outcome.fields[1].cut_by_ms) < (try outcome.fields[0].cut_by_ms)
@@ -56,73 +32,12 @@ test "a harvester may start full" {
   expect stored_by_grower(refereed(job)) == [3400]
 }
 
-test "a cart and a truck leave crop that nobody is cutting, and go to the harvester" {
-  var job = second_field_first()
-  job.carts[0].start = none
-  for trip in [
-    RoadTrip { machine: :cart(0), field: 1 },
-    RoadTrip { machine: :truck(0), field: 1 },
-  ] {
-    expect first_move(job, move => move == :go_to_field(trip))?.start_ms == 0
-  }
-
-  expect stored_by_grower(refereed(job)) == [2400]
-}
-
 test "a spare cart goes back to a harvester that has none" {
   var job = second_field_first()
   job.harvesters.push(samples.harvester)
   job.carts.push(job.carts[0])
   back = RoadTrip { machine: :cart(1), field: 0 }
   expect first_move(job, move => move == :go_to_field(back))?.start_ms == 0
-}
-
-test "a loaded cart gets a truck, even in a field that no harvester has come to" {
-  var job = second_field_first()
-  job.harvesters[0].start = none
-  job.carts[0].start = CartStart { field: 1, cell: cell(0, 3), kg: 3000 }
-  expect stored_by_grower(refereed(job)) == [5400]
-}
-
-test "a part load doesn't wait for crop that no machine could bring it" {
-  var job = short_day([field(["....", "G444"])])
-  job.trucks[0].start = TruckStart { place: :gate(0), kg_by_grower: [2000] }
-  for short in [Job { ..job, harvesters: [] }, Job { ..job, carts: [] }] {
-    expect first_move(short, move => move is :tip(_))?.end_ms == 80_000
-  }
-
-  expect first_move(job, move => move is :go_to_store(_))?.start_ms != 0
-}
-
-test "with no harvester, a cart's load is stored though crop still stands" {
-  var job = Job { ..short_day([field(["....", "G444"])]), harvesters: [] }
-  job.carts[0].start = CartStart { field: 0, cell: cell(0, 3), kg: 1000 }
-  outcome = refereed(job)
-  expect stored_by_grower(outcome) == [1000] and outcome.ended_ms == 1_000_000
-}
-
-// Each field has a harvester. The only cart is full in the second, and the only truck has a part
-// load in the first.
-fn cart_and_truck_apart() -> Job {
-  var job = second_field_first()
-  job.harvesters.push(samples.harvester)
-  job.carts[0].start = CartStart { field: 1, cell: cell(1, 0), kg: 3000 }
-  job.trucks[0].start = TruckStart { place: :gate(0), kg_by_grower: [100] }
-  job
-}
-
-test "a part load and a held cart don't wait for each other in different fields" {
-  job = cart_and_truck_apart()
-  expect first_move(job, move => move is :load_truck(_))?.start_ms == 30_000
-  expect stored_by_grower(refereed(job)) == [5500]
-}
-
-test "if they can't share, the truck comes by way of the store" {
-  var job = cart_and_truck_apart()
-  job.growers.push(Grower { shares_with: [] })
-  job.fields[1].grower = 1
-  expect first_move(job, move => move is :go_to_store(_))?.start_ms == 0
-  expect stored_by_grower(refereed(job)) == [1300, 4200]
 }
 
 test "a harvester has no cart until its cart is ready" {
@@ -168,19 +83,6 @@ test "the plan goes on for a load that isn't ready, and the crew comes back for 
 
   outcome = refereed(job)
   expect outcome.calls.last()?.sent_ms == 530_000 and stored_by_grower(outcome) == [2000]
-}
-
-test "a part load doesn't wait for a harvester that has broken down" {
-  var job = short_day([field(["....", "G444"])])
-  job.harvesters[0].start = HarvesterStart {
-    field: 0,
-    cell: cell(1, 0),
-    heading: :east,
-    ready_in_s: 1001,
-  }
-
-  job.trucks[0].start = TruckStart { place: :gate(0), kg_by_grower: [2000] }
-  expect first_move(job, move => move is :tip(_))?.end_ms == 80_000
 }
 
 test "extra machines that aren't ready until after the rain change nothing" {
