@@ -2,10 +2,11 @@
 
 import /combines
 import /src/job { Cart, CartStart, HarvesterStart, Job, Truck, TruckStart }
-import /src/moves { RoadTrip }
+import /src/moves { Event, Move, RoadTrip, TruckLoading }
 import /src/outcome { Account }
-import /src/readings { first_move, idle_ms, stored_by_grower }
+import /src/readings { first_move, idle_ms, moves_of, stored_by_grower }
 import /src/samples { cell, field, last_loads, second_field_first, short_day }
+import ./judges { expect_end }
 import ./referee { refereed }
 
 test "the grain aboard is stored, and counts for no acres" {
@@ -18,6 +19,34 @@ test "the grain aboard is stored, and counts for no acres" {
   expect outcome.ended_ms == 169_000
     and outcome.acres_cut == 0.0
     and stored_by_grower(outcome) == [3800]
+}
+
+test "a cart loads the fuller of two trucks first" {
+  var job = Job { ..short_day([field(["....", "G..."])]), harvesters: [] }
+  job.carts[0].start = CartStart { field: 0, cell: cell(1, 0), kg: 3000 }
+  job.trucks.push(job.trucks[0])
+  job.trucks[0].start = TruckStart { place: :gate(0), kg_by_grower: [1000] }
+  job.trucks[1].start = TruckStart { place: :gate(0), kg_by_grower: [4000] }
+
+  first: Move = :load_truck(TruckLoading { cart: 0, truck: 1, kg: 1000 })
+  second: Move = :load_truck(TruckLoading { cart: 0, truck: 0, kg: 2000 })
+  expect moves_of(job).filter(event => event.move is :load_truck(_)) == [
+    Event { start_ms: 0, end_ms: 5000, move: first },
+    Event { start_ms: 5000, end_ms: 15_000, move: second },
+  ]
+
+  expect_end(job, ended_s: 95, stored_kg: 8000)
+}
+
+test "a harvester slows down for a cart that's slower than it" {
+  var job = short_day([field(["....", "G44."])])
+  job.carts[0].start = CartStart { field: 0, cell: cell(0, 1) }
+  expect refereed(job).cut_by_ms == 10_000
+
+  job.carts[0].driving_m_per_h = 3600
+  side_by_side = try first_move(job, move => move is :unload_moving(step) and step.to == cell(1, 2))
+  expect (side_by_side.start_ms, side_by_side.end_ms) == (5000, 15_000)
+  expect refereed(job).cut_by_ms == 15_000
 }
 
 test "a harvester works the field that it starts in, and the crew then goes back up the list" {

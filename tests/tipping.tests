@@ -3,8 +3,9 @@
 import random
 import /combines { job_at }
 import /src/job { Cart, CartStart, Job, LongSeconds, TruckPlace, TruckStart }
+import /src/problems { BadStart }
 import /src/readings { first_move, moves_of }
-import /src/samples { cell, field, short_day }
+import /src/samples { cell, field, last_loads, short_day }
 import ./days { day, rectangle }
 import ./jobs { carrying_jobs, scattered_jobs }
 import ./judges { expect_end }
@@ -36,6 +37,24 @@ test "a whole tip may be done, but no more" {
     combines.find_problem(lone_truck(TruckStart { ..at_store(each(21, Int.max_value())), place }))
   expect "{try problem}"
     == "the start of truck 0 has more seconds of its tip done than the tip takes"
+}
+
+// The harvester and the cart have their last loads, and the truck starts empty.
+fn empty_truck(place: TruckPlace, tip_done_s: LongSeconds) -> Job {
+  var job = last_loads()
+  job.trucks[0].start = TruckStart { place, tip_done_s }
+  job
+}
+
+test "an empty truck's seconds of a tip change nothing, but too many are still refused" {
+  (plain, tipped) = (empty_truck(:gate(0), 0), empty_truck(:gate(0), 20))
+  expect combines.plan(tipped) == combines.plan(plain) and moves_of(tipped) == moves_of(plain)
+
+  too_many = empty_truck(each(TruckPlace.gate(0), TruckPlace.store), 21)
+  expect combines.plan(too_many) fails :bad_start(BadStart {
+    machine: :truck(0),
+    fault: :over_tip_time,
+  })
 }
 
 test "the seconds are ignored at a gate" {

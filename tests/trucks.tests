@@ -2,9 +2,9 @@
 
 import /combines
 import /src/job {
-  Cart, CartStart, Field, Grower, Harvester, HarvesterStart, Job, Kg, Truck, TruckStart,
+  Cart, CartStart, Field, Grower, Harvester, HarvesterStart, Job, Kg, Truck, TruckPlace, TruckStart,
 }
-import /src/moves { Event, RoadTrip }
+import /src/moves { Event, Machine, RoadTrip }
 import /src/readings { first_move, moves_of, stored_by_grower }
 import /src/samples { cell, field, second_field_first, short_day }
 import ./days { day, rectangle }
@@ -39,12 +39,32 @@ fn grain_in_both(truck_start: TruckStart) -> Job {
   job
 }
 
+// Each of two fields has a harvester with 800 kg and a cart on its gate. The trucks start empty.
+fn two_crews(truck_places: [TruckPlace], cart_fields: [Size] = [0, 1]) -> Job {
+  job = short_day(List.filled(2, field(["....", "G..."])))
+  Job {
+    ..job,
+    harvesters: List.filled_by(2, index => Harvester {
+      ..samples.harvester,
+      start: HarvesterStart { field: index, cell: cell(1, 3), heading: :east, kg: 800 },
+    }),
+    carts: cart_fields.map(index => Cart {
+      ..samples.cart,
+      start: CartStart { field: index, cell: cell(1, 0) },
+    }),
+    trucks: truck_places.map(place => Truck { ..job.trucks[0], start: TruckStart { place } }),
+  }
+}
+
 // Returns the trucks' trips to the gates and to the store.
 fn truck_trips(job: Job) -> List<Event> {
   moves_of(job).filter(
     event => event.move is :go_to_field(RoadTrip { machine: :truck(_), .. }) | :go_to_store(_)
   )
 }
+
+// Returns those that begin at 0 s.
+fn trips_at_once(job: Job) -> List<Event> { truck_trips(job).filter(event => event.start_ms == 0) }
 
 // Returns those that have begun by 16 s, which is when the cart in the second field is held.
 fn trips_until_held(job: Job) -> List<Event> {
@@ -172,6 +192,22 @@ test "if it's over half full or can't share, it goes to the store, and the next 
   watch_dispatcher(job)
 }
 
+test "an empty truck's room counts in full for two held carts whose loads can't share" {
+  var job = two_crews([:gate(0), :gate(0)], cart_fields: [1, 1])
+  partners: List<List<Size>> = [[1], [0, 2], [1]]
+  job.growers = partners.map(list => Grower { shares_with: list })
+  for edit plot in job.fields { plot.grower = 1 }
+  job.harvesters.truncate(1)
+  job.carts[0].start = CartStart { field: 1, cell: cell(1, 0), carried_kg_by_grower: [1000] }
+  job.carts[1].start = CartStart { field: 1, cell: cell(1, 0), carried_kg_by_grower: [0, 0, 1000] }
+
+  expect trips_at_once(job) == [to_gate(1, start_s: 0, end_s: 30)]
+  expect first_move(job, move => move is :load_truck(loading) and loading.cart == 1)?.start_ms
+    == 115_000
+  expect stored_by_grower(refereed(job)) == [1000, 800, 1000]
+  expect_end(job, ended_s: 200, stored_kg: 1000)
+}
+
 test "a truck with 500 kg doesn't stand all day in a field without a cart" {
   var job = harvester_in_each(List.filled(2, Field { ..rectangle(60, 60), to_store_s: 1200 }))
   job.trucks[1].start = TruckStart { place: :gate(1), kg_by_grower: [500] }
@@ -235,6 +271,63 @@ test "the trucks go between growers who don't share, even with no road, and mix 
 }
 
 // ---- Trucks spread evenly over the fields that need them ----
+
+test "trucks from the store go to each field in turn, if both have a cart or neither has" {
+  places = List.filled(3, TruckPlace.store)
+  for job in [two_crews(places), two_crews(places, cart_fields: [])] {
+    expect trips_at_once(job) == [
+      to_gate(0, start_s: 0, end_s: 60, truck: 0),
+      to_gate(1, start_s: 0, end_s: 60, truck: 1),
+      to_gate(0, start_s: 0, end_s: 60, truck: 2),
+    ]
+  }
+
+  expect_end(two_crews(places), ended_s: 144, stored_kg: 1600)
+}
+
+test "trucks from the store all go to the only field that has a cart" {
+  job = two_crews(List.filled(3, TruckPlace.store), cart_fields: [1])
+  expect trips_at_once(job)
+    == List.filled_by(3, truck => to_gate(1, start_s: 0, end_s: 60, truck: truck))
+}
+
+test "one of two trucks at the first gate leaves for the second, to even them out" {
+  job = two_crews([:gate(0), :gate(0)])
+  expect trips_at_once(job) == [to_gate(1, start_s: 0, end_s: 30)]
+  expect_end(job, ended_s: 130, stored_kg: 1600)
+}
+
+test "trucks that are needed in the furthest field don't go back just to even them out" {
+  job = two_crews([:gate(1), :gate(1)])
+  expect trips_at_once(job).is_empty()
+  expect_end(job, ended_s: 134, stored_kg: 1600)
+}
+
+// Has a truck at each gate, and the second field's harvester is ready in 1 s.
+fn second_harvester_late() -> Job {
+  var job = two_crews([:gate(0), :gate(1)])
+  if edit job.harvesters[1].start is some(start) { start.ready_in_s = 1 }
+  job
+}
+
+test "a cart and a truck leave a harvester that isn't ready, however short its wait" {
+  job = second_harvester_late()
+  for machine in [Machine.cart(1), Machine.truck(1)] {
+    trip = RoadTrip { machine, field: 0 }
+    expect first_move(job, move => move == :go_to_field(trip))?.start_ms == 0
+  }
+
+  expect_end(job, ended_s: 150, stored_kg: 1600)
+}
+
+test "a cart and a truck stay with a harvester that isn't ready, if they have the same wait" {
+  var job = second_harvester_late()
+  job.carts[1].start = CartStart { field: 1, cell: cell(1, 0), ready_in_s: 1 }
+  job.trucks[1].start = TruckStart { place: :gate(1), ready_in_s: 1 }
+  trips = moves_of(job).filter(event => event.move is :go_to_field(_) | :go_to_store(_))
+  expect trips.all(event => event.start_ms >= 20_000)
+  expect_end(job, ended_s: 130, stored_kg: 1600)
+}
 
 test "a truck goes from the store to the field that has the cart, and not to an earlier one" {
   job = grain_in_both(TruckStart { place: :store })
