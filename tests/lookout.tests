@@ -1,6 +1,6 @@
 // Foresees each harvester's stop for itself, and judges which carts are sent, and to whom.
 
-import /src/crew { Call, Crew, cart_sent_to, route_of }
+import /src/crew { Crew, cart_sent_to, route_of }
 import /src/farm { Farm }
 import /src/grid { Cell }
 import /src/moves { Machine }

@@ -2,7 +2,7 @@
 
 import random
 import /combines { job_at }
-import /src/job { CartStart, Grower, Ground, Field, HarvesterStart, Job, Truck, TruckStart }
+import /src/job { CartStart, Grower, Field, HarvesterStart, Job, Truck, TruckStart }
 import /src/readings { moves_of }
 import /src/samples { cell, field, last_loads, second_field_first, short_day }
 import ./jobs { all_kinds_of_job }

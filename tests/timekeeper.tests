@@ -6,7 +6,7 @@ import /src/crew { Crew, cart_sent_to, route_of }
 import /src/farm { Farm }
 import /src/grid { Cell, Heading }
 import /src/job { Job }
-import /src/moves { Event, Machine, Move }
+import /src/moves { Machine, Move }
 import /src/outcome { Outcome }
 import /src/roster { Activity, Cause, TimeSheet }
 import ./survey { Survey, Tally, crop_cut_by, is_loaded_at_gate, may_join }
