@@ -216,6 +216,25 @@ pub fn carrying_jobs(seed: u64) -> List<Job> {
   ([random_job(seed), tight_job(seed)] + scattered_jobs(seed)).map(job => carrying(job, seed))
 }
 
+// The kinds of random job, and how many of each the judges see (rules.tests). They're given
+// `fixed_seeds` that never change, and `seeds_per_draw` more for each seed that stet generates.
+// It generates only 200 for a slow test, so that column is what keeps the runs in the thousands.
+pub table JobKind | fixed_seeds: Int | seeds_per_draw: Int {
+  plain           | 400              | 19
+  tight           | 1000             | 15
+  scattered       | 600              | 6
+  carrying        | 400              | 3
+}
+
+pub fn jobs_of_kind(kind: JobKind, seed: u64) -> List<Job> {
+  match kind {
+    :plain => [random_job(seed)]
+    :tight => [tight_job(seed)]
+    :scattered => scattered_jobs(seed)
+    :carrying => carrying_jobs(seed)
+  }
+}
+
 pub fn all_kinds_of_job(seed: u64) -> List<Job> {
-  [random_job(seed), tight_job(seed)] + scattered_jobs(seed) + carrying_jobs(seed)
+  JobKind.all.flat_map(kind => jobs_of_kind(kind, seed))
 }

@@ -3,7 +3,7 @@
 import /src/job { Cart, Job, Truck }
 import /src/readings { moves_of }
 import /src/samples
-import ./jobs { all_kinds_of_job, carrying_jobs, random_job, scattered_jobs, tight_job }
+import ./jobs { JobKind, all_kinds_of_job, carrying_jobs, jobs_of_kind, random_job, scattered_jobs }
 import ./judges { watch_dispatcher }
 import ./referee { refereed }
 
@@ -16,67 +16,25 @@ fn expect_all_stored(job: Job) {
   }
 }
 
-test "in dry weather, all of the crop is stored without breaking a rule" (seed: u64) {
-  expect_all_stored(random_job(seed))
-}
-
-test "the same holds for a fixed run of jobs" {
-  set_time_limit(120s)
-  for seed in 0..400 { expect_all_stored(random_job(u64(seed))) }
-}
-
-test "no truck stands in vain, and every moment is put under the right cause" (seed: u64) {
-  watch_dispatcher(random_job(seed))
-}
-
-test "the foreman finds no fault with a fixed run of jobs" {
-  set_time_limit(120s)
-  for seed in 0..400 { watch_dispatcher(random_job(u64(seed))) }
-}
-
-test "the same goes for jobs that are short of carts and trucks" (seed: u64) {
-  watch_dispatcher(tight_job(seed))
-  expect_all_stored(tight_job(seed))
-}
-
-test "the foreman finds no fault with a fixed run of those" {
-  set_time_limit(120s)
-  for seed in 0..1000 { watch_dispatcher(tight_job(u64(seed))) }
-}
-
-test "from any start, everything is stored, and the foreman finds no fault" (seed: u64) {
-  for job in scattered_jobs(seed) {
+fn expect_no_fault(kind: JobKind, seed: u64) {
+  for job in jobs_of_kind(kind, seed) {
     expect_all_stored(job)
     watch_dispatcher(job)
   }
 }
 
-test "the same holds for a fixed run of starts" {
+test "in dry weather, any kind of job has all of its grain stored, and no judge finds a fault" (
+  seed: u64,
+) {
   set_time_limit(120s)
-  for seed in 0..600 {
-    for job in scattered_jobs(u64(seed)) {
-      expect_all_stored(job)
-      watch_dispatcher(job)
-    }
-  }
+  kind = each(JobKind.all)
+  expect_no_fault(kind, seed *% u64(kind.seeds_per_draw) +% u64(each(0..kind.seeds_per_draw)))
 }
 
-test "the same holds when carts carry their leftovers on" (seed: u64) {
+test "a fixed run of each kind of job has all of its grain stored, and no judge finds a fault" {
   set_time_limit(120s)
-  for job in carrying_jobs(seed) {
-    expect_all_stored(job)
-    watch_dispatcher(job)
-  }
-}
-
-test "the same holds for a fixed run of carry-on weights" {
-  set_time_limit(120s)
-  for seed in 0..400 {
-    for job in carrying_jobs(u64(seed)) {
-      expect_all_stored(job)
-      watch_dispatcher(job)
-    }
-  }
+  kind = each(JobKind.all)
+  expect_no_fault(kind, u64(each(0..kind.fixed_seeds)))
 }
 
 // Random jobs seldom fill a cart on the gate itself, where it's held without making another move.
