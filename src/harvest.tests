@@ -155,7 +155,7 @@ test "waiting for a cart that's held at the last field's gate is put down to the
   expect idle_ms(outcome.all_harvesters, :no_cart) == 0
 }
 
-test "with no cart to be held, it's put down to the cart, though there's no truck either" {
+test "with no cart to be held, a wait is put down to the cart, though there's no truck either" {
   outcome = outcome_of(Job { ..without_trucks(["...", "G.."]), carts: [] })
   expect idle_ms(outcome.all_harvesters, :no_cart) == 260_000
   expect idle_ms(outcome.all_harvesters, :no_truck) == 0
@@ -192,7 +192,7 @@ test "a harvester that's shut out waits for a cart as soon as the last strip is 
   expect idle_ms(sheet, :no_way_in) == 3000 and idle_ms(sheet, :no_cart) == 87_000
 }
 
-test "if it's empty, it leaves for the next field then" {
+test "an empty harvester that's shut out leaves for the next field once the last strip is taken" {
   var job = last_strip_taken_by_a_full_harvester("G00")
   job.fields.push(field(["G1"]))
 

@@ -10,7 +10,7 @@ test "the way goes around standing crop" {
   expect way.arrive_ms == 60
 }
 
-test "it waits for a short cut only if that's quicker" {
+test "a cart waits for a short cut only if that's quicker" {
   soon = try quickest(around, Map.of_pairs([(cell(0, 1), 39)]), across)
   expect soon == Way { cells: [cell(0, 1), cell(0, 2)], arrive_ms: 59 }
 

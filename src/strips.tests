@@ -34,7 +34,7 @@ test "a left spout goes clockwise, and faces the cut ground all the way in" {
   expect spell(route(with_headland)) == "EEEESSSWWWNNEESW"
 }
 
-test "a right spout goes the other way" {
+test "a right spout goes counterclockwise" {
   expect spell(route(with_headland, :right)).ends_with("NNNWWWSSEENW")
 }
 
@@ -54,7 +54,7 @@ test "a strip comes with one round its corner that's over twice as long, and ove
   expect first_route(lines, :right) == "S".repeat(down) + onward
 }
 
-test "one with crop under the spout only does along the field's edge" {
+test "with crop under the spout, a strip only goes on round a corner along the field's edge" {
   var lines: List<Text> = ["G" + "#".repeat(12)]
   lines.grow_by(3, "1".repeat(13))
   expect first_route(lines, :left) == "SSS" + "E".repeat(12)
@@ -145,6 +145,6 @@ test "a harvester that's shut out may search again just when it would find a str
   expect_shut_out_until_there_is_a_way(seed)
 }
 
-test "the same holds for a fixed run of fields" {
+test "in a fixed run of fields, a shut-out harvester searches again just when it would succeed" {
   for seed in 0..300 { expect_shut_out_until_there_is_a_way(u64(seed)) }
 }

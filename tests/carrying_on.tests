@@ -42,7 +42,7 @@ test "a cart takes its leftover on at once, and works in the next field" {
   expect outcome == combines.plan(leftover())
 }
 
-test "with a kilogram too much, or no carry-on weight, it waits for the truck" {
+test "with a kilogram too much, or no carry-on weight, a cart waits for the truck" {
   var job = leftover()
   plain = Cart { ..samples.cart, start: job.carts[0].start }
   job.carts[0] = each(plain, Cart { ..plain, carry_on_kg: 999 })
@@ -51,14 +51,14 @@ test "with a kilogram too much, or no carry-on weight, it waits for the truck" {
   expect outcome.ended_ms == 395_000 and stored_by_grower(outcome) == [1800]
 }
 
-test "it loads a truck that's at the gate first" {
+test "a cart loads a truck that's at the gate before it carries on" {
   var job = leftover()
   job.trucks[0].start = TruckStart { place: :gate(0) }
   expect leaves_ms(job) == 5000 and combines.job_at(job, 6).carts[0].start?.kg == 0
   expect refereed(job).ended_ms == 135_000
 }
 
-test "it takes what that truck has no room for" {
+test "a cart carries on what the truck at the gate has no room for" {
   var job = leftover()
   job.carts[0].carry_on_kg = 500
   job.trucks[0].start = TruckStart { place: :gate(0), kg_by_grower: [4400] }
@@ -68,7 +68,7 @@ test "it takes what that truck has no room for" {
   expect outcome.ended_ms == 229_000 and stored_by_grower(outcome) == [6200]
 }
 
-test "it doesn't wait for a truck that's on the road" {
+test "a cart that may carry on doesn't wait for a truck that's on the road" {
   var job = leftover()
   job.carts[0].start = CartStart { field: 0, cell: cell(1, 3), kg: 1000 }
   job.trucks[0].start = TruckStart { place: :store }
@@ -80,14 +80,14 @@ test "it doesn't wait for a truck that's on the road" {
   expect outcome.ended_ms == 179_000 and stored_by_grower(outcome) == [1800]
 }
 
-test "nor for one that another cart is loading" {
+test "a cart that may carry on doesn't wait for a truck that another cart is loading" {
   var job = leftover()
   job.carts = job.carts + job.carts
   job.trucks[0].start = TruckStart { place: :gate(0) }
   expect leaves_ms(job, cart: 1) == 0 and stored_by_grower(refereed(job)) == [2800]
 }
 
-test "it stays if it would go nowhere when empty" {
+test "a cart with a leftover stays if it would go nowhere when empty" {
   var job = leftover()
   job.harvesters[0].start = HarvesterStart { field: 1, cell: cell(1, 3), heading: :east }
   outcome = refereed(job)
@@ -108,7 +108,7 @@ test "a held cart leaves as soon as it has somewhere to go" {
   expect leaves_ms(job) == 50_000 and stored_by_grower(refereed(job)) == [1800]
 }
 
-test "it stays while its own field has grain to collect" {
+test "a loaded cart stays while its own field has grain to collect" {
   var job = Job { ..leftover(), rain_in_s: 100 }
   job.fields[0] = field(["....", "G..4"])
   outcome = refereed(job)
@@ -187,7 +187,7 @@ test "a part load that can't share with a held cart's goes to the store, and the
   expect stored_by_grower(refereed(job)) == [1000, 2800, 500]
 }
 
-test "it first takes what it may from another cart, which calls no more trucks than are needed" {
+test "a part load that has to make way first takes what it may, and no spare truck is called" {
   var job = carried_in(2000, [1000])
   job.carts.push(Cart { ..samples.cart, start: CartStart { field: 1, cell: cell(1, 0), kg: 400 } })
   job.trucks[0].start = TruckStart { place: :gate(1), kg_by_grower: [0, 0, 500] }
@@ -203,7 +203,7 @@ test "it first takes what it may from another cart, which calls no more trucks t
   watch_dispatcher(job)
 }
 
-test "a part load also makes way for a leftover that has come by road" {
+test "a part load makes way for a leftover that has come by road" {
   var job = neighbors()
   job.trucks[0].start = TruckStart { place: :gate(1), kg_by_grower: [0, 0, 500] }
   expect first_move(job, move => move is :go_to_store(_))?.start_ms == 46_000
@@ -223,7 +223,7 @@ test "a leftover goes on to a neighbor who shares, and stays under its own growe
   expect stored_by_grower(refereed(each(on_the_road, mixed))) == [1000, 800, 0]
 }
 
-test "it waits for the truck unless each of them lists the other" {
+test "a leftover waits for the truck unless its grower and the next field's list each other" {
   var job = neighbors()
   job.growers[each(0, 1)].shares_with = []
   outcome = refereed(job)

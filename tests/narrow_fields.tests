@@ -13,7 +13,7 @@ test "a harvester cuts over 24.5 acres of a narrow field in two hours" {
   expect refereed(job).acres_cut > 24.5
 }
 
-test "it drives for less than a tenth of the time that it works" {
+test "in a narrow field, a harvester drives for less than a tenth of the time that it works" {
   set_time_limit(120s)
   (width, has_headland) = (each(6..=30), each(false, true))
   (rows, columns) = each((width, 120), (120, width))
@@ -93,7 +93,7 @@ test "most of any narrow field is cut lengthwise, whatever its gate and its harv
   expect_mostly_lengthwise(seed)
 }
 
-test "the same holds for a fixed run of fields" {
+test "most of each of a fixed run of narrow fields is cut lengthwise" {
   set_time_limit(120s)
   expect_mostly_lengthwise(u64(each(0..100)))
 }

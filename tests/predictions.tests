@@ -48,11 +48,13 @@ test "a lone harvester's cart starts unloading at the time that was predicted" (
   expect_meetings_as_predicted(with_one_harvester(random_job(seed)))
 }
 
-test "with several, it does unless another is unloaded first" (seed: u64) {
+test "unloading starts at the predicted time, unless another harvester is unloaded first" (
+  seed: u64,
+) {
   expect_meetings_as_predicted(random_job(seed))
 }
 
-test "that holds from any start too" (seed: u64) {
+test "from any start, unloading begins as predicted, unless another is unloaded first" (seed: u64) {
   for job in scattered_jobs(seed) { expect_meetings_as_predicted(job) }
 }
 

@@ -48,7 +48,7 @@ test "a machine that still isn't ready keeps the rest of its wait" {
   expect later.trucks[0].start?.ready_in_s == 40
 }
 
-test "it does so after the plan's end too" {
+test "a machine that isn't ready by the plan's end keeps the rest of its wait" {
   var job = last_loads()
   job.carts.push(samples.cart)
   job.carts[1].start = CartStart { field: 0, cell: cell(0, 0), ready_in_s: 900 }
@@ -191,7 +191,7 @@ test "replanning loses and invents nothing, is never refused, and still stores i
   expect_replanning_to_lose_nothing(seed)
 }
 
-test "the same holds for a fixed run of jobs" {
+test "replanning a fixed run of jobs loses and invents nothing, and still stores it all" {
   set_time_limit(120s)
   for seed in 0..150 { expect_replanning_to_lose_nothing(u64(seed)) }
 }

@@ -57,13 +57,13 @@ test "an empty truck's seconds of a tip change nothing, but too many are still r
   })
 }
 
-test "the seconds are ignored at a gate" {
+test "the seconds of a tip are ignored at a gate" {
   job = lone_truck(TruckStart { ..at_store(15), place: :gate(0) })
   expect_end(job, ended_s: 80, stored_kg: 2000)
   expect job_at(job, each(0, 30, 60)).trucks[0].start?.tip_done_s == 0
 }
 
-test "they only shorten the first tip, and not that of a truck that starts empty" {
+test "the seconds that are done only shorten the first tip, and not if the truck starts empty" {
   var job = lone_truck(at_store(15))
   job.carts = [Cart { ..samples.cart, start: CartStart { field: 0, cell: cell(1, 0), kg: 1000 } }]
   expect_end(job, ended_s: 150, stored_kg: 3000)
@@ -79,7 +79,7 @@ test "a truck that isn't ready keeps its seconds, and adds to them once it is" {
   expect job_at(job, 102).trucks[0].start == at_store(17)
 }
 
-test "an empty one keeps them until it's ready, though the plan has ended" {
+test "an empty truck keeps its seconds of a tip until it's ready, though the plan has ended" {
   job = lone_truck(TruckStart { place: :gate(0), ready_in_s: 100, tip_done_s: 15 })
   expect job_at(job, 99).trucks[0].start?.tip_done_s == 15
   expect job_at(job, 100).trucks[0].start?.tip_done_s == 0

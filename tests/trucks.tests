@@ -99,7 +99,7 @@ test "a truck whose load can't share with its field's grain leaves at once, and 
   expect outcome.ended_ms == 225_000 and stored_by_grower(outcome) == [1000, 2000]
 }
 
-test "if each grower lists the other, it's topped up first" {
+test "a part load is topped up first if its grower and the field's list each other" {
   var job = two_growers_at_the_gate()
   (job.growers[0].shares_with, job.growers[1].shares_with) = ([1], [0])
   outcome = refereed(job)
@@ -154,7 +154,7 @@ test "a part load and a held cart don't wait for each other in different fields"
   expect stored_by_grower(refereed(job)) == [5500]
 }
 
-test "if they can't share, the truck comes by way of the store" {
+test "a part load that can't share with a held cart's comes by way of the store" {
   var job = cart_and_truck_apart()
   job.growers.push(Grower { shares_with: [] })
   job.fields[1].grower = 1
@@ -162,7 +162,7 @@ test "if they can't share, the truck comes by way of the store" {
   expect stored_by_grower(refereed(job)) == [1300, 4200]
 }
 
-test "one that's over half full leaves for the store when a cart is held elsewhere" {
+test "a truck that's over half full leaves for the store when a cart is held elsewhere" {
   job = grain_in_both(TruckStart { place: :gate(0), kg_by_grower: [2501] })
   expect truck_trips(job)[0] == to_store(start_s: 16, end_s: 76)
   expect_end(job, ended_s: 290, stored_kg: 4101)
@@ -181,7 +181,7 @@ test "a part load is called before an empty truck that comes after it" {
   watch_dispatcher(job)
 }
 
-test "if it's over half full or can't share, it goes to the store, and the next is called too" {
+test "a called truck that's over half full or can't share goes to the store, and the next comes" {
   var strangers = part_load_then_empty(1)
   strangers.growers.push(Grower { shares_with: [] })
   strangers.fields[1].grower = 1
@@ -377,7 +377,7 @@ test "a truck that's exactly half full goes on to the next field" {
   expect_end(job, ended_s: 114, stored_kg: 3300)
 }
 
-test "with a kilogram more, it goes to the store first" {
+test "a truck that's a kilogram over half full goes to the store first" {
   job = cart_in_second(TruckStart { place: :gate(0), kg_by_grower: [2501] })
   expect truck_trips(job)[0] == to_store(start_s: 0, end_s: 60)
   expect_end(job, ended_s: 224, stored_kg: 3301)
