@@ -54,10 +54,7 @@ pub type Crew {
   pub readonly calls: List<Call> = [],
   harvesters: List<HarvesterWork>,
   carts: List<CartWork>,
-  // The field that each truck is at or bound for. It's none for the store, or until it's ready.
-  truck_fields: List<Size?>,
-  // The seconds of each truck's next tip that were done before the start.
-  tips_done_s: List<Int>,
+  trucks: List<TruckWork>,
   // The fields that need a truck, in the job's order. They include all that need a cart.
   active_fields: List<Size> = [],
   // The furthest field that has been begun.
@@ -72,8 +69,7 @@ pub fn Crew.new(job: Job) -> Crew {
       gait: Gait.of(job, index),
     }),
     carts: job.carts.map(cart => CartWork { step_ms: job.step_ms(cart.driving_m_per_h) }),
-    truck_fields: List<Size?>.filled(job.trucks.size, none),
-    tips_done_s: job.trucks.map(truck => Int(job.truck_start(truck).saved_s())),
+    trucks: job.trucks.map(truck => TruckWork { tip_done_s: job.truck_start(truck).saved_s() }),
   }
 }
 
@@ -94,7 +90,7 @@ fn Crew.take_on(edit self, job: Job, machine: Machine) {
       @review_field(start.field)
     }
     :truck(truck) => if job.truck_start(job.trucks[truck]).place is :gate(field) {
-      @truck_fields[truck] = field
+      @trucks[truck].field = field
     }
   }
 }
@@ -118,7 +114,7 @@ pub fn Crew.dispatch(edit self, farm: Farm) {
       if not @roster.is_busy(:cart(cart)) { @steer_cart(farm, cart) }
     }
 
-    for truck in 0..farm.trucks.size {
+    for truck in 0..@trucks.size {
       if not @roster.is_busy(:truck(truck)) { @steer_truck(farm, truck) }
     }
 

@@ -80,7 +80,7 @@ fn Crew.next_field_for_truck(self, here: Size?) -> Size? {
   @next_field(
     here,
     work => work.needs_truck() and (work.cart_count > 0 or not is_any_served),
-    field => @truck_fields.count(other => other == field),
+    field => @trucks.count(work => work.field == field),
   )
 }
 

@@ -2,6 +2,13 @@
 
 part of crew
 
+type TruckWork {
+  // The field that it's at or bound for. It's none for the store, or until it's ready.
+  field: Size? = none,
+  // The seconds of its next tip that were done before the start.
+  tip_done_s: Int,
+}
+
 // Has a cart that's at the gate fill the fullest truck there, so that one can leave soonest.
 fn Crew.load_truck(edit self, farm: Farm, cart: Size) {
   if not @is_waiting_to_load(farm, cart) { return }
@@ -58,10 +65,10 @@ fn Crew.steer_truck(edit self, farm: Farm, truck: Size) {
 
 fn Crew.steer_truck_at_store(edit self, farm: Farm, truck: Size) {
   if farm.grain.trucks[truck].kg > 0 {
-    done_s = replace(edit @tips_done_s[truck], 0)
+    done_s = replace(edit @trucks[truck].tip_done_s, 0)
     @roster.begin(:tip(truck), (farm.job.trucks[truck].tip_s - done_s) * 1000, :working)
   } else if @next_field_for_truck(none) is some(field) {
-    @truck_fields[truck] = field
+    @trucks[truck].field = field
     trip = RoadTrip { machine: :truck(truck), field }
     @roster.begin(:go_to_field(trip), farm.fields[field].to_store_s * 1000, :driving)
   } else {
@@ -105,12 +112,12 @@ fn Crew.send_to_field(edit self, farm: Farm, truck: Size, from: Size, to: Size) 
     return
   }
 
-  @truck_fields[truck] = to
+  @trucks[truck].field = to
   @take_road(farm, :truck(truck), from, to)
 }
 
 fn Crew.send_to_store(edit self, farm: Farm, truck: Size, from: Size) {
-  @truck_fields[truck] = none
+  @trucks[truck].field = none
   @roster.begin(:go_to_store(truck), farm.fields[from].to_store_s * 1000, :driving)
 }
 
@@ -148,12 +155,12 @@ fn Crew.held_kg(self, farm: Farm, field: Size) -> Int {
 // Returns the room in the trucks that are at a field or bound for it, less what's being loaded.
 fn Crew.truck_room_kg(self, farm: Farm, field: Size) -> Int {
   var kg = 0
-  for truck, bound_for in @truck_fields {
-    if bound_for == field { kg += @room_for(farm, truck, field) }
+  for truck, work in @trucks {
+    if work.field == field { kg += @room_for(farm, truck, field) }
   }
 
   for event in @roster.under_way {
-    if event.move is :load_truck(loading) and @truck_fields[loading.truck] == field {
+    if event.move is :load_truck(loading) and @trucks[loading.truck].field == field {
       kg -= min(loading.kg, @room_for(farm, loading.truck, field))
     }
   }
