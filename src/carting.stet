@@ -155,7 +155,7 @@ fn Crew.steer_cart(edit self, farm: Farm, cart: Size) {
     @roster.begin(:drive(Drive { cart, to }), work.step_ms, :driving)
   } else if is_loaded and not work.is_sent {
     @roster.wait(:cart(cart), :no_truck)
-  } else if @fields[place.field].to_collect_kg > 0 {
+  } else if @workload.fields[place.field].to_collect_kg > 0 {
     @roster.wait(:cart(cart), :no_grain)
   } else {
     @roster.wait(:cart(cart), :no_work)
@@ -176,4 +176,4 @@ fn Crew.why_no_cart(self, farm: Farm, field: Size) -> Cause {
 }
 
 // Says whether any cart is in a field or on the road to it.
-fn Crew.has_cart(self, field: Size) -> Bool { @fields[field].cart_count > 0 }
+fn Crew.has_cart(self, field: Size) -> Bool { @workload.fields[field].has_cart() }

@@ -13,38 +13,22 @@ import ./moves {
 import ./paths { Openings }
 import ./roster { Cause, Roster }
 import ./strips { Gait, Seeker, Shares, Step }
+import ./workload { Backlog, Workload }
 
-// What's left to do in one field.
+// What's left to cut in one field.
 pub type FieldWork {
   shares: Shares,
   pub readonly standing_cells: Int,
   // When its last crop was cut.
   pub readonly cut_by_ms: Int?,
-  // The grain that hasn't reached a cart yet, and that hasn't reached a truck, including the crop.
-  // They leave out the loads of machines that aren't ready.
-  to_collect_kg: Int,
-  to_haul_kg: Int,
-  // Whether a harvester has started in it or set out for it. From then on it has one, until its
-  // last grain is in a cart.
-  is_begun: Bool = false,
-  // The carts that are ready, and in it or on the road to it.
-  cart_count: Int = 0,
-  // Whether a cart has ever carried grain into it. Until then, all of its grain is its grower's.
-  has_carried_grain: Bool = false,
 }
-
-fn FieldWork.needs_cart(self) -> Bool { @is_begun and @to_collect_kg > 0 }
-fn FieldWork.needs_truck(self) -> Bool { @needs_cart() or @to_haul_kg > @to_collect_kg }
 
 fn FieldWork.new(field: Field) -> FieldWork {
   standing_cells = field.crop_cells()
-  kg = field.crop_kg()
   FieldWork {
     shares: Shares.new(field),
     standing_cells,
     cut_by_ms: if standing_cells == 0 { 0 } else { none },
-    to_collect_kg: kg,
-    to_haul_kg: kg,
   }
 }
 
@@ -55,10 +39,7 @@ pub type Crew {
   harvesters: List<HarvesterWork>,
   carts: List<CartWork>,
   trucks: List<TruckWork>,
-  // The fields that need a truck, in the job's order. They include all that need a cart.
-  active_fields: List<Size> = [],
-  // The furthest field that has been begun.
-  lead_field: Size = 0,
+  workload: Workload,
 }
 
 pub fn Crew.new(job: Job) -> Crew {
@@ -70,28 +51,17 @@ pub fn Crew.new(job: Job) -> Crew {
     }),
     carts: job.carts.map(cart => CartWork { step_ms: job.step_ms(cart.driving_m_per_h) }),
     trucks: job.trucks.map(truck => TruckWork { tip_done_s: job.truck_start(truck).saved_s() }),
+    workload: Workload.new(job.fields),
   }
 }
 
 // Begins to count a machine that has become ready, and its load as work that's left to do.
-fn Crew.take_on(edit self, job: Job, machine: Machine) {
+fn Crew.take_on(edit self, farm: Farm, machine: Machine) {
   match machine {
-    :harvester(harvester) => {
-      start = job.harvester_start(job.harvesters[harvester])
-      @fields[start.field].to_collect_kg += start.kg
-      @fields[start.field].to_haul_kg += start.kg
-      @begin_field(start.field)
-    }
-    :cart(cart) => {
-      start = job.cart_start(job.carts[cart])
-      @fields[start.field].to_haul_kg += start.total_kg()
-      @fields[start.field].cart_count += 1
-      if start.total_kg() > start.kg { @fields[start.field].has_carried_grain = true }
-      @review_field(start.field)
-    }
-    :truck(truck) => if job.truck_start(job.trucks[truck]).place is :gate(field) {
-      @trucks[truck].field = field
-    }
+    :harvester(harvester) =>
+      @workload.add_harvester(farm.harvesters[harvester].field, farm.grain.tanks[harvester])
+    :cart(cart) => @workload.add_cart(farm.carts[cart].field, farm.grain.carts[cart])
+    :truck(truck) => if farm.trucks[truck] is :gate(field) { @assign_truck(truck, field) }
   }
 }
 
@@ -99,7 +69,7 @@ fn Crew.take_on(edit self, job: Job, machine: Machine) {
 pub fn Crew.dispatch(edit self, farm: Farm) {
   claim @roster.now_ms == old @roster.now_ms
 
-  while @roster.admit() is some(machine) { @take_on(farm.job, machine) }
+  while @roster.admit() is some(machine) { @take_on(farm, machine) }
 
   // One machine's choice can free or call another, so this goes round until nothing more changes.
   loop {
@@ -144,24 +114,20 @@ pub fn Crew.run_clock(edit self, farm: Farm) -> List<Event> {
   claim every event in result { event.end_ms == @roster.now_ms }
 
   ended = @roster.run_clock(farm.job.rain_in_s * 1000)
-  for event in ended { @note(farm, event.move) }
+  for event in ended { @cross_off(farm, event.move) }
   ended
 }
 
 // Takes a move that has ended off the lists of what's left to do.
-fn Crew.note(edit self, farm: Farm, move: Move) {
+fn Crew.cross_off(edit self, farm: Farm, move: Move) {
   match move {
-    :advance(advance) => @note_step(farm, advance.harvester)
+    :advance(advance) => @cross_off_step(farm, advance.harvester)
     :unload_moving(unload) => {
-      @note_step(farm, unload.harvester)
-      @fields[farm.carts[unload.cart].field].to_collect_kg -= unload.kg
+      @cross_off_step(farm, unload.harvester)
+      @workload.tank_to_cart(farm.carts[unload.cart].field, unload.kg)
     }
-    :unload_standing(unload) => @fields[farm.carts[unload.cart].field].to_collect_kg -= unload.kg
-    :load_truck(loading) => {
-      field = farm.carts[loading.cart].field
-      @fields[field].to_haul_kg -= loading.kg
-      @review_field(field)
-    }
+    :unload_standing(unload) => @workload.tank_to_cart(farm.carts[unload.cart].field, unload.kg)
+    :load_truck(loading) => @workload.cart_to_truck(farm.carts[loading.cart].field, loading.kg)
     :turn(_) | :drive(_) | :go_to_field(_) | :go_to_store(_) | :tip(_) => {}
   }
 }

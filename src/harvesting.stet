@@ -73,7 +73,8 @@ fn Crew.take_step(edit self, farm: Farm, harvester: Size, step: Step) {
   @roster.begin(move, gait.step_ms(step), if step.crop_kg is none { :driving } else { :working })
 }
 
-fn Crew.note_step(edit self, farm: Farm, harvester: Size) {
+// Takes a step that has ended off a harvester's route, and any crop that it cut off its field.
+fn Crew.cross_off_step(edit self, farm: Farm, harvester: Size) {
   edit work = @harvesters[harvester]
   step = work.route.pop_front() else panic("a harvester only advances along its route")
   work.route_kg -= step.kg()

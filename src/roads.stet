@@ -13,7 +13,7 @@ fn Crew.move_harvester_on(edit self, farm: Farm, harvester: Size) -> Bool {
   pose = farm.harvesters[harvester]
   next = @fields.find_where(work => work.shares.free_cells > 0) else return false
   if pose.cell == farm.fields[pose.field].gate {
-    @begin_field(next)
+    @workload.add_harvester(next, farm.grain.tanks[harvester])
     @take_road(farm, :harvester(harvester), pose.field, next)
     return true
   }
@@ -29,81 +29,62 @@ fn Crew.move_harvester_on(edit self, farm: Farm, harvester: Size) -> Bool {
   true
 }
 
-fn Crew.begin_field(edit self, field: Size) {
-  @fields[field].is_begun = true
-  @lead_field = max(@lead_field, field)
-  @review_field(field)
-}
-
-// Puts a field on the list of active ones, or takes it off.
-fn Crew.review_field(edit self, field: Size) {
-  @active_fields.retain(other => other != field)
-  if @fields[field].needs_truck() {
-    @active_fields.insert(@active_fields.partition_point(other => other < field), field)
-  }
-}
-
 // Returns the field that an empty cart should leave this one for, if any.
 fn Crew.next_field_for_cart(self, here: Size) -> Size? {
-  @next_field(here, work => work.needs_cart(), field => @fields[field].cart_count)
+  @next_field(here, work => work.needs_cart(), field => @workload.fields[field].cart_count)
 }
 
 // Says that a cart's load is small enough for the road, and that its field has no more to collect.
 fn Crew.has_leftover(self, farm: Farm, cart: Size) -> Bool {
   farm.grain.carts[cart].kg <= farm.job.carts[cart].carry_on_kg
-    and @fields[farm.carts[cart].field].to_collect_kg == 0
+    and @workload.fields[farm.carts[cart].field].to_collect_kg == 0
 }
 
 // Sends a cart off from its gate. From now on, it and its load count as the other field's.
 fn Crew.move_cart_on(edit self, farm: Farm, cart: Size, to: Size) {
-  (from, kg) = (farm.carts[cart].field, farm.grain.carts[cart].kg)
-  @fields[from].cart_count -= 1
-  @fields[from].to_haul_kg -= kg
-  @review_field(from)
-  @fields[to].cart_count += 1
-  @fields[to].to_haul_kg += kg
-  if kg > 0 { @fields[to].has_carried_grain = true }
-  @review_field(to)
+  from = farm.carts[cart].field
+  @workload.remove_cart(from, farm.grain.carts[cart])
+  @workload.add_cart(to, farm.grain.carts[cart])
   @take_road(farm, :cart(cart), from, to)
 }
 
 // Returns the field that a truck should leave this one for, if any. `here` is none at the store.
 fn Crew.next_field_for_truck(self, here: Size?) -> Size? {
-  is_any_served = @active_fields.any(field => @has_cart(field))
+  is_any_served = @workload.active_fields.any(field => @has_cart(field))
 
   // The trucks of the furthest field, or of one that's left out for want of a cart, only leave it
   // by way of the store, or when they're called away.
-  if here is some(field) and @fields[field].needs_truck() {
-    if field >= @lead_field or (is_any_served and not @has_cart(field)) { return none }
+  if here is some(field) and @workload.fields[field].needs_truck() {
+    if field >= @workload.lead_field or (is_any_served and not @has_cart(field)) { return none }
   }
 
   @next_field(
     here,
     work => work.needs_truck() and (work.cart_count > 0 or not is_any_served),
-    field => @trucks.count(work => work.field == field),
+    field => @workload.fields[field].truck_count,
   )
 }
 
 fn Crew.next_field(
   self,
   here: Size?,
-  has_need: fn(FieldWork) -> Bool,
+  has_need: fn(Backlog) -> Bool,
   count_at: fn(Size) -> Int,
 ) -> Size? {
-  staying_at = if here is some(field) and has_need(@fields[field]) { here } else { none }
-  if staying_at is not none and @active_fields.size == 1 { return none }
+  staying_at = if here is some(field) and has_need(@workload.fields[field]) { here } else { none }
+  if staying_at is not none and @workload.active_fields.size == 1 { return none }
 
   var least_served: Size? = none, fewest = 0
-  for field in @active_fields {
-    if not has_need(@fields[field]) { continue }
+  for field in @workload.active_fields {
+    if not has_need(@workload.fields[field]) { continue }
     count = count_at(field)
     if least_served is none or count < fewest { (least_served, fewest) = (field, count) }
   }
 
   best = least_served else {
     // It's needed nowhere yet, so it waits for the harvesters where there's crop.
-    if here is some(field) and @fields[field].to_collect_kg > 0 { return none }
-    return @fields.find_where(work => work.to_collect_kg > 0)
+    if here is some(field) and @workload.fields[field].to_collect_kg > 0 { return none }
+    return @workload.fields.find_where(work => work.to_collect_kg > 0)
   }
 
   // A machine that's needed where it is only goes if that leaves the two fields more even.

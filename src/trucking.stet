@@ -9,6 +9,11 @@ type TruckWork {
   tip_done_s: Int,
 }
 
+fn Crew.assign_truck(edit self, truck: Size, field: Size?) {
+  @workload.move_truck(@trucks[truck].field, field)
+  @trucks[truck].field = field
+}
+
 // Has a cart that's at the gate fill the fullest truck there, so that one can leave soonest.
 fn Crew.load_truck(edit self, farm: Farm, cart: Size) {
   if not @is_waiting_to_load(farm, cart) { return }
@@ -38,7 +43,7 @@ fn Crew.room_for(self, farm: Farm, truck: Size, field: Size) -> Int {
   load = farm.grain.trucks[truck]
   if load.kg == 0 { return load.room_kg() }
   if not load.accepts(farm.grain.growers, farm.fields[field].grower) { return 0 }
-  if not @fields[field].has_carried_grain { return load.room_kg() }
+  if not @workload.fields[field].has_carried_grain { return load.room_kg() }
 
   for cart, place in farm.carts {
     is_held = place.field == field and @is_waiting_to_load(farm, cart)
@@ -68,7 +73,7 @@ fn Crew.steer_truck_at_store(edit self, farm: Farm, truck: Size) {
     done_s = replace(edit @trucks[truck].tip_done_s, 0)
     @roster.begin(:tip(truck), (farm.job.trucks[truck].tip_s - done_s) * 1000, :working)
   } else if @next_field_for_truck(none) is some(field) {
-    @trucks[truck].field = field
+    @assign_truck(truck, field)
     trip = RoadTrip { machine: :truck(truck), field }
     @roster.begin(:go_to_field(trip), farm.fields[field].to_store_s * 1000, :driving)
   } else {
@@ -90,8 +95,8 @@ fn Crew.steer_truck_at_gate(edit self, farm: Farm, truck: Size, field: Size) {
   }
 
   // Crop that no harvester has set out for is only worth waiting at while no field is active.
-  work = @fields[field]
-  is_needed = work.needs_truck() or (@active_fields.is_empty() and work.to_haul_kg > 0)
+  work = @workload.fields[field]
+  is_needed = work.needs_truck() or (@workload.active_fields.is_empty() and work.to_collect_kg > 0)
   if not (is_loaded and is_needed) and @next_field_for_truck(field) is some(next) {
     @send_to_field(farm, truck, field, next)
   } else if is_needed {
@@ -112,12 +117,12 @@ fn Crew.send_to_field(edit self, farm: Farm, truck: Size, from: Size, to: Size) 
     return
   }
 
-  @trucks[truck].field = to
+  @assign_truck(truck, to)
   @take_road(farm, :truck(truck), from, to)
 }
 
 fn Crew.send_to_store(edit self, farm: Farm, truck: Size, from: Size) {
-  @trucks[truck].field = none
+  @assign_truck(truck, none)
   @roster.begin(:go_to_store(truck), farm.fields[from].to_store_s * 1000, :driving)
 }
 
@@ -125,7 +130,7 @@ fn Crew.send_to_store(edit self, farm: Farm, truck: Size, from: Size) {
 // it.
 fn Crew.can_top_up(self) -> Bool {
   (any cart in 0..@carts.size { @roster.is_ready(:cart(cart)) })
-    and (not @active_fields.is_empty()
+    and (not @workload.active_fields.is_empty()
       or any harvester in 0..@harvesters.size { @roster.is_ready(:harvester(harvester)) })
 }
 
