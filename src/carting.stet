@@ -162,17 +162,41 @@ fn Crew.steer_cart(edit self, farm: Farm, cart: Size) {
   }
 }
 
+// Says that a cart stands loaded at a gate, waiting for a truck.
+fn Crew.is_held(self, farm: Farm, cart: Size) -> Bool {
+  place = farm.carts[cart]
+  not @roster.is_busy(:cart(cart))
+    and not @carts[cart].is_sent
+    and farm.grain.carts[cart].kg > 0
+    and place.cell == farm.fields[place.field].gate
+}
+
+// Returns the carts that are held at a field's gate, or at any gate.
+fn Crew.held_carts(self, farm: Farm, field: Size? = none) -> HeldCarts {
+  HeldCarts { crew: self, farm, field }
+}
+
+// Each waiting machine asks for these after every move, so making a list would slow a plan down.
+type HeldCarts { crew: read Crew, farm: read Farm, field: Size?, next_cart: Size = 0 }
+
+HeldCarts is Iterator {
+  fn next(edit self) -> Size? {
+    for cart in @next_cart..@farm.carts.size {
+      if (@field is none or @field == @farm.carts[cart].field) and @crew.is_held(@farm, cart) {
+        @next_cart = cart + 1
+        return cart
+      }
+    }
+
+    none
+  }
+}
+
 // Says why no cart has been sent to a harvester in this field.
 fn Crew.why_no_cart(self, farm: Farm, field: Size) -> Cause {
   // A field without a cart could be served by one from any other.
-  is_without_cart = not @has_cart(field)
-  for cart, place in farm.carts {
-    if (place.field == field or is_without_cart) and @is_waiting_to_load(farm, cart) {
-      return :no_truck
-    }
-  }
-
-  :no_cart
+  held = if @has_cart(field) { @held_carts(farm, field) } else { @held_carts(farm) }
+  if held.first() is none { :no_cart } else { :no_truck }
 }
 
 // Says whether any cart is in a field or on the road to it.

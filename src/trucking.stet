@@ -16,7 +16,7 @@ fn Crew.assign_truck(edit self, truck: Size, field: Size?) {
 
 // Has a cart that's at the gate fill the fullest truck there, so that one can leave soonest.
 fn Crew.load_truck(edit self, farm: Farm, cart: Size) {
-  if not @is_waiting_to_load(farm, cart) { return }
+  if not @is_held(farm, cart) { return }
 
   field = farm.carts[cart].field
   var ready = List<Size>()
@@ -43,22 +43,12 @@ fn Crew.room_for(self, farm: Farm, truck: Size, field: Size) -> Int {
   load = farm.grain.trucks[truck]
   if load.kg == 0 { return load.room_kg() }
   if not load.accepts(farm.grain.growers, farm.fields[field].grower) { return 0 }
+
+  // This only saves the search. Until another grower's grain has been carried in, the carts there
+  // hold nothing but the field's own, which the load has just been found to accept.
   if not @workload.fields[field].has_carried_grain { return load.room_kg() }
 
-  for cart, place in farm.carts {
-    is_held = place.field == field and @is_waiting_to_load(farm, cart)
-    if is_held and not may_take(farm, truck, cart) { return 0 }
-  }
-
-  load.room_kg()
-}
-
-fn Crew.is_waiting_to_load(self, farm: Farm, cart: Size) -> Bool {
-  place = farm.carts[cart]
-  not @roster.is_busy(:cart(cart))
-    and not @carts[cart].is_sent
-    and farm.grain.carts[cart].kg > 0
-    and place.cell == farm.fields[place.field].gate
+  if @held_carts(farm, field).all(cart => may_take(farm, truck, cart)) { load.room_kg() } else { 0 }
 }
 
 fn Crew.steer_truck(edit self, farm: Farm, truck: Size) {
@@ -137,11 +127,9 @@ fn Crew.can_top_up(self) -> Bool {
 // Returns the earliest field whose held carts have more grain than its trucks have room for.
 fn Crew.gate_short_of_trucks(self, farm: Farm) -> Size? {
   var short = List<Size>()
-  for cart, place in farm.carts {
-    if @is_waiting_to_load(farm, cart)
-        and @held_kg(farm, place.field) > @truck_room_kg(farm, place.field) {
-      short.push(place.field)
-    }
+  for cart in @held_carts(farm) {
+    field = farm.carts[cart].field
+    if @held_kg(farm, field) > @truck_room_kg(farm, field) { short.push(field) }
   }
 
   short.min()
@@ -150,10 +138,7 @@ fn Crew.gate_short_of_trucks(self, farm: Farm) -> Size? {
 // Returns the grain in the carts that are held at a field's gate.
 fn Crew.held_kg(self, farm: Farm, field: Size) -> Int {
   var kg = 0
-  for cart, place in farm.carts {
-    if place.field == field and @is_waiting_to_load(farm, cart) { kg += farm.grain.carts[cart].kg }
-  }
-
+  for cart in @held_carts(farm, field) { kg += farm.grain.carts[cart].kg }
   kg
 }
 
