@@ -195,9 +195,7 @@ HeldCarts is Iterator {
 // Says why no cart has been sent to a harvester in this field.
 fn Crew.why_no_cart(self, farm: Farm, field: Size) -> Cause {
   // A field without a cart could be served by one from any other.
-  held = if @has_cart(field) { @held_carts(farm, field) } else { @held_carts(farm) }
+  has_cart = @workload.fields[field].has_cart()
+  held = if has_cart { @held_carts(farm, field) } else { @held_carts(farm) }
   if held.first() is none { :no_cart } else { :no_truck }
 }
-
-// Says whether any cart is in a field or on the road to it.
-fn Crew.has_cart(self, field: Size) -> Bool { @workload.fields[field].has_cart() }

@@ -1,6 +1,6 @@
 // Decides what each machine does next. It only reads the farm, which judges each move as it ends.
 
-part harvesting, unloading, carting, trucking, roads
+part harvesting, unloading, carting, trucking, truck_routes, roads
 
 import ./farm { Farm }
 import ./forecast { Forecast, Stage }
@@ -13,7 +13,7 @@ import ./moves {
 import ./paths { Openings }
 import ./roster { Cause, Roster }
 import ./strips { Gait, Seeker, Shares, Step }
-import ./workload { Backlog, Workload }
+import ./workload { Workload }
 
 // What's left to cut in one field.
 pub type FieldWork {

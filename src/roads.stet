@@ -1,9 +1,4 @@
-// Moves the crew from field to field.
-//
-// Carts and trucks spread evenly over the fields that need them, and a tie goes to the earliest.
-// Only a cart can load a truck, so the trucks keep to those of the fields that have one, if any do.
-// A truck that's left in a field without a cart waits there for one, until it's called away to
-// carts that have grain for it (trucking.stet).
+// Moves the harvesters and the carts from field to field. truck_routes.stet has the trucks.
 
 part of crew
 
@@ -29,10 +24,34 @@ fn Crew.move_harvester_on(edit self, farm: Farm, harvester: Size) -> Bool {
   true
 }
 
-// Returns the field that an empty cart should leave this one for, if any.
+// Returns the field that an empty cart should leave this one for, if any. Carts spread evenly over
+// the fields that need them.
 fn Crew.next_field_for_cart(self, here: Size) -> Size? {
-  @next_field(here, work => work.needs_cart(), field => @workload.fields[field].cart_count)
+  own = @workload.fields[here]
+
+  // This only saves the search. If no other field is active, there's none to even out with.
+  if own.needs_cart() and @workload.active_fields.size == 1 { return none }
+
+  to = try (@field_with_fewest_carts() else @workload.field_to_wait_in(here))
+  is_kept = own.needs_cart() and not evens_out(own.cart_count, @workload.fields[to].cart_count)
+  if to == here or is_kept { none } else { to }
 }
+
+// Returns the field with the fewest carts, of those that need them, and the earliest in a tie.
+fn Crew.field_with_fewest_carts(self) -> Size? {
+  var best: Size? = none, fewest = 0
+  for field in @workload.active_fields {
+    backlog = @workload.fields[field]
+    if backlog.needs_cart() and (best is none or backlog.cart_count < fewest) {
+      (best, fewest) = (field, backlog.cart_count)
+    }
+  }
+
+  best
+}
+
+// Says that two fields' counts of carts or trucks would be closer if one went between them.
+fn evens_out(from_count: Int, to_count: Int) -> Bool { from_count > to_count + 1 }
 
 // Says that a cart's load is small enough for the road, and that its field has no more to collect.
 fn Crew.has_leftover(self, farm: Farm, cart: Size) -> Bool {
@@ -46,49 +65,6 @@ fn Crew.move_cart_on(edit self, farm: Farm, cart: Size, to: Size) {
   @workload.remove_cart(from, farm.grain.carts[cart])
   @workload.add_cart(to, farm.grain.carts[cart])
   @take_road(farm, :cart(cart), from, to)
-}
-
-// Returns the field that a truck should leave this one for, if any. `here` is none at the store.
-fn Crew.next_field_for_truck(self, here: Size?) -> Size? {
-  is_any_served = @workload.active_fields.any(field => @has_cart(field))
-
-  // The trucks of the furthest field, or of one that's left out for want of a cart, only leave it
-  // by way of the store, or when they're called away.
-  if here is some(field) and @workload.fields[field].needs_truck() {
-    if field >= @workload.lead_field or (is_any_served and not @has_cart(field)) { return none }
-  }
-
-  @next_field(
-    here,
-    work => work.needs_truck() and (work.cart_count > 0 or not is_any_served),
-    field => @workload.fields[field].truck_count,
-  )
-}
-
-fn Crew.next_field(
-  self,
-  here: Size?,
-  has_need: fn(Backlog) -> Bool,
-  count_at: fn(Size) -> Int,
-) -> Size? {
-  staying_at = if here is some(field) and has_need(@workload.fields[field]) { here } else { none }
-  if staying_at is not none and @workload.active_fields.size == 1 { return none }
-
-  var least_served: Size? = none, fewest = 0
-  for field in @workload.active_fields {
-    if not has_need(@workload.fields[field]) { continue }
-    count = count_at(field)
-    if least_served is none or count < fewest { (least_served, fewest) = (field, count) }
-  }
-
-  best = least_served else {
-    // It's needed nowhere yet, so it waits for the harvesters where there's crop.
-    if here is some(field) and @workload.fields[field].to_collect_kg > 0 { return none }
-    return @workload.fields.find_where(work => work.to_collect_kg > 0)
-  }
-
-  // A machine that's needed where it is only goes if that leaves the two fields more even.
-  if staying_at is some(field) and count_at(field) <= fewest + 1 { none } else { best }
 }
 
 fn Crew.take_road(edit self, farm: Farm, machine: Machine, from: Size, to: Size) {

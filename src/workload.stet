@@ -37,6 +37,13 @@ pub fn Workload.new(fields: [Field]) -> Workload {
   }
 }
 
+// Returns where a cart or a truck that's needed nowhere yet waits for the harvesters. That's its
+// own field if that has crop, and otherwise the earliest that has. `here` is none at the store.
+pub fn Workload.field_to_wait_in(self, here: Size?) -> Size? {
+  if here is some(field) and @fields[field].to_collect_kg > 0 { return here }
+  @fields.find_where(backlog => backlog.to_collect_kg > 0)
+}
+
 // Counts a harvester that has become ready in a field, or has set out for it.
 pub fn Workload.add_harvester(edit self, field: Size, tank: Load) {
   @lead_field = max(@lead_field, field)
