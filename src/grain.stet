@@ -217,12 +217,14 @@ pub fn Ledger.new(job: Job) -> Ledger {
   claim result.limits() == limits_of(job)
   claim result.growers == job.growers and result.stock() == replay.first_stock(job)
 
-  tanks = job.harvesters.map(
-    one => Load.in_field(job, one.tank_kg, one.start?.field else 0, one.start?.kg else 0, [])
-  )
+  tanks = job.harvesters.map(one => {
+    start = job.harvester_start(one)
+    Load.in_field(job, one.tank_kg, start.field, start.kg, [])
+  })
+
   carts = job.carts.map(one => {
-    carried = one.start?.carried_kg_by_grower else []
-    Load.in_field(job, one.capacity_kg, one.start?.field else 0, one.start?.kg else 0, carried)
+    start = job.cart_start(one)
+    Load.in_field(job, one.capacity_kg, start.field, start.kg, start.carried_kg_by_grower)
   })
 
   trucks =

@@ -1,7 +1,10 @@
-import ./samples { job_of }
+import ./samples { field, job_of }
 
 fn ledger_with(shares_with: [List<Size>]) -> Ledger {
-  Ledger.new(Job { ..job_of([]), growers: shares_with.map(list => Grower { shares_with: list }) })
+  Ledger.new(Job {
+    ..job_of([field(["G"])]),
+    growers: shares_with.map(list => Grower { shares_with: list }),
+  })
 }
 
 fn Ledger.fill_cart(edit self, grower: Size, kg: Kg) {

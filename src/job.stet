@@ -143,7 +143,8 @@ pub fn Job.with_truck(self, truck: Truck) -> Job {
 // The rain only cuts a plan short, so this job's plan is the first part of the whole one.
 pub fn Job.until(self, time_s: Seconds) -> Job { Job { ..self, rain_in_s: time_s } }
 
-// These three return where a machine begins, whether or not it was given a start.
+// These three return where a machine begins, whether or not it was given a start. The default is
+// spelled out again only by the claims and the tests, which have to stay apart from this code.
 pub fn Job.harvester_start(self, harvester: Harvester) -> HarvesterStart {
   harvester.start else HarvesterStart { field: 0, cell: @fields[0].gate, heading: :east }
 }

@@ -73,7 +73,7 @@ pub fn check(job: Job) fails Problem {
   }
 
   // A harvester that isn't ready until after the rain cuts nothing, so its tank rules nothing out.
-  working = job.harvesters.filter(one => (one.start?.ready_in_s else 0) <= job.rain_in_s)
+  working = job.harvesters.filter(one => job.harvester_start(one).ready_in_s <= job.rain_in_s)
   smallest_tank = working.map(harvester => harvester.tank_kg).min()
   for index, field in job.fields {
     if field.grower >= job.growers.size { fail :unknown_grower(index) }
@@ -103,14 +103,10 @@ pub fn check(job: Job) fails Problem {
 pub fn check_extras(job: Job, cart: Cart, truck: Truck) fails Problem {
   (new_cart, new_truck) = (Machine.cart(job.carts.size), Machine.truck(job.trucks.size))
   refuse(new_cart, cart_fault(job, cart))
-  if cart.start is some(start) and (start.kg > 0 or start.carried_kg_by_grower.any(kg => kg > 0)) {
-    refuse(new_cart, :not_empty)
-  }
+  if job.cart_start(cart).total_kg() > 0 { refuse(new_cart, :not_empty) }
 
   refuse(new_truck, truck_fault(job, truck))
-  if truck.start is some(start) and start.kg_by_grower.any(kg => kg > 0) {
-    refuse(new_truck, :not_empty)
-  }
+  if job.truck_start(truck).kg_by_grower.any(kg => kg > 0) { refuse(new_truck, :not_empty) }
 }
 
 fn refuse(machine: Machine, found: StartFault?) fails Problem {

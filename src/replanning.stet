@@ -66,16 +66,16 @@ data Handover {
   tips_left_s: Map<Size, Int>,
 }
 
-// `old_wait_s` is from the machine's start in the old job, if it had one.
-fn Handover.wait_s(self, machine: Machine, old_wait_s: LongSeconds?) -> LongSeconds {
-  ready_at_s = @arrivals.get(machine) else old_wait_s else 0
+// `old_wait_s` is from the machine's start in the old job.
+fn Handover.wait_s(self, machine: Machine, old_wait_s: LongSeconds) -> LongSeconds {
+  ready_at_s = @arrivals.get(machine) else old_wait_s
   max(ready_at_s - @time_s, 0)
 }
 
 // A truck that's tipping has done all but what's left, and one that isn't ready keeps its figure.
-fn Handover.tip_done_s(self, index: Size, truck: Truck) -> LongSeconds {
-  if @tips_left_s.get(index) is some(left_s) { return truck.tip_s - left_s }
-  if truck.start is some(start) and start.ready_in_s > @time_s { start.tip_done_s } else { 0 }
+fn Handover.tip_done_s(self, index: Size, tip_s: Seconds, old_start: TruckStart) -> LongSeconds {
+  if @tips_left_s.get(index) is some(left_s) { return tip_s - left_s }
+  if old_start.ready_in_s > @time_s { old_start.tip_done_s } else { 0 }
 }
 
 // Returns a farm's job with the maps as they are now, and each machine starting where it is.
@@ -90,7 +90,7 @@ fn job_of(farm: Farm, handover: Handover) -> Job {
       cell: pose.cell,
       heading: pose.heading,
       kg: tank_kg(job, pose.field, farm.grain.tanks[index]),
-      ready_in_s: handover.wait_s(:harvester(index), harvester.start?.ready_in_s),
+      ready_in_s: handover.wait_s(:harvester(index), job.harvester_start(harvester).ready_in_s),
     }
 
     Harvester { ..harvester, start }
@@ -103,7 +103,7 @@ fn job_of(farm: Farm, handover: Handover) -> Job {
       field: place.field,
       cell: place.cell,
       kg,
-      ready_in_s: handover.wait_s(:cart(index), cart.start?.ready_in_s),
+      ready_in_s: handover.wait_s(:cart(index), job.cart_start(cart).ready_in_s),
       carried_kg_by_grower,
     }
 
@@ -112,11 +112,12 @@ fn job_of(farm: Farm, handover: Handover) -> Job {
 
   trucks = List.filled_by(job.trucks.size, index => {
     truck = job.trucks[index]
+    old_start = job.truck_start(truck)
     start = TruckStart {
       place: farm.trucks[index],
       kg_by_grower: farm.grain.trucks[index].kg_by_grower,
-      ready_in_s: handover.wait_s(:truck(index), truck.start?.ready_in_s),
-      tip_done_s: handover.tip_done_s(index, truck),
+      ready_in_s: handover.wait_s(:truck(index), old_start.ready_in_s),
+      tip_done_s: handover.tip_done_s(index, truck.tip_s, old_start),
     }
 
     Truck { ..truck, start }

@@ -89,18 +89,19 @@ spec fn is_never_negative(sheet: TimeSheet) -> Bool {
   sheet.working_ms >= 0 and sheet.driving_ms >= 0 and every ms in sheet.idle_ms { ms >= 0 }
 }
 
+// The job has to have passed `problems.check`.
 pub fn Roster.new(job: Job) -> Roster {
   var awaited = List<Arrival>()
   for index, one in job.harvesters {
-    awaited.push(Arrival { machine: :harvester(index), at_s: one.start?.ready_in_s else 0 })
+    awaited.push(Arrival { machine: :harvester(index), at_s: job.harvester_start(one).ready_in_s })
   }
 
   for index, one in job.carts {
-    awaited.push(Arrival { machine: :cart(index), at_s: one.start?.ready_in_s else 0 })
+    awaited.push(Arrival { machine: :cart(index), at_s: job.cart_start(one).ready_in_s })
   }
 
   for index, one in job.trucks {
-    awaited.push(Arrival { machine: :truck(index), at_s: one.start?.ready_in_s else 0 })
+    awaited.push(Arrival { machine: :truck(index), at_s: job.truck_start(one).ready_in_s })
   }
 
   awaited.sort_by(arrival => -arrival.at_s)

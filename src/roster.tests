@@ -1,6 +1,6 @@
 import ./job { TruckStart }
 import ./moves { TruckLoading }
-import ./samples { job_of }
+import ./samples { field, job_of }
 
 expect Cause.all.size == cause_count
 
@@ -11,7 +11,7 @@ fn all_admitted(job: Job) -> Roster {
 }
 
 test "a move holds both of its machines until it ends" {
-  var roster = all_admitted(job_of([]))
+  var roster = all_admitted(job_of([field(["G"])]))
   loading: Move = :load_truck(TruckLoading { cart: 0, truck: 0, kg: 1 })
   roster.begin(loading, 40, :working)
   roster.wait(:harvester(0), :no_cart)
@@ -26,14 +26,14 @@ test "a move holds both of its machines until it ends" {
 }
 
 test "a move that the limit cuts short takes up time, but doesn't end" {
-  var roster = all_admitted(job_of([]))
+  var roster = all_admitted(job_of([field(["G"])]))
   roster.begin(:go_to_store(0), 41, :driving)
   expect roster.run_clock(40).is_empty() and roster.now_ms == 40
   expect roster.sheet(:truck(0)) == TimeSheet { driving_ms: 40 }
 }
 
 test "the clock stops for a machine that becomes ready, and not before" {
-  var job = job_of([])
+  var job = job_of([field(["G"])])
   job.trucks[0].start = TruckStart { place: :store, ready_in_s: 2 }
   var roster = all_admitted(job)
   expect roster.run_clock(1999).is_empty() and roster.admit() is none
