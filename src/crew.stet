@@ -50,7 +50,9 @@ pub fn Crew.new(job: Job) -> Crew {
       gait: Gait.of(job, index),
     }),
     carts: job.carts.map(cart => CartWork { step_ms: job.step_ms(cart.driving_m_per_h) }),
-    trucks: job.trucks.map(truck => TruckWork { tip_done_s: job.truck_start(truck).saved_s() }),
+    trucks: job.trucks.map(truck => TruckWork {
+      tip_done_s: job.truck_start(truck).tip_time_saved_s(),
+    }),
     workload: Workload.new(job.fields),
   }
 }

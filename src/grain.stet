@@ -27,7 +27,7 @@ fn Load.in_field(job: Job, capacity_kg: CapacityKg, field: Size, kg: Kg, carried
   claim result.capacity_kg == capacity_kg and is_agreed(result, job.growers)
   claim result.kg_by_grower == replay.field_load(job, field, kg, carried)
 
-  var load = Load.of_growers(job, capacity_kg, carried)
+  var load = Load.listed(job, capacity_kg, carried)
   if kg == 0 { return load }
   load.check_can_take(job.growers, job.fields[field].grower, kg) catch _ {
     panic("a checked job's loads fit, and are allowed")
@@ -37,10 +37,11 @@ fn Load.in_field(job: Job, capacity_kg: CapacityKg, field: Size, kg: Kg, carried
   load
 }
 
-// Returns a truck as it starts. `given` may leave out the last growers.
-fn Load.of_growers(job: Job, capacity_kg: CapacityKg, given: [Kg]) -> Load {
+// Returns a load with the grain in a list by grower, which may leave out the last growers. It's a
+// truck's as it starts, or what `in_field` adds to for a tank or a cart.
+fn Load.listed(job: Job, capacity_kg: CapacityKg, given: [Kg]) -> Load {
   claim result.capacity_kg == capacity_kg and is_agreed(result, job.growers)
-  claim result.kg_by_grower == replay.truck_load(job, given)
+  claim result.kg_by_grower == replay.listed_load(job, given)
 
   var load = Load.empty(capacity_kg, job.growers.size)
   for grower, kg in given {
@@ -97,7 +98,7 @@ pub fn Load.accepts(self, growers: [Grower], grower: Size) -> Bool {
   }
 }
 
-// The same for every grower with grain in `other`.
+// Says whether this load accepts the grain of every grower who has some in `other`.
 pub fn Load.accepts_all(self, growers: [Grower], other: Load) -> Bool {
   every grower, kg in other.kg_by_grower { kg == 0 or @accepts(growers, grower) }
 }
@@ -228,7 +229,7 @@ pub fn Ledger.new(job: Job) -> Ledger {
   })
 
   trucks =
-    job.trucks.map(one => Load.of_growers(job, one.capacity_kg, job.truck_start(one).kg_by_grower))
+    job.trucks.map(one => Load.listed(job, one.capacity_kg, job.truck_start(one).kg_by_grower))
   cut_kg = List.filled_by(
     job.growers.size,
     grower => kg_in(tanks, grower) + kg_in(carts, grower) + kg_in(trucks, grower),

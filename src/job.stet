@@ -13,7 +13,7 @@ pub type Seconds = Int where 0 <= it <= 1_000_000_000
 // longer than any one stretch of it.
 pub type LongSeconds = Int where 0 <= it
 
-// The same for a weight.
+// A weight that's only compared with others, so it needs no upper limit.
 pub type LimitKg = Int where 0 <= it
 pub type WidthCm = Int where 1 <= it <= 10_000
 pub type CellCount = Int where 1 <= it <= 1_000_000
@@ -46,8 +46,8 @@ pub data Grower {
   shares_with: List<Size>,
 }
 
-// Where a harvester begins, and with how much of that field's grower's grain. Until a machine is
-// ready it does nothing, and the others work as if it and its load weren't there.
+// Where a harvester begins, and with how much of that field's grower's grain. Until it's ready it
+// does nothing, and the others work as if it and its load weren't there.
 pub data HarvesterStart {
   field: Size,
   cell: Cell,
@@ -56,13 +56,15 @@ pub data HarvesterStart {
   ready_in_s: LongSeconds = 0,
 }
 
-// The same for a cart.
+// Where a cart begins, and with how much of that field's grower's grain. Until it's ready it does
+// nothing, and the others work as if it and its load weren't there.
 pub data CartStart {
   field: Size,
   cell: Cell,
   kg: Kg = 0,
   ready_in_s: LongSeconds = 0,
-  // What it has carried in from other growers' fields, on top of `kg`. It's listed as a truck's is.
+  // What it has carried in from other growers' fields, on top of `kg`. The list is in the order of
+  // the job's growers, and those after its end have nothing aboard.
   carried_kg_by_grower: List<Kg> = [],
 }
 
@@ -70,6 +72,8 @@ pub fn CartStart.total_kg(self) -> Int { @kg + @carried_kg_by_grower.sum(kg => I
 
 pub type TruckPlace = gate(Size) | store
 
+// Where a truck begins, and with whose grain. Until it's ready it does nothing, and the others work
+// as if it and its load weren't there.
 pub data TruckStart {
   place: TruckPlace,
   // In the order of the job's growers. Those after the end of the list have nothing aboard.
@@ -81,7 +85,7 @@ pub data TruckStart {
 }
 
 // Returns the seconds that come off the truck's first tip.
-pub fn TruckStart.saved_s(self) -> LongSeconds {
+pub fn TruckStart.tip_time_saved_s(self) -> LongSeconds {
   if @place is :store and @kg_by_grower.any(kg => kg > 0) { @tip_done_s } else { 0 }
 }
 

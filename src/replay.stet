@@ -126,7 +126,7 @@ pub spec fn first_stock(job: Job) -> Stock {
       carried = one.start?.carried_kg_by_grower else []
       field_load(job, one.start?.field else 0, one.start?.kg else 0, carried)
     }),
-    trucks: job.trucks.map(one => truck_load(job, one.start?.kg_by_grower else [])),
+    trucks: job.trucks.map(one => listed_load(job, one.start?.kg_by_grower else [])),
     stored: job.growers.map(_ => 0),
   }
 }
@@ -137,7 +137,7 @@ pub spec fn field_load(job: Job, field: Int, kg: Int, carried: [Kg]) -> [Int] {
   })
 }
 
-pub spec fn truck_load(job: Job, given: [Kg]) -> [Int] {
+pub spec fn listed_load(job: Job, given: [Kg]) -> [Int] {
   range_list(0, job.growers.size).map(grower => given.get(grower) else 0)
 }
 
