@@ -19,10 +19,7 @@ They all hold from any start that's accepted.
 These are the ones that neither SPEC.md nor README.md gives.
 
 ### The job and its plan
-- A job has one kind of grain and one store, where trucks never queue. The store isn't a load, and keeps an account for each grower.
-- Time is working time. Nights, breaks and refueling aren't modeled, and a breakdown only as a start that isn't ready.
-- The machines are one crew, so two crews far apart are two jobs.
-- Machines don't block each other, and several may be in one cell. A cart turns in no time.
+- The store isn't a load, and keeps an account for each grower.
 - Each field has a road time from the one before it, and further fields are reached by adding those up.
 - The plan ends at the rain, for the trucks too, and says where the grain is at that moment. It only ends sooner once all of the grain is stored, including what was aboard.
 - A move only counts once it has ended. Grain that's being transferred when the rain comes is where it was before.
